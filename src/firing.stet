@@ -1,0 +1,78 @@
+// A firing in progress. Nothing here reads a clock or runs a command.
+import ./clocks { Reading }
+import ./reminder { Reminder, still_matters }
+import ./schedule { Schedule }
+
+pub type Firing {
+  pub readonly title: Text,
+  pub readonly reminders: List<Reminder>,
+  pub readonly elapsed: Duration,  // The time since the firing began, as of `last_reading`.
+  pub readonly last_reading: Reading,
+}
+  claim @elapsed >= 0s
+  // No reminder is taken up before its time.
+  claim every one in @reminders { one.state is :waiting or one.step.at <= @elapsed }
+
+pub fn Firing.begin(plan: Schedule, now: Reading) -> Firing {
+  reminders = plan.steps.map(step => Reminder.new(step))
+  Firing { title: plan.title, reminders, elapsed: 0s, last_reading: now }
+}
+
+pub fn Firing.advance(edit self, now: Reading) {
+  // Short of a reboot, the wall clock has no say in how far the firing has got.
+  claim if now.boot == (old @last_reading).boot and now.uptime >= (old @last_reading).uptime {
+    @elapsed == old @elapsed + (now.uptime - (old @last_reading).uptime)
+  }
+
+  claim @elapsed >= old @elapsed
+  claim @last_reading == now and @reminders == old @reminders
+
+  @elapsed += clocks.passed(@last_reading, now)
+  @last_reading = now
+}
+
+// Marks each reminder that's due as running, and returns their positions in order.
+pub fn Firing.take_up_due(edit self) -> List<Int> {
+  claim every index, one in old @reminders {
+    match one.state {
+      :waiting => result.has(index) == (one.step.at <= @elapsed)
+      :retrying(at, _) => result.has(index) == (at <= @elapsed)
+      else => not result.has(index)
+    }
+  }
+
+  claim every one in @reminders { not one.is_due(@elapsed) }
+
+  var taken = List<Int>()
+  for index, one in @reminders {
+    if one.is_due(@elapsed) { taken.push(index) }
+  }
+
+  for edit one in @reminders { one.take_up(@elapsed) }
+  taken
+}
+
+// Returns whether to run the command of a reminder that was taken up. If not, it's now missed.
+pub fn Firing.judge(edit self, index: Int) -> Bool {
+  require 0 <= index < @reminders.size and @reminders[index].state is :running(_)
+  claim result == still_matters(@reminders[index].step, @elapsed)
+  claim result == (@reminders[index].state is not :missed(_))
+  claim if @reminders[index].step.is_essential { result }
+
+  @reminders[index].judge(@elapsed)
+  @reminders[index].state is :running(_)
+}
+
+pub fn Firing.command_ended(edit self, index: Int, has_worked: Bool) {
+  @reminders[index].command_ended(has_worked, @elapsed)
+}
+
+// Settles the reminders that an earlier run left running.
+pub fn Firing.recover(edit self) {
+  for edit one in @reminders { one.recover() }
+}
+
+// Returns when the next reminder or retry is due, or none if there are no more.
+pub fn Firing.next_due(self) -> Duration? { @reminders.filter_map(one => one.due_at()).min() }
+
+pub fn Firing.is_over(self) -> Bool { @reminders.all(one => one.is_settled()) }

@@ -1,0 +1,101 @@
+import ./parser
+import ./reminder { State }
+
+const glaze = """
+  run remind
+  step gas-low at 1h
+    stale after 2h
+    replaced by off, gas-high
+  step cones at 90m
+    stale after 15m
+  step gas-high at 2h
+    stale after 30m
+  step off at 4h
+    essential
+    stale after 1m
+    replaced by damper
+  step damper at 5h
+    stale after 1h
+  """
+
+fn reading(uptime: Duration, wall: Moment = Moment.epoch()) -> Reading {
+  Reading { boot: "a", wall, uptime, awake: 0s }
+}
+
+fn begun() -> Firing { Firing.begin(parser.parse(glaze), reading(0s)) }
+
+// Returns the names of the steps whose commands would start.
+fn Firing.wake_at(edit self, uptime: Duration) -> Text {
+  @advance(reading(uptime))
+  var names = List<Text>()
+  for index in @take_up_due() {
+    if @judge(index) { names.push(@reminders[index].step.name) }
+  }
+
+  names.join(" ")
+}
+
+fn Firing.states(self) -> List<State> { @reminders.map(one => one.state) }
+
+test "a reminder comes at its time, and only once" {
+  var firing = begun()
+  expect firing.wake_at(1h - 1us) == "" and firing.next_due() == 1h
+  expect firing.wake_at(1h) == "gas-low" and firing.next_due() == 90m
+  expect firing.wake_at(1h) == ""
+}
+
+test "a reminder is stale or replaced from that very moment" {
+  for (uptime, expected) in [
+    (105m - 1us, "gas-low cones"),
+    (105m, "gas-low"),
+    (2h - 1us, "gas-low"),
+    (2h, "gas-high"),
+  ] {
+    var firing = begun()
+    expect firing.wake_at(uptime) == expected
+  }
+}
+
+test "a step stays replaced when its replacement was missed too" {
+  var firing = begun()
+  expect firing.wake_at(170m) == ""
+  expect firing.states()
+    == [:missed(:replaced("gas-high")), :missed(:stale), :missed(:stale), :waiting, :waiting]
+}
+
+test "an essential step comes through years late, though it's stale and replaced" {
+  var firing = begun()
+  expect firing.wake_at(100_000h) == "off" and not firing.is_over()
+  firing.command_ended(3, true)
+  expect firing.is_over()
+}
+
+test "only an essential command is tried again, three times in all" {
+  var firing = begun()
+  expect firing.wake_at(5h) == "off damper"
+  firing.command_ended(4, false)
+  for attempt in 1..=2 {
+    firing.command_ended(3, false)
+    expect firing.wake_at(5h + 10s * attempt - 1us) == ""
+    expect firing.wake_at(5h + 10s * attempt) == "off"
+  }
+
+  firing.command_ended(3, false)
+  expect firing.states()[3..] == [:failed, :failed] and firing.is_over()
+}
+
+test "after a crash, only an essential command is run again" {
+  var firing = begun()
+  expect firing.wake_at(5h) == "off damper"
+  firing.recover()
+  expect firing.wake_at(5h) == "off" and firing.states()[4] == :interrupted
+}
+
+test "the wall clock never moves the firing" (ticks: List<(u16, Moment)>) {
+  var firing = begun(), uptime = 0s
+  for (seconds, wall) in ticks {
+    uptime += Duration.from_seconds(seconds)
+    firing.advance(reading(uptime, wall))
+    expect firing.elapsed == uptime
+  }
+}

@@ -1,0 +1,95 @@
+// The life of one step's reminder. `elapsed` is always the time since the firing began.
+import ./schedule { Step }
+
+// Just after a laptop wakes, its network or its sound may not be back yet. So the command of an
+// essential step gets more than one attempt.
+pub const max_attempts = 3
+pub const retry_delay = 10s
+
+pub type Attempt = Int where 1 <= it <= max_attempts
+pub type Reason = stale | replaced(by: Text)
+
+pub type State =
+  | waiting
+  | running(Attempt)
+  | retrying(at: Duration, next: Attempt)
+  | done
+  | failed
+  | missed(Reason)
+  | interrupted  // The program ended while the command was running, or just before it began.
+
+pub type Reminder { pub readonly step: Step, pub readonly state: State = :waiting }
+  // An essential step is never passed over.
+  claim if @step.is_essential { @state is not :missed(_) and @state is not :interrupted }
+  // No other step is tried again.
+  claim if @state is :retrying(_, _) { @step.is_essential }
+  claim every method { @step == old @step }
+  // Once an ordinary reminder has been taken up, it never waits for another turn.
+  claim every method {
+    if not @step.is_essential and old @state is not :waiting { @state is not :waiting }
+  }
+
+pub fn Reminder.new(take step: Step) -> Reminder { Reminder { step } }
+
+pub spec fn still_matters(step: Step, elapsed: Duration) -> Bool {
+  is_stale = step.stale_after is some(limit) and elapsed >= step.at + limit
+  is_replaced = any later in step.replaced_by { elapsed >= later.at }
+  step.is_essential or not (is_stale or is_replaced)
+}
+
+fn reason_to_skip(step: Step, elapsed: Duration) -> Reason? {
+  claim (result is none) == still_matters(step, elapsed)
+
+  if step.is_essential { return none }
+  if step.replaced_by.first_where(later => later.at <= elapsed) is some(replacement) {
+    return :replaced(replacement.name)
+  }
+
+  if step.stale_after is some(limit) and step.at + limit <= elapsed { :stale } else { none }
+}
+
+// Returns when this next has to be taken up, or none if it's running or settled.
+pub fn Reminder.due_at(self) -> Duration? {
+  match @state {
+    :waiting => @step.at
+    :retrying(at, _) => at
+    :running(_) | :done | :failed | :missed(_) | :interrupted => none
+  }
+}
+
+pub fn Reminder.is_due(self, elapsed: Duration) -> Bool { @due_at() is some(at) and at <= elapsed }
+
+pub fn Reminder.is_settled(self) -> Bool { @due_at() is none and @state is not :running(_) }
+
+// If the reminder is due, marks it as running.
+pub fn Reminder.take_up(edit self, elapsed: Duration) {
+  if not @is_due(elapsed) { return }
+  @state = :running(if @state is :retrying(_, next) { next } else { 1 })
+}
+
+// Decides, just before its command would start, whether a reminder that was taken up is missed.
+pub fn Reminder.judge(edit self, elapsed: Duration) {
+  require @state is :running(_)
+
+  if reason_to_skip(@step, elapsed) is some(reason) { @state = :missed(reason) }
+}
+
+pub fn Reminder.command_ended(edit self, has_worked: Bool, elapsed: Duration) {
+  :running(attempt) = @state else panic("only a running reminder has a command")
+  @state = if has_worked {
+    :done
+  } else if @step.is_essential and attempt < max_attempts {
+    :retrying(elapsed + retry_delay, attempt + 1)
+  } else {
+    :failed
+  }
+}
+
+// Settles a reminder that an earlier run left running, since nobody knows how far its command got.
+pub fn Reminder.recover(edit self) {
+  claim if @step.is_essential and old @state is :running(_) { @state is :waiting }
+
+  if @state is :running(_) {
+    @state = if @step.is_essential { :waiting } else { :interrupted }
+  }
+}
