@@ -4,17 +4,28 @@
 import cli
 import io
 import system
+import zone { Zone }
+import ./firing { Firing }
 import ./parser
+import ./rehearsal { Cue, PretendLaptop }
 import ./report
+import ./runner
 import ./schedule { Schedule }
 
 // Runs a potter's reminders through a long firing.
 data Kiln { command: Action }
 
 type Action =
-  | check(schedule: cli.File)  // read a schedule and show its timetable
+  | check(schedule: cli.File)                // read a schedule and show its timetable
+  | rehearse(schedule: cli.File, Rehearsal)  // play a whole firing at once, on pretend clocks
+
+data Rehearsal {
+  sleeps: List<Cue>,  // pretend that the laptop sleeps, as in 1h:3h
+  jumps: List<Cue>,   // pretend that the clock is set, as in 2h:+1h or 2h:-1h
+} where sleeps.all(cue => cue.length > 0s), "a sleep has to be longer than 0s"
 
 Kiln is cli.Cli { command as "COMMAND" }
+Rehearsal is cli.Cli { sleeps as "--sleep AT:LENGTH", jumps as "--jump AT:CHANGE" }
 
 // Why a command can't be carried out, in words for the potter.
 data Refusal { message: Text }
@@ -25,9 +36,25 @@ fn read_schedule(file: cli.File) -> Schedule {
   }
 }
 
+// The time zone only labels the messages, so a bad one mustn't stop a firing.
+fn local_zone() -> Zone {
+  zone.local(system.time_zone()) catch e {
+    Log.line("kiln: times are shown in UTC: {e}")
+    Zone.new_utc()
+  }
+}
+
+fn rehearse(plan: Schedule, rehearsal: Rehearsal) {
+  var laptop = PretendLaptop.new(Clock.now(), rehearsal.sleeps, rehearsal.jumps)
+  firing = Firing.begin(plan, laptop.read_clocks())
+  options = runner.Options { zone: local_zone(), tick: forever }
+  io.write_stdout(report.summary(runner.run(laptop, firing, options, [:rehearsal_began])))
+}
+
 fn carry_out(action: Action) -> u8 {
   match action {
     :check(file) => io.write_stdout(report.timetable(read_schedule(file)))
+    :rehearse(file, rehearsal) => rehearse(read_schedule(file), rehearsal)
   }
 
   0

@@ -1,5 +1,6 @@
 // These tests run the real main on a simulated machine.
 import server/scenarios { CommandResult, run_command, write_file }
+import ./spans
 
 const tiles = """
   firing Test tiles
@@ -42,5 +43,126 @@ test "a schedule that's wrong or missing is refused" with scenarios {
     expect run_command("check x")
       == CommandResult { exit_code: 1, stderr: "kiln: x: no such file or folder\n" }
     expect run_command("check").exit_code == 2
+  })
+}
+
+const glaze: [u8] = embed "../schedules/cone-10.kiln"
+
+// Returns what a rehearsal prints. It begins on a Monday at 09:00.
+fn rehearsed(cues: Str) -> Text {
+  write_file("glaze.kiln", glaze)
+  result = run_command("rehearse glaze.kiln {cues}")
+  expect result.exit_code == 0 and result.stderr == ""
+  result.stdout
+}
+
+test "after three hours asleep, it says how long, what to do and what was missed" with scenarios {
+  with_kiln(() => {
+    expect rehearsed("--sleep 90m:3h").contains("""
+      Mon 13:30:00, 4h30m into the firing
+        Away    The laptop slept for 3h.
+        DO NOW  Turn the gas up to high (gas-high, 30m late)
+        Missed  Turn the gas up to medium (gas-medium, due 2h30m ago, replaced by gas-high)
+        Missed  Check cone 012 (cones-012, due 1h ago, stale)
+        Next    Check cone 10, and begin the soak (soak, in 3h30m, at 17:00)
+      """)
+  })
+}
+
+test "setting the clock during a hold only changes the time that's shown" with scenarios {
+  with_kiln(() => {
+    expect rehearsed("--jump 8h10m:-1h").contains("""
+      Mon 16:10:00, 8h10m into the firing
+        Clock   The clock was set back 1h. No hold has changed.
+        Next    Shut off the kiln (shut-off, essential, in 20m, at 16:30)
+
+      Mon 16:30:00, 8h30m into the firing
+        DO NOW  Shut off the kiln (shut-off, essential)
+      """)
+  })
+}
+
+test "sleeps that overlap are one, and a jump inside them is seen on waking" with scenarios {
+  with_kiln(() => {
+    expect rehearsed("--sleep 30m:1h --jump 20m:+2h --sleep 10m:30m --sleep 40m:1m").contains("""
+      Mon 12:30:00, 1h30m into the firing
+        Away    The laptop slept for 1h20m.
+        Clock   The clock was set forward 2h. No hold has changed.
+        Now     Nothing needs doing.
+      """)
+  })
+}
+
+test "after a week asleep, only the essential step is given" with scenarios {
+  with_kiln(() => {
+    expect rehearsed("--sleep 1m:7d").ends_with("""
+      Cone 10 reduction: no reminders are left
+         0s  light       given
+         2h  gas-medium  missed: replaced by gas-high
+      3h30m  cones-012   missed: stale
+         4h  gas-high    missed: stale
+         8h  soak        missed: stale
+      8h30m  shut-off    given
+
+      """)
+  })
+}
+
+test "a cue that makes no sense is refused" with scenarios {
+  with_kiln(() => {
+    for cue in ["--sleep 1h", "--sleep 1h:-1h", "--jump=-1h:1h", "--jump 1h:soon"] {
+      expect run_command("rehearse tiles.kiln {cue}").exit_code == 2
+    }
+  })
+}
+
+type TenMinutes = Int where 1 <= it <= 55
+
+// A step of cone-10.kiln, with its times in minutes.
+data ModelStep { name: Text, at: Int, stale_after: Int? = none, replaced_at: Int? = none }
+
+test "sleeps decide what's given as a simple model says, and jumps decide nothing" (
+  sleeps: List<(TenMinutes, TenMinutes)>,
+  jumps: List<(TenMinutes, i16)>,
+) with scenarios {
+  var cues = ""
+  for (at, length) in sleeps { cues += " --sleep {at * 10}m:{length * 10}m" }
+  for (at, minutes) in jumps { cues += " --jump {at * 10}m:{minutes}m" }
+
+  var expected = List<Text>()
+  for step in [
+    ModelStep { name: "light", at: 0, stale_after: 15 },
+    ModelStep { name: "gas-medium", at: 120, stale_after: 180, replaced_at: 240 },
+    ModelStep { name: "cones-012", at: 210, stale_after: 20 },
+    ModelStep { name: "gas-high", at: 240, stale_after: 120 },
+    ModelStep { name: "soak", at: 480, stale_after: 20 },
+    ModelStep { name: "shut-off", at: 510 },
+  ] {
+    var minute = step.at
+    while sleeps.any(((at, length)) => at * 10 <= minute < (at + length) * 10) { minute += 10 }
+    is_stale = step.stale_after is some(limit) and minute >= step.at + limit
+    is_replaced = step.replaced_at is some(at) and minute >= at
+    expected.push(
+      if is_stale or is_replaced {
+        "Missed {step.name}"
+      } else {
+        "DO {step.name} at {spans.text(minute * 1m)}"
+      }
+    )
+  }
+
+  with_kiln(() => {
+    var seen = List<Text>(), now = ""
+    for line in rehearsed(cues).lines() {
+      name = (line.cut_last('(').1 else "").trim_suffix(")").cut(',').0
+      match line.words().list() {
+        [_, _, time, "into", ..] => now = time
+        ["DO", ..] => seen.push("DO {name} at {now}")
+        ["Missed", ..] => seen.push("Missed {name}")
+        else => {}
+      }
+    }
+
+    expect seen.sorted() == expected.sorted()
   })
 }

@@ -1,7 +1,17 @@
 // Everything that the potter reads.
 import unicode
+import zone { Zone }
+import ./clocks { Change }
+import ./firing { Firing }
+import ./reminder { Reason, Reminder }
 import ./schedule { Schedule, Step }
 import ./spans
+
+// A reminder that's later than this says so.
+const on_time = 2s
+
+// Something to tell the potter. A number is the position of a reminder in the firing.
+pub type News = rehearsal_began | clocks(Change) | due(Int) | missed(Int)
 
 pub fn timetable(plan: Schedule) -> Text {
   var rows = List<List<Text>>()
@@ -19,4 +29,98 @@ fn when_skipped(step: Step) -> Text {
   if step.stale_after is some(limit) { reasons.push("stale after {spans.text(limit)}") }
   for later in step.replaced_by { reasons.push("replaced by {later.name}") }
   reasons.join(", ")
+}
+
+// Says what has happened, then what needs doing now, what was missed and what comes next.
+pub fn bulletin(firing: Firing, news: [News], local: Zone) -> Text {
+  var events = "", due = "", missed = "", was_away = false
+  for item in news {
+    match item {
+      :rehearsal_began => events += line("Begun", "{firing.title}, as a rehearsal.")
+      :clocks(change) => {
+        events += change_line(change)
+        if change is not :clock_set(_) { was_away = true }
+      }
+      :due(index) => due += due_line(firing.reminders[index], firing.elapsed)
+      :missed(index) => missed += missed_line(firing.reminders[index], firing.elapsed)
+    }
+  }
+
+  if was_away and due.is_empty() { due = line("Now", "Nothing needs doing.") }
+  time = local.format("%a %H:%M:%S", firing.last_reading.wall)
+  heading = "{time}, {spans.text(firing.elapsed)} into the firing"
+  "{heading}\n{events}{due}{missed}{next_line(firing, local)}\n"
+}
+
+fn line(label: Str, text: Str) -> Text { "  {label.pad_end(7)} {text}\n" }
+
+fn change_line(change: Change) -> Text {
+  match change {
+    :slept(length) => line("Away", "The laptop slept for {spans.text(length)}.")
+    :held_up(length) => line("Away", "This program was frozen for {spans.text(length)}.")
+    :not_running(length) => line("Away", "It's been {spans.text(length)} since the last save.")
+    :rebooted(length) =>
+      line("Away", "The laptop restarted. By its clock, {spans.text(length)} has passed.")
+    :rebooted_with_wrong_clock(length) => line(
+      "Away",
+      "The laptop restarted, and its clock went back. At least {spans.text(length)} has passed.",
+    )
+    :clock_set(shift) => {
+      direction = if shift > 0s { "forward" } else { "back" }
+      line("Clock", "The clock was set {direction} {spans.text(shift.abs())}. No hold has changed.")
+    }
+  }
+}
+
+fn due_line(one: Reminder, elapsed: Duration) -> Text {
+  late = elapsed - one.step.at
+  step_line("DO NOW", one.step, if late > on_time { ", {spans.text(late)} late" } else { "" })
+}
+
+fn missed_line(one: Reminder, elapsed: Duration) -> Text {
+  :missed(reason) = one.state else panic("a missed reminder stays missed")
+  step_line("Missed", one.step, ", due {spans.text(elapsed - one.step.at)} ago, {why(reason)}")
+}
+
+fn why(reason: Reason) -> Text {
+  match reason {
+    :stale => "stale"
+    :replaced(name) => "replaced by {name}"
+  }
+}
+
+fn next_line(firing: Firing, local: Zone) -> Text {
+  next = firing.reminders.first_where(one => one.state is :waiting and one.step.at > firing.elapsed)
+    else return ""
+  left = next.step.at - firing.elapsed
+  time = local.format("%H:%M", firing.last_reading.wall + left)
+  step_line("Next", next.step, ", in {spans.text(left)}, at {time}")
+}
+
+fn step_line(label: Str, step: Step, details: Str) -> Text {
+  mark = if step.is_essential { ", essential" } else { "" }
+  line(label, "{step.message} ({step.name}{mark}{details})")
+}
+
+// Lists every step, and what has become of it.
+pub fn summary(firing: Firing) -> Text {
+  var rows = List<List<Text>>()
+  for one in firing.reminders {
+    rows.push([spans.text(one.step.at), one.step.name, outcome(one)])
+  }
+
+  standing = if firing.is_over() { "no reminders are left" } else { "under way" }
+  "{firing.title}: {standing}\n{unicode.format_table(rows, [:right])}"
+}
+
+fn outcome(one: Reminder) -> Text {
+  match one.state {
+    :waiting => "to come"
+    :running(_) => "its command was started"
+    :retrying(_, _) => "its command failed, and will be tried again"
+    :done => "given"
+    :failed => "its command FAILED"
+    :missed(reason) => "missed: {why(reason)}"
+    :interrupted => "interrupted, so it may not have reached you"
+  }
 }
