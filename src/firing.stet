@@ -5,6 +5,7 @@ import ./schedule { Schedule }
 
 pub type Firing {
   pub readonly title: Text,
+  pub readonly folder: Text,  // Where the commands run.
   pub readonly reminders: List<Reminder>,
   pub readonly elapsed: Duration,  // The time since the firing began, as of `last_reading`.
   pub readonly last_reading: Reading,
@@ -13,9 +14,9 @@ pub type Firing {
   // No reminder is taken up before its time.
   claim every one in @reminders { one.state is :waiting or one.step.at <= @elapsed }
 
-pub fn Firing.begin(plan: Schedule, now: Reading) -> Firing {
+pub fn Firing.begin(plan: Schedule, folder: Str, now: Reading) -> Firing {
   reminders = plan.steps.map(step => Reminder.new(step))
-  Firing { title: plan.title, reminders, elapsed: 0s, last_reading: now }
+  Firing { title: plan.title, folder, reminders, elapsed: 0s, last_reading: now }
 }
 
 pub fn Firing.advance(edit self, now: Reading) {
@@ -72,7 +73,12 @@ pub fn Firing.recover(edit self) {
   for edit one in @reminders { one.recover() }
 }
 
-// Returns when the next reminder or retry is due, or none if there are no more.
-pub fn Firing.next_due(self) -> Duration? { @reminders.filter_map(one => one.due_at()).min() }
+// Returns the time until the next reminder or retry, which is `forever` if there are no more.
+pub fn Firing.until_next(self) -> Duration {
+  next = @reminders.filter_map(one => one.due_at()).min() else return forever
+  max(next - @elapsed, 0s)
+}
+
+pub fn Firing.has_failed_command(self) -> Bool { @reminders.any(one => one.state is :failed) }
 
 pub fn Firing.is_over(self) -> Bool { @reminders.all(one => one.is_settled()) }

@@ -22,7 +22,7 @@ fn reading(uptime: Duration, wall: Moment = Moment.epoch()) -> Reading {
   Reading { boot: "a", wall, uptime, awake: 0s }
 }
 
-fn begun() -> Firing { Firing.begin(parser.parse(glaze), reading(0s)) }
+fn begun() -> Firing { Firing.begin(parser.parse(glaze), "/", reading(0s)) }
 
 // Returns the names of the steps whose commands would start.
 fn Firing.wake_at(edit self, uptime: Duration) -> Text {
@@ -39,8 +39,8 @@ fn Firing.states(self) -> List<State> { @reminders.map(one => one.state) }
 
 test "a reminder comes at its time, and only once" {
   var firing = begun()
-  expect firing.wake_at(1h - 1us) == "" and firing.next_due() == 1h
-  expect firing.wake_at(1h) == "gas-low" and firing.next_due() == 90m
+  expect firing.wake_at(1h - 1us) == "" and firing.until_next() == 1us
+  expect firing.wake_at(1h) == "gas-low" and firing.until_next() == 30m
   expect firing.wake_at(1h) == ""
 }
 

@@ -4,6 +4,7 @@ import ./clocks { Reading }
 pub trait Laptop {
   read_clocks(edit self) -> Reading
 
-  // Lets up to `limit` pass, plus however long the laptop sleeps meanwhile.
-  wait(edit self, limit: Duration)
+  // Lets up to `limit` pass, plus however long the laptop sleeps meanwhile. It's canceled when a
+  // command ends.
+  wait(edit self, limit: Duration, has_commands: Bool)
 }

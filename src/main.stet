@@ -22,6 +22,7 @@ type Action =
 data Rehearsal {
   sleeps: List<Cue>,  // pretend that the laptop sleeps, as in 1h:3h
   jumps: List<Cue>,   // pretend that the clock is set, as in 2h:+1h or 2h:-1h
+  run: Bool,          // run the commands too
 } where sleeps.all(cue => cue.length > 0s), "a sleep has to be longer than 0s"
 
 Kiln is cli.Cli { command as "COMMAND" }
@@ -44,20 +45,31 @@ fn local_zone() -> Zone {
   }
 }
 
-fn rehearse(plan: Schedule, rehearsal: Rehearsal) {
+// Commands run in the schedule's folder, wherever this program is started.
+fn folder_of(file: cli.File) -> Text {
+  path = io.real_path(file.path())
+  "{path.cut_last('/').0}/"
+}
+
+fn rehearse(file: cli.File, rehearsal: Rehearsal) -> u8 {
   var laptop = PretendLaptop.new(Clock.now(), rehearsal.sleeps, rehearsal.jumps)
-  firing = Firing.begin(plan, laptop.read_clocks())
-  options = runner.Options { zone: local_zone(), tick: forever }
-  io.write_stdout(report.summary(runner.run(laptop, firing, options, [:rehearsal_began])))
+  firing = Firing.begin(read_schedule(file), folder_of(file), laptop.read_clocks())
+  options = runner.Options { zone: local_zone(), runs_commands: rehearsal.run, tick: forever }
+  ended = runner.run(laptop, firing, options, [:rehearsal_began])
+  io.write_stdout(report.summary(ended))
+  if ended.has_failed_command() { 3 } else { 0 }
+}
+
+fn check(file: cli.File) -> u8 {
+  io.write_stdout(report.timetable(read_schedule(file)))
+  0
 }
 
 fn carry_out(action: Action) -> u8 {
   match action {
-    :check(file) => io.write_stdout(report.timetable(read_schedule(file)))
-    :rehearse(file, rehearsal) => rehearse(read_schedule(file), rehearsal)
+    :check(file) => check(file)
+    :rehearse(file, rehearsal) => rehearse(file, rehearsal)
   }
-
-  0
 }
 
 fn main() -> u8 {

@@ -1,6 +1,9 @@
 // These tests run the real main on a simulated machine.
+import exec { Script }
 import server/scenarios { CommandResult, run_command, write_file }
 import ./spans
+
+with scenarios
 
 const tiles = """
   firing Test tiles
@@ -20,10 +23,16 @@ const tiles = """
   """
 
 fn with_kiln(scene: fn()) {
-  scenarios.run(main, autostart: false, files: [("tiles.kiln", tiles)], scene)
+  scenarios.run(main, autostart: false, files: [("tiles.kiln", tiles)], () => {
+    Exec.register("/bin/sh", Script {})
+    scene()
+  })
 }
 
-test "check shows the timetable" with scenarios {
+// Returns the schedule's commands that have been started, in order.
+fn commands_run() -> Text { Exec.calls.map(words => words[words.size - 1]).join(" ") }
+
+test "check shows the timetable" {
   with_kiln(() => {
     expect run_command("check tiles.kiln").stdout == """
       Test tiles
@@ -35,7 +44,7 @@ test "check shows the timetable" with scenarios {
   })
 }
 
-test "a schedule that's wrong or missing is refused" with scenarios {
+test "a schedule that's wrong or missing is refused" {
   with_kiln(() => {
     write_file("bad.kiln", "\nstep off at 1h\nessential")
     expect run_command("check bad.kiln")
@@ -52,11 +61,11 @@ const glaze: [u8] = embed "../schedules/cone-10.kiln"
 fn rehearsed(cues: Str) -> Text {
   write_file("glaze.kiln", glaze)
   result = run_command("rehearse glaze.kiln {cues}")
-  expect result.exit_code == 0 and result.stderr == ""
+  expect result.exit_code == 0 and result.stderr == "" and commands_run() == ""
   result.stdout
 }
 
-test "after three hours asleep, it says how long, what to do and what was missed" with scenarios {
+test "after three hours asleep, it says how long, what to do and what was missed" {
   with_kiln(() => {
     expect rehearsed("--sleep 90m:3h").contains("""
       Mon 13:30:00, 4h30m into the firing
@@ -69,7 +78,7 @@ test "after three hours asleep, it says how long, what to do and what was missed
   })
 }
 
-test "setting the clock during a hold only changes the time that's shown" with scenarios {
+test "setting the clock during a hold only changes the time that's shown" {
   with_kiln(() => {
     expect rehearsed("--jump 8h10m:-1h").contains("""
       Mon 16:10:00, 8h10m into the firing
@@ -82,7 +91,7 @@ test "setting the clock during a hold only changes the time that's shown" with s
   })
 }
 
-test "sleeps that overlap are one, and a jump inside them is seen on waking" with scenarios {
+test "sleeps that overlap are one, and a jump inside them is seen on waking" {
   with_kiln(() => {
     expect rehearsed("--sleep 30m:1h --jump 20m:+2h --sleep 10m:30m --sleep 40m:1m").contains("""
       Mon 12:30:00, 1h30m into the firing
@@ -93,7 +102,7 @@ test "sleeps that overlap are one, and a jump inside them is seen on waking" wit
   })
 }
 
-test "after a week asleep, only the essential step is given" with scenarios {
+test "after a week asleep, only the essential step is given" {
   with_kiln(() => {
     expect rehearsed("--sleep 1m:7d").ends_with("""
       Cone 10 reduction: no reminders are left
@@ -108,7 +117,7 @@ test "after a week asleep, only the essential step is given" with scenarios {
   })
 }
 
-test "a cue that makes no sense is refused" with scenarios {
+test "a cue that makes no sense is refused" {
   with_kiln(() => {
     for cue in ["--sleep 1h", "--sleep 1h:-1h", "--jump=-1h:1h", "--jump 1h:soon"] {
       expect run_command("rehearse tiles.kiln {cue}").exit_code == 2
@@ -124,7 +133,7 @@ data ModelStep { name: Text, at: Int, stale_after: Int? = none, replaced_at: Int
 test "sleeps decide what's given as a simple model says, and jumps decide nothing" (
   sleeps: List<(TenMinutes, TenMinutes)>,
   jumps: List<(TenMinutes, i16)>,
-) with scenarios {
+) {
   var cues = ""
   for (at, length) in sleeps { cues += " --sleep {at * 10}m:{length * 10}m" }
   for (at, minutes) in jumps { cues += " --jump {at * 10}m:{minutes}m" }
@@ -164,5 +173,55 @@ test "sleeps decide what's given as a simple model says, and jumps decide nothin
     }
 
     expect seen.sorted() == expected.sorted()
+  })
+}
+
+const hang = Script { steps: [:sleep(24h)], ignores_signals: true }
+
+test "with --run, a rehearsal runs the commands that still matter" {
+  with_kiln(() => {
+    expect run_command("rehearse tiles.kiln --run --sleep 5s:1h").exit_code == 0
+    expect commands_run() == "light off"
+    expect Exec.start_settings[1].env.map(variable => variable.value)
+      == ["off", "Shut off the kiln", "3585"]
+  })
+}
+
+test "a command that hangs is stopped before the next, which comes on time" {
+  with_kiln(() => {
+    Exec.register("/bin/sh", hang, ["light"])
+    result = run_command("rehearse tiles.kiln --run")
+    expect result.exit_code == 3 and Exec.signals.has(:kill)
+
+    // It ignores SIGTERM, so it's killed just after 9.5s, which is rounded when it's shown.
+    expect result.stdout.contains("""
+      Mon 09:00:09, 10s into the firing
+        Trouble The command for light ran out of time, and was stopped.
+        Next    Turn up the gas (gas, in 0s, at 09:00)
+
+      Mon 09:00:10, 10s into the firing
+        DO NOW  Turn up the gas (gas)
+      """)
+  })
+}
+
+test "an essential command that fails is tried three times" {
+  with_kiln(() => {
+    Exec.register("/bin/sh", Script { code: 7 }, ["off"])
+    result = run_command("rehearse tiles.kiln --run")
+    expect result.exit_code == 3 and commands_run() == "light gas off off off"
+    expect result.stdout.count("The command for off exited with code 7. It will be tried again.")
+      == 2
+    expect result.stdout.ends_with("off    its command FAILED\n")
+  })
+}
+
+test "a command that was running when the laptop slept is stopped on waking" {
+  with_kiln(() => {
+    Exec.register("/bin/sh", Script { steps: [:sleep(5s)] }, ["light"])
+    expect run_command("rehearse tiles.kiln --run --sleep 1s:1h").stdout.contains("""
+      Mon 10:00:01, 1h1s into the firing
+        Trouble The command for light ran out of time, and was stopped.
+      """)
   })
 }

@@ -1,4 +1,6 @@
 // A pretend laptop, whose clocks skip the waits and which sleeps and has its clock set on cue.
+import clock
+import tasks
 import time
 import ./clocks { Reading }
 import ./laptop { Laptop }
@@ -45,10 +47,18 @@ pub PretendLaptop is Laptop {
     }
   }
 
-  fn wait(edit self, limit: Duration) {
-    @elapsed += min(limit, @time_to_next_cue())
+  fn wait(edit self, limit: Duration, has_commands: Bool) {
+    length = min(limit, @time_to_next_cue())
+    @elapsed += if has_commands { really_wait(length) } else { length }
     @play_cues()
   }
+}
+
+// A real command needs real time. Returns how much of `length` has passed.
+fn really_wait(length: Duration) -> Duration {
+  start = Clock.monotonic()
+  _ = tasks.sleep(length)
+  min(clock.since(start), length)
 }
 
 fn PretendLaptop.time_to_next_cue(self) -> Duration {

@@ -11,7 +11,12 @@ import ./spans
 const on_time = 2s
 
 // Something to tell the potter. A number is the position of a reminder in the firing.
-pub type News = rehearsal_began | clocks(Change) | due(Int) | missed(Int)
+pub type News =
+  | rehearsal_began
+  | clocks(Change)
+  | due(Int)
+  | missed(Int)
+  | command_failed(Int, trouble: Text)
 
 pub fn timetable(plan: Schedule) -> Text {
   var rows = List<List<Text>>()
@@ -41,6 +46,7 @@ pub fn bulletin(firing: Firing, news: [News], local: Zone) -> Text {
         events += change_line(change)
         if change is not :clock_set(_) { was_away = true }
       }
+      :command_failed(index, trouble) => events += trouble_line(firing.reminders[index], trouble)
       :due(index) => due += due_line(firing.reminders[index], firing.elapsed)
       :missed(index) => missed += missed_line(firing.reminders[index], firing.elapsed)
     }
@@ -70,6 +76,11 @@ fn change_line(change: Change) -> Text {
       line("Clock", "The clock was set {direction} {spans.text(shift.abs())}. No hold has changed.")
     }
   }
+}
+
+fn trouble_line(one: Reminder, trouble: Str) -> Text {
+  retry = if one.is_settled() { "" } else { " It will be tried again." }
+  line("Trouble", "The command for {one.step.name} {trouble}.{retry}")
 }
 
 fn due_line(one: Reminder, elapsed: Duration) -> Text {

@@ -1,0 +1,104 @@
+// Runs the reminders' commands. They run side by side, so the firing never waits for one.
+import children { Children }
+import exec
+import ./schedule { Step }
+
+// How long a command has between SIGTERM and SIGKILL.
+const grace = 500ms
+
+// A command is told to stop this long before the next reminder, so that it's gone by then.
+const clearance = 1s
+
+// A reminder that comes just before the next one still needs time to be seen or heard.
+const shortest_turn = 2s
+
+// Runs the command "$2" in the folder "$1". If that folder has gone, the shell says so and runs the
+// command anyway, since most of them don't need it.
+const launcher = `cd -- "$1"; exec /bin/sh -c "$2"`
+
+pub type Commands {
+  running: Children<Int>,
+  // When each ordinary command has to stop, as a time in the firing.
+  deadlines: Map<Int, Duration> = Map(),
+}
+
+// `trouble` completes the sentence "Its command ...", and is none if the command worked.
+pub data Ended { index: Int, trouble: Text? }
+
+pub fn Commands.new() -> Commands { Commands { running: Children<Int>.new(0) } }
+
+// Returns how long a step's command may run, when the next reminder is due in `until_next`.
+pub fn time_allowed(step: Step, until_next: Duration) -> Duration {
+  claim result <= step.timeout
+  claim result >= min(step.timeout, 2s)
+  claim if step.is_essential { result == step.timeout }
+  claim if not step.is_essential and until_next >= 3s { result + grace < until_next }
+
+  if step.is_essential { return step.timeout }
+  min(step.timeout, max(until_next - clearance, shortest_turn))
+}
+
+pub fn Commands.start(
+  edit self,
+  index: Int,
+  step: Step,
+  folder: Str,
+  elapsed: Duration,
+  until_next: Duration,
+) {
+  options = exec.Start {
+    output: :inherit,
+    error: :inherit,
+    // Stopping a command stops all that it started. One that exits may leave a sound playing.
+    group: :tree_until_exit,
+    env: [
+      exec.Variable { name: "KILN_STEP", value: step.name },
+      exec.Variable { name: "KILN_MESSAGE", value: step.message },
+      exec.Variable { name: "KILN_LATE_SECONDS", value: "{(elapsed - step.at).seconds()}" },
+    ],
+  }
+
+  command = exec.any_program("/bin/sh", ["-c", launcher, "kiln", folder, step.command])
+  allowed = time_allowed(step, until_next)
+  if not @running.add(index, exec.start(command, options), allowed, exec.StopOptions { grace }) {
+    panic("a reminder's command is never started while it's running")
+  }
+
+  if not step.is_essential { @deadlines[index] = elapsed + allowed }
+}
+
+// A time limit pauses while the laptop sleeps. This counts the sleep against ordinary commands, so
+// that one from hours ago doesn't carry on beside the new ones. An essential one keeps its time.
+pub fn Commands.count_sleep(edit self, elapsed: Duration) {
+  for index, deadline in @deadlines { @running.set_time_limit(index, max(deadline - elapsed, 0s)) }
+}
+
+pub fn Commands.is_empty(self) -> Bool { @running.is_empty() }
+
+// Waits until a command ends or the task is canceled.
+pub fn Commands.wait(edit self) { @running.wait() }
+
+pub fn Commands.next_ended(edit self) -> Ended? {
+  while @running.next() is some(event) {
+    if event is :exited(index, result) {
+      _ = @deadlines.swap_remove(index)
+      return Ended { index, trouble: trouble(result.status) }
+    }
+  }
+
+  none
+}
+
+pub fn Commands.stop_all(edit self) { @running.stop_all() }
+
+fn trouble(status: exec.ExitStatus) -> Text? {
+  match status {
+    :exited(0) => none
+    :exited(code) => "exited with code {code}"
+    :killed(signal) => "was killed by signal {signal}"
+    :timed_out => "ran out of time, and was stopped"
+    :needs_terminal | :too_large | :canceled => "was stopped"
+    :not_runnable => "couldn't be started"
+    :failed(reason) => "couldn't be started: {reason}"
+  }
+}
