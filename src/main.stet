@@ -6,6 +6,7 @@ import io
 import system
 import zone { Zone }
 import ./firing { Firing }
+import ./machine { RealLaptop }
 import ./parser
 import ./rehearsal { Cue, PretendLaptop }
 import ./report
@@ -17,6 +18,7 @@ data Kiln { command: Action }
 
 type Action =
   | check(schedule: cli.File)                // read a schedule and show its timetable
+  | start(schedule: cli.File)                // begin a firing
   | rehearse(schedule: cli.File, Rehearsal)  // play a whole firing at once, on pretend clocks
 
 data Rehearsal {
@@ -55,9 +57,21 @@ fn rehearse(file: cli.File, rehearsal: Rehearsal) -> u8 {
   var laptop = PretendLaptop.new(Clock.now(), rehearsal.sleeps, rehearsal.jumps)
   firing = Firing.begin(read_schedule(file), folder_of(file), laptop.read_clocks())
   options = runner.Options { zone: local_zone(), runs_commands: rehearsal.run, tick: forever }
-  ended = runner.run(laptop, firing, options, [:rehearsal_began])
-  io.write_stdout(report.summary(ended))
-  if ended.has_failed_command() { 3 } else { 0 }
+  conclude(runner.run(laptop, firing, options, [:rehearsal_began]))
+}
+
+fn start(file: cli.File) -> u8 {
+  plan = read_schedule(file)
+  var laptop = RealLaptop.open()
+  firing = Firing.begin(plan, folder_of(file), laptop.read_clocks())
+  options = runner.Options { zone: local_zone(), runs_commands: true, tick: machine.tick }
+  conclude(runner.run(laptop, firing, options, [:began]))
+}
+
+// Prints how a firing went, and returns the exit code.
+fn conclude(firing: Firing) -> u8 {
+  io.write_stdout(report.summary(firing))
+  if firing.has_failed_command() { 3 } else { 0 }
 }
 
 fn check(file: cli.File) -> u8 {
@@ -68,6 +82,7 @@ fn check(file: cli.File) -> u8 {
 fn carry_out(action: Action) -> u8 {
   match action {
     :check(file) => check(file)
+    :start(file) => start(file)
     :rehearse(file, rehearsal) => rehearse(file, rehearsal)
   }
 }
@@ -77,6 +92,7 @@ fn main() -> u8 {
   carry_out(kiln.command) catch e {
     message = match e {
       Refusal(refusal) => refusal.message
+      machine.BadUptime(_) => "/proc/uptime doesn't hold an uptime"
       io.Error(failure) => failure.unquoted()
     }
 

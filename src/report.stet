@@ -12,6 +12,7 @@ const on_time = 2s
 
 // Something to tell the potter. A number is the position of a reminder in the firing.
 pub type News =
+  | began
   | rehearsal_began
   | clocks(Change)
   | due(Int)
@@ -41,6 +42,7 @@ pub fn bulletin(firing: Firing, news: [News], local: Zone) -> Text {
   var events = "", due = "", missed = "", was_away = false
   for item in news {
     match item {
+      :began => events += line("Begun", "{firing.title}.")
       :rehearsal_began => events += line("Begun", "{firing.title}, as a rehearsal.")
       :clocks(change) => {
         events += change_line(change)
