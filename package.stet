@@ -4,4 +4,5 @@ stet 55 sha384:26ddffcae810c9e652173bd82c143449b901fbec22662ef3d37be99e9c436ea6b
 limits src/main.stet
   may read args, /etc/localtime, /usr/share/zoneinfo, /proc/sys/kernel/random/boot_id, /proc/uptime
   may run /bin/sh -c *
+  may edit $--state, $XDG_STATE_HOME/kiln, $HOME/.local/state/kiln
   only src/commands may use exec.any_program

@@ -29,25 +29,18 @@ pub type Change =
   | rebooted(estimate: Duration)
   | rebooted_with_wrong_clock(at_least: Duration)
 
-// Restarting a container can reset its uptime and keep the boot id. That counts as a reboot.
-pub fn is_same_boot(before: Reading, after: Reading) -> Bool {
-  before.boot == after.boot and before.uptime <= after.uptime
-}
-
 // Returns the time that the kiln has burned between two readings.
 pub fn passed(before: Reading, after: Reading) -> Duration {
   claim result >= 0s
 
   // Short of a reboot it's the uptime's count, whatever the other clocks say.
-  claim if before.boot == after.boot and before.uptime <= after.uptime {
-    result == after.uptime - before.uptime
-  }
+  claim if before.boot == after.boot { result == max(after.uptime - before.uptime, 0s) }
 
   // After a reboot it's never less than the time since that boot.
   claim if before.boot != after.boot { result >= after.uptime }
 
-  if is_same_boot(before, after) {
-    after.uptime - before.uptime
+  if before.boot == after.boot {
+    max(after.uptime - before.uptime, 0s)  // An uptime that was estimated may be a little ahead.
   } else {
     max(after.wall - before.wall, after.uptime)
   }
@@ -70,7 +63,7 @@ pub fn changes_while_running(
 // Compares the last reading that one run saved with the first reading of the next run.
 pub fn changes_since_last_run(before: Reading, after: Reading) -> List<Change> {
   length = passed(before, after)
-  if not is_same_boot(before, after) {
+  if before.boot != after.boot {
     is_clock_behind = after.wall - before.wall < length
     return [if is_clock_behind { :rebooted_with_wrong_clock(length) } else { :rebooted(length) }]
   }

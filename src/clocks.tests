@@ -43,7 +43,7 @@ test "a reboot goes by the wall clock, and never counts less than the new uptime
     == [:rebooted_with_wrong_clock(6h)]
 }
 
-test "an uptime that went backward is a reboot" {
-  expect changes_since_last_run(first, Reading { ..first, wall: first.wall + 1h, uptime: 1m })
-    == [:rebooted(1h)]
+test "an uptime that seems to go backward isn't taken for a reboot" {
+  expect changes_since_last_run(first, Reading { ..first, uptime: first.uptime - 10ms })
+    == [:not_running(0s)]
 }

@@ -1,4 +1,5 @@
 // A firing in progress. Nothing here reads a clock or runs a command.
+import bytes { Bytes }
 import ./clocks { Reading }
 import ./reminder { Reminder, still_matters }
 import ./schedule { Schedule }
@@ -14,15 +15,21 @@ pub type Firing {
   // No reminder is taken up before its time.
   claim every one in @reminders { one.state is :waiting or one.step.at <= @elapsed }
 
+pub Firing is Bytes { is_saved = true }
+
 pub fn Firing.begin(plan: Schedule, folder: Str, now: Reading) -> Firing {
   reminders = plan.steps.map(step => Reminder.new(step))
   Firing { title: plan.title, folder, reminders, elapsed: 0s, last_reading: now }
 }
 
+pub fn Firing.follows(self, plan: Schedule) -> Bool {
+  @title == plan.title and @reminders.map(one => one.step) == plan.steps
+}
+
 pub fn Firing.advance(edit self, now: Reading) {
   // Short of a reboot, the wall clock has no say in how far the firing has got.
-  claim if now.boot == (old @last_reading).boot and now.uptime >= (old @last_reading).uptime {
-    @elapsed == old @elapsed + (now.uptime - (old @last_reading).uptime)
+  claim if now.boot == (old @last_reading).boot {
+    @elapsed == old @elapsed + max(now.uptime - (old @last_reading).uptime, 0s)
   }
 
   claim @elapsed >= old @elapsed
@@ -68,9 +75,16 @@ pub fn Firing.command_ended(edit self, index: Int, has_worked: Bool) {
   @reminders[index].command_ended(has_worked, @elapsed)
 }
 
-// Settles the reminders that an earlier run left running.
-pub fn Firing.recover(edit self) {
+// Settles the reminders that an earlier run left running, and returns the positions of those that
+// won't be run again.
+pub fn Firing.recover(edit self) -> List<Int> {
+  var interrupted = List<Int>()
+  for index, one in @reminders {
+    if one.state is :running(_) and not one.step.is_essential { interrupted.push(index) }
+  }
+
   for edit one in @reminders { one.recover() }
+  interrupted
 }
 
 // Returns the time until the next reminder or retry, which is `forever` if there are no more.

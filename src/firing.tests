@@ -87,7 +87,7 @@ test "only an essential command is tried again, three times in all" {
 test "after a crash, only an essential command is run again" {
   var firing = begun()
   expect firing.wake_at(5h) == "off damper"
-  firing.recover()
+  expect firing.recover() == [4]
   expect firing.wake_at(5h) == "off" and firing.states()[4] == :interrupted
 }
 

@@ -1,6 +1,9 @@
 // These tests run real firings through the real main, on a simulated laptop.
 import exec { Script }
-import server/scenarios { HostProcess, move_clock, remove_file, start_command, wait, write_file }
+import unix
+import server/scenarios {
+  HostProcess, move_clock, power_loss, remove_file, set_disk_fault, start_command, wait, write_file,
+}
 import ./main
 
 with scenarios
@@ -49,11 +52,17 @@ fn Kernel.sleep_for(edit self, length: Duration) {
 }
 
 fn with_laptop(scene: fn(edit Kernel)) {
-  scenarios.run(main.main, autostart: false, files: [("tiles.kiln", tiles)], () => {
-    Exec.register("/bin/sh", Script {})
-    var kernel = Kernel.boot("first")
-    scene(edit kernel)
-  })
+  scenarios.run(
+    main.main,
+    autostart: false,
+    settings: ["HOME=/home/ann"],
+    files: [("tiles.kiln", tiles)],
+    () => {
+      Exec.register("/bin/sh", Script {})
+      var kernel = Kernel.boot("first")
+      scene(edit kernel)
+    },
+  )
 }
 
 fn commands_run() -> Text { Exec.calls.map(words => words[words.size - 1]).join(" ") }
@@ -101,5 +110,105 @@ test "a firing carries on if /proc/uptime can't be read, but doesn't begin" {
     expect commands_run() == "light gas"
     expect kiln.wait_for_exit(2s) == 0 and commands_run() == "light gas off"
     expect launch("start tiles.kiln").stderr() == "kiln: /proc/uptime: no such file or folder\n"
+  })
+}
+
+test "after a kill, the same command continues the firing, wherever the clock is set" {
+  with_laptop((edit kernel) => {
+    first = launch("start tiles.kiln")
+    kernel.run_for(1)
+    first.signal(:kill)
+    move_clock(9h)
+    kernel.run_for(2)
+    second = launch("start tiles.kiln")
+    expect second.stdout().contains("""
+       3s into the firing
+        Resumed Test tiles.
+        Away    It's been 3s since the last save.
+        Clock   The clock was set forward 9h1s. No hold has changed.
+        Now     Nothing needs doing.
+      """)
+    kernel.run_for(5)
+    expect second.exit_code() == 0 and commands_run() == "light gas off"
+  })
+}
+
+test "after a power cut, it counts from the clock as it was last set" {
+  with_laptop((edit kernel) => {
+    _ = launch("start tiles.kiln")
+    move_clock(-6h)
+    kernel.run_for(1)
+    power_loss()
+    remove_file("tiles.kiln")
+    move_clock(2h)
+    kernel = Kernel.boot("second")
+    second = launch("resume")
+    expect second.stdout().contains("The laptop restarted. By its clock, 2h")
+    expect second.exit_code() == 0 and commands_run() == "light off"
+  })
+}
+
+test "an interrupted command is run again only if it's essential" {
+  with_laptop((edit kernel) => {
+    for name in ["light", "off"] {
+      Exec.register_once("/bin/sh", Script { steps: [:sleep(1h)] }, [name])
+    }
+
+    signal: unix.SignalKind = each(:kill, :int, :term, :hup)
+    first = launch("start tiles.kiln")
+    first.signal(signal)
+    expect first.wait_for_exit(2s) is not none
+    expect first.stdout().contains("Stopped") == (signal != :kill)
+
+    second = launch("resume")
+    expect second.stdout().contains("Unsure  light (light, due 0s ago, interrupted)")
+    kernel.run_for(8)
+    second.signal(signal)
+    expect second.wait_for_exit(2s) is not none
+    expect launch("resume").exit_code() == 0 and commands_run() == "light gas off off"
+  })
+}
+
+test "resume never begins a firing, and start begins another once the last is over" {
+  with_laptop((edit kernel) => {
+    expect launch("resume").stderr() == "kiln: no firing has been started\n"
+    _ = launch("start tiles.kiln")
+    kernel.run_for(8)
+    expect launch("resume").stdout().starts_with("Test tiles: no reminders are left")
+    expect commands_run() == "light gas off"
+    expect launch("start tiles.kiln").stdout().contains("Begun")
+  })
+}
+
+test "a firing that's under way isn't replaced by another schedule" {
+  with_laptop((edit _kernel) => {
+    launch("start tiles.kiln").signal(:kill)
+    write_file("tiles.kiln", tiles.replace("after 4s", "after 5s"))
+    expect launch("start tiles.kiln").stderr().contains("under way, on a different schedule")
+    expect launch("--state other start tiles.kiln").stdout().contains("Begun")
+  })
+}
+
+test "of several copies that start at once, only one gives the reminders" {
+  with_laptop((edit kernel) => {
+    copies = List.filled_by(3, _ => start_command("start tiles.kiln"))
+    kernel.run_for(8)
+    expect copies.filter_map(process => process.exit_code()).sorted() == [0, 1, 1]
+    expect commands_run() == "light gas off"
+  })
+}
+
+test "a full disk stops a firing from beginning, but not from going on" {
+  with_laptop((edit _kernel) => {
+    set_disk_fault(:full)
+    expect launch("start tiles.kiln").exit_code() == 1 and commands_run() == ""
+    set_disk_fault(:ok)
+    kiln = launch("start tiles.kiln")
+    remove_file("/proc/uptime")  // The test can't write it while the disk is full.
+    set_disk_fault(:full)
+    wait(6s)
+    expect commands_run() == "light gas" and kiln.stdout().count("progress can't be saved") == 1
+    set_disk_fault(:ok)
+    expect kiln.wait_for_exit(3s) == 0 and kiln.stdout().contains("being saved again")
   })
 }

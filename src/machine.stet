@@ -4,7 +4,9 @@ import tasks
 import time
 import unix
 import ./clocks { Reading, Uptime }
+import ./firing { Firing }
 import ./laptop { Laptop }
+import ./progress
 
 // A wait pauses while the laptop sleeps, so this is how soon waking is noticed.
 pub const tick = 1s
@@ -15,13 +17,15 @@ const uptime_step = 10ms
 pub data BadUptime {}
 
 pub type RealLaptop {
+  state_folder: Path,
   boot: Text,
   uptime: Uptime,        // The latest that was read.
   since_boot: Duration,  // The kernel's own clock for the same thing, at that moment.
 }
 
-pub fn RealLaptop.open() -> RealLaptop {
+pub fn RealLaptop.open(state_folder: Path) -> RealLaptop {
   RealLaptop {
+    state_folder,
     boot: io.read_text("/proc/sys/kernel/random/boot_id").trim(),
     uptime: read_uptime(),
     since_boot: read_since_boot(),
@@ -40,13 +44,15 @@ pub RealLaptop is Laptop {
   fn wait(edit self, limit: Duration, _has_commands: Bool) {
     _ = tasks.sleep(max(limit, uptime_step))
   }
+
+  fn save(self, firing: Firing) { progress.save(@state_folder, firing) }
 }
 
 fn RealLaptop.read_once(edit self) -> Reading {
   // A read can fail, as when the system is out of files, and that mustn't stop a firing.
-  uptime = read_uptime() catch _ { @uptime + (read_since_boot() - @since_boot) }
+  uptime = as_cleanup(read_uptime) catch _ { @uptime + (read_since_boot() - @since_boot) }
 
-  // That estimate may be a little ahead of the next real value, which would look like a reboot.
+  // That estimate may be a little ahead of the next real value, and no time may count twice.
   @uptime = max(uptime, @uptime)
   @since_boot = read_since_boot()
   Reading { boot: @boot, wall: Clock.now(), uptime: @uptime, awake: Clock.monotonic_micros() * 1us }

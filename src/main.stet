@@ -3,22 +3,30 @@
 // Runs a potter's reminders through a long firing. README.md describes the commands.
 import cli
 import io
+import settings
+import sockets
 import system
 import zone { Zone }
+import ./clocks
 import ./firing { Firing }
 import ./machine { RealLaptop }
 import ./parser
+import ./progress
 import ./rehearsal { Cue, PretendLaptop }
-import ./report
+import ./report { News }
 import ./runner
 import ./schedule { Schedule }
 
 // Runs a potter's reminders through a long firing.
-data Kiln { command: Action }
+data Kiln {
+  state: cli.File?,  // where progress is saved, in place of ~/.local/state/kiln
+  command: Action,
+}
 
 type Action =
   | check(schedule: cli.File)                // read a schedule and show its timetable
-  | start(schedule: cli.File)                // begin a firing
+  | start(schedule: cli.File)                // begin a firing, or continue it if it's under way
+  | resume                                   // continue the firing that's under way
   | rehearse(schedule: cli.File, Rehearsal)  // play a whole firing at once, on pretend clocks
 
 data Rehearsal {
@@ -27,7 +35,7 @@ data Rehearsal {
   run: Bool,          // run the commands too
 } where sleeps.all(cue => cue.length > 0s), "a sleep has to be longer than 0s"
 
-Kiln is cli.Cli { command as "COMMAND" }
+Kiln is cli.Cli { state as "--state FOLDER", command as "COMMAND" }
 Rehearsal is cli.Cli { sleeps as "--sleep AT:LENGTH", jumps as "--jump AT:CHANGE" }
 
 // Why a command can't be carried out, in words for the potter.
@@ -60,16 +68,62 @@ fn rehearse(file: cli.File, rehearsal: Rehearsal) -> u8 {
   conclude(runner.run(laptop, firing, options, [:rehearsal_began]))
 }
 
-fn start(file: cli.File) -> u8 {
+fn state_folder(chosen: cli.File?) -> Path {
+  if chosen is some(folder) { return folder.path() }
+  settings.path("XDG_STATE_HOME/kiln")
+    else settings.path("HOME/.local/state/kiln")
+    else fail Refusal { message: "HOME isn't set, so name a folder with --state" }
+}
+
+fn start(file: cli.File, state: Path) -> u8 {
   plan = read_schedule(file)
-  var laptop = RealLaptop.open()
+  _lock = progress.lock(state)
+  var laptop = RealLaptop.open(state)
+  if progress.load(state) is some(saved) and not saved.is_over() {
+    if not saved.follows(plan) {
+      fail Refusal {
+        message: "{saved.title} is under way, on a different schedule. Resume it or abandon it",
+      }
+    }
+
+    return continue_firing(laptop, saved)
+  }
+
   firing = Firing.begin(plan, folder_of(file), laptop.read_clocks())
+  progress.save(state, firing)  // If saving doesn't work, now is the time to find out.
+  see_through(laptop, firing, [:began])
+}
+
+fn resume(state: Path) -> u8 {
+  _lock = progress.lock(state)
+  saved = saved_firing(state)
+  if saved.is_over() { conclude(saved) } else { continue_firing(RealLaptop.open(state), saved) }
+}
+
+fn saved_firing(state: Path) -> Firing {
+  progress.load(state) else fail Refusal { message: "no firing has been started" }
+}
+
+fn continue_firing(take laptop: RealLaptop, take firing: Firing) -> u8 {
+  now = laptop.read_clocks()
+  var news: List<News> = [:continued]
+  for change in clocks.changes_since_last_run(firing.last_reading, now) {
+    news.push(:clocks(change))
+  }
+
+  firing.advance(now)
+  for index in firing.recover() { news.push(:interrupted(index)) }
+  see_through(laptop, firing, news)
+}
+
+fn see_through(take laptop: RealLaptop, take firing: Firing, news: [News]) -> u8 {
   options = runner.Options { zone: local_zone(), runs_commands: true, tick: machine.tick }
-  conclude(runner.run(laptop, firing, options, [:began]))
+  conclude(runner.run(laptop, firing, options, news))
 }
 
 // Prints how a firing went, and returns the exit code.
 fn conclude(firing: Firing) -> u8 {
+  if not firing.is_over() { return 1 }  // A signal stopped it, and main ends by that signal.
   io.write_stdout(report.summary(firing))
   if firing.has_failed_command() { 3 } else { 0 }
 }
@@ -79,23 +133,34 @@ fn check(file: cli.File) -> u8 {
   0
 }
 
-fn carry_out(action: Action) -> u8 {
-  match action {
+fn carry_out(kiln: Kiln) -> u8 {
+  match kiln.command {
     :check(file) => check(file)
-    :start(file) => start(file)
     :rehearse(file, rehearsal) => rehearse(file, rehearsal)
+    :start(file) => start(file, state_folder(kiln.state))
+    :resume => resume(state_folder(kiln.state))
   }
 }
 
-fn main() -> u8 {
-  kiln = cli.read<Kiln>("kiln") catch e { return cli.report(e) }
-  carry_out(kiln.command) catch e {
-    message = match e {
+fn carry_out_or_explain(kiln: Kiln) -> u8 {
+  carry_out(kiln) catch e {
+    message: Text = match e {
       Refusal(refusal) => refusal.message
+      progress.InUse(_) => "another kiln is running this firing"
+      progress.Damaged(_) => "the saved firing can't be read. Abandon it to begin another"
       machine.BadUptime(_) => "/proc/uptime doesn't hold an uptime"
+      settings.Invalid(invalid) => "{invalid}"
       io.Error(failure) => failure.unquoted()
     }
 
     io.report(1, "kiln: {system.unquoted_line(message)}")
   }
+}
+
+fn main() -> u8 {
+  kiln = cli.read<Kiln>("kiln") catch e { return cli.report(e) }
+  (exit_code, received) =
+    sockets.until_signal([:int, :term, :hup], 20s, () => carry_out_or_explain(kiln))
+  if received is some(signal) { Signals.exit_with_signal(signal) }
+  exit_code
 }

@@ -3,6 +3,7 @@ import clock
 import tasks
 import time
 import ./clocks { Reading }
+import ./firing { Firing }
 import ./laptop { Laptop }
 
 // Something that happens `at` that long into the firing. It's written as AT:LENGTH.
@@ -52,6 +53,9 @@ pub PretendLaptop is Laptop {
     @elapsed += if has_commands { really_wait(length) } else { length }
     @play_cues()
   }
+
+  // A rehearsal leaves any real firing alone.
+  fn save(self, _firing: Firing) {}
 }
 
 // A real command needs real time. Returns how much of `length` has passed.

@@ -1,4 +1,5 @@
 // The life of one step's reminder. `elapsed` is always the time since the firing began.
+import bytes { Bytes }
 import ./schedule { Step }
 
 // Just after a laptop wakes, its network or its sound may not be back yet. So the command of an
@@ -28,6 +29,8 @@ pub type Reminder { pub readonly step: Step, pub readonly state: State = :waitin
   claim every method {
     if not @step.is_essential and old @state is not :waiting { @state is not :waiting }
   }
+
+pub Reminder is Bytes
 
 pub fn Reminder.new(take step: Step) -> Reminder { Reminder { step } }
 

@@ -13,11 +13,16 @@ const on_time = 2s
 // Something to tell the potter. A number is the position of a reminder in the firing.
 pub type News =
   | began
+  | continued
   | rehearsal_began
   | clocks(Change)
   | due(Int)
   | missed(Int)
+  | interrupted(Int)
   | command_failed(Int, trouble: Text)
+  | save_failed(Text)
+  | saving_again
+  | stopped
 
 pub fn timetable(plan: Schedule) -> Text {
   var rows = List<List<Text>>()
@@ -43,18 +48,27 @@ pub fn bulletin(firing: Firing, news: [News], local: Zone) -> Text {
   for item in news {
     match item {
       :began => events += line("Begun", "{firing.title}.")
+      :continued => events += line("Resumed", "{firing.title}.")
       :rehearsal_began => events += line("Begun", "{firing.title}, as a rehearsal.")
       :clocks(change) => {
         events += change_line(change)
         if change is not :clock_set(_) { was_away = true }
       }
       :command_failed(index, trouble) => events += trouble_line(firing.reminders[index], trouble)
+      :save_failed(reason) =>
+        events += line("Trouble", "The reminders go on, but progress can't be saved: {reason}")
+      :saving_again => events += line("Saved", "Progress is being saved again.")
+      :stopped => events += line("Stopped", "Time runs on, with no reminders until you resume.")
+      :interrupted(index) => missed += interrupted_line(firing.reminders[index], firing.elapsed)
       :due(index) => due += due_line(firing.reminders[index], firing.elapsed)
       :missed(index) => missed += missed_line(firing.reminders[index], firing.elapsed)
     }
   }
 
-  if was_away and due.is_empty() { due = line("Now", "Nothing needs doing.") }
+  if was_away and due.is_empty() and firing.until_next() > 0s {
+    due = line("Now", "Nothing needs doing.")
+  }
+
   time = local.format("%a %H:%M:%S", firing.last_reading.wall)
   heading = "{time}, {spans.text(firing.elapsed)} into the firing"
   "{heading}\n{events}{due}{missed}{next_line(firing, local)}\n"
@@ -93,6 +107,10 @@ fn due_line(one: Reminder, elapsed: Duration) -> Text {
 fn missed_line(one: Reminder, elapsed: Duration) -> Text {
   :missed(reason) = one.state else panic("a missed reminder stays missed")
   step_line("Missed", one.step, ", due {spans.text(elapsed - one.step.at)} ago, {why(reason)}")
+}
+
+fn interrupted_line(one: Reminder, elapsed: Duration) -> Text {
+  step_line("Unsure", one.step, ", due {spans.text(elapsed - one.step.at)} ago, interrupted")
 }
 
 fn why(reason: Reason) -> Text {

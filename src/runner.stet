@@ -8,6 +8,12 @@ import ./firing { Firing }
 import ./laptop { Laptop }
 import ./report { News }
 
+// Even with no news, the clocks are saved this often, for a restart to count from.
+const save_interval = 30s
+
+// A disk that has stalled holds the reminders up for no longer than this.
+const save_limit = 5s
+
 pub data Options {
   zone: Zone,
   runs_commands: Bool,
@@ -19,7 +25,9 @@ type Runner<L: Laptop> {
   firing: Firing,
   options: Options,
   commands: Commands,
-  news: List<News>,  // What has happened since the last bulletin.
+  news: List<News>,          // What has happened since the last bulletin.
+  next_save: Duration = 0s,  // This is a time in the firing.
+  is_save_failing: Bool = false,
 }
 
 // Gives the reminders until the firing is over or the task is canceled, and returns how it stands.
@@ -31,18 +39,30 @@ pub fn run<L: Laptop>(
 ) -> Firing {
   var runner = Runner { laptop, firing, options, commands: Commands.new(), news }
   while not tasks.is_canceled() {
-    runner.give_reminders()
+    // A signal mustn't come between saving a reminder as taken up and showing it.
+    tasks.uncanceled(forever, () => {
+      runner.give_reminders()
+      if runner.firing.elapsed >= runner.next_save { runner.save() }
+    })
+
     if runner.firing.is_over() { break }
     runner.wait()
   }
 
-  runner.commands.stop_all()
+  tasks.uncanceled(forever, () => runner.finish())
   runner.firing
 }
 
 fn Runner.give_reminders(edit self) {
+  // Saving comes first, so that a restart knows which commands may have been started.
+  taken = @firing.take_up_due()
+  if not taken.is_empty() {
+    @save()
+    @save_soon()
+  }
+
   var wanted = List<Int>()
-  for index in @firing.take_up_due() {
+  for index in taken {
     if @firing.judge(index) {
       @news.push(:due(index))
       wanted.push(index)
@@ -76,6 +96,7 @@ fn Runner.wait(edit self) {
   @look_at_clocks(limit)
   while @commands.next_ended() is some(ended) {
     @firing.command_ended(ended.index, ended.trouble is none)
+    @save_soon()
     if ended.trouble is some(trouble) { @news.push(:command_failed(ended.index, trouble)) }
   }
 }
@@ -86,8 +107,34 @@ fn Runner.look_at_clocks(edit self, planned_wait: Duration) {
   @firing.advance(now)
   for change in changes {
     @news.push(:clocks(change))
+    @save_soon()  // After a reboot, time is counted from the wall clock that was saved.
     if change is :slept(_) { @commands.count_sleep(@firing.elapsed) }
   }
+}
+
+fn Runner.save_soon(edit self) { @next_save = 0s }
+
+// The kiln is still burning if the disk is full, so a failure is reported and the firing goes on.
+fn Runner.save(edit self) {
+  var failure: Text? = none
+  tasks.limit_waits(save_limit, () => @laptop.save(@firing)) catch e { failure = e.unquoted() }
+  match failure {
+    some(reason) => if not @is_save_failing { @news.push(:save_failed(reason)) }
+    none => if @is_save_failing { @news.push(:saving_again) }
+  }
+
+  @is_save_failing = failure is not none
+  @next_save = @firing.elapsed + save_interval
+
+  // A save takes time, and the laptop may even have slept during it.
+  @look_at_clocks(save_limit)
+}
+
+fn Runner.finish(edit self) {
+  @commands.stop_all()
+  @save()
+  if not @firing.is_over() { @news.push(:stopped) }
+  @print_bulletin()
 }
 
 fn Runner.print_bulletin(edit self) {
