@@ -2,7 +2,8 @@
 import exec { Script }
 import unix
 import server/scenarios {
-  HostProcess, move_clock, power_loss, remove_file, set_disk_fault, start_command, wait, write_file,
+  HostProcess, move_clock, power_loss, read_file_bytes, remove_file, run_command, set_disk_fault,
+  start_command, wait, write_file,
 }
 import ./main
 
@@ -21,6 +22,8 @@ const tiles = """
     run off
     essential
   """
+
+const saved_file = "/home/ann/.local/state/kiln/firing"
 
 // Plays the part of the kernel, by keeping /proc up to date.
 type Kernel { uptime: Int = 5000 }
@@ -210,5 +213,49 @@ test "a full disk stops a firing from beginning, but not from going on" {
     expect commands_run() == "light gas" and kiln.stdout().count("progress can't be saved") == 1
     set_disk_fault(:ok)
     expect kiln.wait_for_exit(3s) == 0 and kiln.stdout().contains("being saved again")
+  })
+}
+
+test "status says whether anything is giving the reminders, and changes nothing" {
+  with_laptop((edit kernel) => {
+    expect launch("status").stderr() == "kiln: no firing has been started\n"
+    kiln = launch("start tiles.kiln")
+    expect not launch("status").stdout().contains("Stopped")
+    kiln.signal(:kill)
+    kernel.run_for(5)
+    saved = read_file_bytes(saved_file) else panic("it was saved")
+    expect launch("status").stdout().ends_with("""
+        Stopped Time runs on, with no reminders until you resume.
+        Next    off (off, essential, in 3s, at 09:00)
+
+      Test tiles: under way
+      0s  light  given
+      4s  gas    overdue
+      8s  off    to come
+
+      """)
+    expect read_file_bytes(saved_file) == saved and commands_run() == "light"
+  })
+}
+
+test "abandon forgets a firing that nothing is running, and names its essential steps" {
+  with_laptop((edit _kernel) => {
+    kiln = launch("start tiles.kiln")
+    expect run_command("abandon").stderr == "kiln: another kiln is running this firing\n"
+    kiln.signal(:kill)
+    expect run_command("abandon").stdout
+      == "Test tiles is forgotten.\n  Left    off (off, essential, no reminder will come)\n"
+    expect launch("start tiles.kiln").stdout().contains("Begun")
+  })
+}
+
+test "a damaged firing is kept until it's abandoned" {
+  with_laptop((edit _kernel) => {
+    launch("start tiles.kiln").signal(:kill)
+    saved = read_file_bytes(saved_file) else panic("it was saved")
+    write_file(saved_file, saved[..saved.size / 2])
+    expect run_command(each("start tiles.kiln", "resume", "status")).stderr
+      .contains("can't be read")
+    expect run_command("abandon").exit_code == 0 and read_file_bytes(saved_file) is none
   })
 }

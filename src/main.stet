@@ -7,7 +7,7 @@ import settings
 import sockets
 import system
 import zone { Zone }
-import ./clocks
+import ./clocks { Reading }
 import ./firing { Firing }
 import ./machine { RealLaptop }
 import ./parser
@@ -26,6 +26,8 @@ data Kiln {
 type Action =
   | check(schedule: cli.File)                // read a schedule and show its timetable
   | start(schedule: cli.File)                // begin a firing, or continue it if it's under way
+  | status                                   // show how the firing stands, and change nothing
+  | abandon                                  // forget the firing that's under way
   | resume                                   // continue the firing that's under way
   | rehearse(schedule: cli.File, Rehearsal)  // play a whole firing at once, on pretend clocks
 
@@ -104,14 +106,16 @@ fn saved_firing(state: Path) -> Firing {
   progress.load(state) else fail Refusal { message: "no firing has been started" }
 }
 
-fn continue_firing(take laptop: RealLaptop, take firing: Firing) -> u8 {
-  now = laptop.read_clocks()
-  var news: List<News> = [:continued]
-  for change in clocks.changes_since_last_run(firing.last_reading, now) {
-    news.push(:clocks(change))
-  }
-
+// Brings a saved firing up to the present, and returns what the clocks say has happened.
+fn catch_up(edit firing: Firing, now: Reading) -> List<News> {
+  changes = clocks.changes_since_last_run(firing.last_reading, now)
   firing.advance(now)
+  changes.map(change => News.clocks(change))
+}
+
+fn continue_firing(take laptop: RealLaptop, take firing: Firing) -> u8 {
+  var news: List<News> = [:continued]
+  news.append(catch_up(edit firing, laptop.read_clocks()))
   for index in firing.recover() { news.push(:interrupted(index)) }
   see_through(laptop, firing, news)
 }
@@ -128,6 +132,30 @@ fn conclude(firing: Firing) -> u8 {
   if firing.has_failed_command() { 3 } else { 0 }
 }
 
+fn status(state: Path) -> u8 {
+  var firing = saved_firing(state)
+  if not firing.is_over() {
+    var laptop = RealLaptop.open(state)
+    changes = catch_up(edit firing, laptop.read_clocks())
+    news: List<News> = if progress.is_locked(state) { [] } else { changes + [News.stopped] }
+    io.write_stdout(report.bulletin(firing, news, local_zone()))
+  }
+
+  io.write_stdout(report.summary(firing))
+  0
+}
+
+fn abandon(state: Path) -> u8 {
+  _lock = progress.lock(state)
+  message = report.farewell(saved_firing(state)) catch progress.Damaged(_) {
+    "The damaged firing is forgotten.\n"
+  }
+
+  progress.forget(state)
+  io.write_stdout(message)
+  0
+}
+
 fn check(file: cli.File) -> u8 {
   io.write_stdout(report.timetable(read_schedule(file)))
   0
@@ -138,6 +166,8 @@ fn carry_out(kiln: Kiln) -> u8 {
     :check(file) => check(file)
     :rehearse(file, rehearsal) => rehearse(file, rehearsal)
     :start(file) => start(file, state_folder(kiln.state))
+    :status => status(state_folder(kiln.state))
+    :abandon => abandon(state_folder(kiln.state))
     :resume => resume(state_folder(kiln.state))
   }
 }

@@ -137,16 +137,28 @@ fn step_line(label: Str, step: Step, details: Str) -> Text {
 pub fn summary(firing: Firing) -> Text {
   var rows = List<List<Text>>()
   for one in firing.reminders {
-    rows.push([spans.text(one.step.at), one.step.name, outcome(one)])
+    rows.push([spans.text(one.step.at), one.step.name, outcome(one, firing.elapsed)])
   }
 
   standing = if firing.is_over() { "no reminders are left" } else { "under way" }
   "{firing.title}: {standing}\n{unicode.format_table(rows, [:right])}"
 }
 
-fn outcome(one: Reminder) -> Text {
+// Says that a firing has been abandoned, and which essential steps the potter now has to remember.
+pub fn farewell(firing: Firing) -> Text {
+  var text = "{firing.title} is forgotten.\n"
+  for one in firing.reminders {
+    if one.step.is_essential and one.state is not :done {
+      text += step_line("Left", one.step, ", no reminder will come")
+    }
+  }
+
+  text
+}
+
+fn outcome(one: Reminder, elapsed: Duration) -> Text {
   match one.state {
-    :waiting => "to come"
+    :waiting => if one.is_due(elapsed) { "overdue" } else { "to come" }
     :running(_) => "its command was started"
     :retrying(_, _) => "its command failed, and will be tried again"
     :done => "given"
