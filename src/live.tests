@@ -259,3 +259,40 @@ test "a damaged firing is kept until it's abandoned" {
     expect run_command("abandon").exit_code == 0 and read_file_bytes(saved_file) is none
   })
 }
+
+test "whatever fails, the essential step comes through and no other is repeated or lost" {
+  set_time_limit(120s)
+  with_laptop((edit kernel) => {
+    write_file(
+      "short.kiln",
+      """
+        step light at 0s
+          run light
+          stale after 1d
+        step off at 1s
+          run off
+          essential
+        """,
+    )
+    first = simulate(() => {
+      kiln = launch("start short.kiln")
+      kernel.run_for(1)
+      kiln.signal(:kill)
+      kiln
+    })
+
+    kernel = Kernel.boot("second")
+    second = run_command("resume")
+    if second.stderr.contains("no firing has been started") {
+      expect commands_run() == ""
+      return
+    }
+
+    runs = commands_run()
+    expect runs.contains("off") and second.stdout.contains("off    given")
+    expect runs.count("light") <= 1 or first.stdout().contains("progress can't be saved")
+    expect runs.contains("light")
+      or second.stdout.contains("light  interrupted")
+      or second.stdout.contains("light  its command FAILED")
+  })
+}
