@@ -296,3 +296,20 @@ test "whatever fails, the essential step comes through and no other is repeated 
       or second.stdout.contains("light  its command FAILED")
   })
 }
+
+test "the reminders go on when nothing reads the output" {
+  with_laptop((edit kernel) => {
+    kiln = launch("start tiles.kiln")
+    kiln.close_output()
+    kernel.run_for(8)
+    expect commands_run() == "light gas off" and kiln.exit_code() == 1
+  })
+}
+
+test "a terminal's bell rings when there's something to do" {
+  with_laptop((edit kernel) => {
+    kiln = start_command("start tiles.kiln", has_terminal: true)
+    kernel.run_for(8)
+    expect kiln.terminal_output().count("\u{7}") == 3
+  })
+}

@@ -1,5 +1,4 @@
 // The loop that sees a firing through. A real firing and a rehearsal both use it.
-import io
 import tasks
 import zone { Zone }
 import ./clocks
@@ -7,6 +6,7 @@ import ./commands { Commands }
 import ./firing { Firing }
 import ./laptop { Laptop }
 import ./report { News }
+import ./screen
 
 // Even with no news, the clocks are saved this often, for a restart to count from.
 const save_interval = 30s
@@ -38,19 +38,26 @@ pub fn run<L: Laptop>(
   news: [News],
 ) -> Firing {
   var runner = Runner { laptop, firing, options, commands: Commands.new(), news }
+  with screen.Backlog = screen.new_backlog() {
+    _ = tasks.all(() => runner.run(), screen.keep_printing)
+  }
+
+  runner.firing
+}
+
+fn Runner.run(edit self) {
   while not tasks.is_canceled() {
     // A signal mustn't come between saving a reminder as taken up and showing it.
     tasks.uncanceled(forever, () => {
-      runner.give_reminders()
-      if runner.firing.elapsed >= runner.next_save { runner.save() }
+      @give_reminders()
+      if @firing.elapsed >= @next_save { @save() }
     })
 
-    if runner.firing.is_over() { break }
-    runner.wait()
+    if @firing.is_over() { break }
+    @wait()
   }
 
-  tasks.uncanceled(forever, () => runner.finish())
-  runner.firing
+  tasks.uncanceled(forever, () => @finish())
 }
 
 fn Runner.give_reminders(edit self) {
@@ -72,6 +79,7 @@ fn Runner.give_reminders(edit self) {
   }
 
   @print_bulletin()
+  if not wanted.is_empty() { screen.ring_bell() }
   until_next = @firing.until_next()
   for index in wanted {
     if @options.runs_commands {
@@ -135,10 +143,11 @@ fn Runner.finish(edit self) {
   @save()
   if not @firing.is_over() { @news.push(:stopped) }
   @print_bulletin()
+  screen.close()
 }
 
 fn Runner.print_bulletin(edit self) {
   if @news.is_empty() { return }
-  io.write_stdout(report.bulletin(@firing, @news, @options.zone))
+  screen.show(report.bulletin(@firing, @news, @options.zone))
   @news.clear()
 }
