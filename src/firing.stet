@@ -39,6 +39,17 @@ pub fn Firing.advance(edit self, now: Reading) {
   @last_reading = now
 }
 
+pub type WrongElapsed = not_rebooted | too_short(at_least: Duration)
+
+// After a reboot, takes the potter's word for how long ago the firing began.
+pub fn Firing.advance_by_hand(edit self, now: Reading, elapsed: Duration) {
+  if now.boot == @last_reading.boot { fail WrongElapsed.not_rebooted }
+  least = @elapsed + now.uptime
+  if elapsed < least { fail WrongElapsed.too_short(least) }
+  @elapsed = elapsed
+  @last_reading = now
+}
+
 // Marks each reminder that's due as running, and returns their positions in order.
 pub fn Firing.take_up_due(edit self) -> List<Int> {
   claim every index, one in old @reminders {

@@ -313,3 +313,18 @@ test "a terminal's bell rings when there's something to do" {
     expect kiln.terminal_output().count("\u{7}") == 3
   })
 }
+
+test "after a reboot with a wrong clock, the potter can say how far the firing has got" {
+  with_laptop((edit kernel) => {
+    write_file("tiles.kiln", tiles.replace("4s", "4h"))
+    launch("start tiles.kiln").signal(:kill)
+    expect run_command("resume --elapsed 3h").stderr.contains("the laptop hasn't restarted")
+
+    move_clock(1000h)
+    kernel = Kernel.boot("second")
+    expect run_command("resume --elapsed 1h").stderr
+      == "kiln: the firing began at least 1h23m20s ago\n"
+    expect launch("resume --elapsed 4h30m").stdout().contains("DO NOW  gas (gas, 30m late)")
+    expect commands_run() == "light gas"
+  })
+}

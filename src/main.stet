@@ -8,7 +8,7 @@ import sockets
 import system
 import zone { Zone }
 import ./clocks { Reading }
-import ./firing { Firing }
+import ./firing { Firing, WrongElapsed }
 import ./machine { RealLaptop }
 import ./parser
 import ./progress
@@ -16,6 +16,7 @@ import ./rehearsal { Cue, PretendLaptop }
 import ./report { News }
 import ./runner
 import ./schedule { Schedule }
+import ./spans
 
 // Runs a potter's reminders through a long firing.
 data Kiln {
@@ -28,8 +29,12 @@ type Action =
   | start(schedule: cli.File)                // begin a firing, or continue it if it's under way
   | status                                   // show how the firing stands, and change nothing
   | abandon                                  // forget the firing that's under way
-  | resume                                   // continue the firing that's under way
+  | resume(Resumption)                       // continue the firing that's under way
   | rehearse(schedule: cli.File, Rehearsal)  // play a whole firing at once, on pretend clocks
+
+data Resumption {
+  elapsed: Duration?,  // after a reboot with a wrong clock, how long ago the firing really began
+}
 
 data Rehearsal {
   sleeps: List<Cue>,  // pretend that the laptop sleeps, as in 1h:3h
@@ -38,6 +43,7 @@ data Rehearsal {
 } where sleeps.all(cue => cue.length > 0s), "a sleep has to be longer than 0s"
 
 Kiln is cli.Cli { state as "--state FOLDER", command as "COMMAND" }
+Resumption is cli.Cli { elapsed as "--elapsed TIME" }
 Rehearsal is cli.Cli { sleeps as "--sleep AT:LENGTH", jumps as "--jump AT:CHANGE" }
 
 // Why a command can't be carried out, in words for the potter.
@@ -96,10 +102,16 @@ fn start(file: cli.File, state: Path) -> u8 {
   see_through(laptop, firing, [:began])
 }
 
-fn resume(state: Path) -> u8 {
+fn resume(state: Path, true_elapsed: Duration?) -> u8 {
   _lock = progress.lock(state)
-  saved = saved_firing(state)
-  if saved.is_over() { conclude(saved) } else { continue_firing(RealLaptop.open(state), saved) }
+  var firing = saved_firing(state)
+  if firing.is_over() { return conclude(firing) }
+
+  var laptop = RealLaptop.open(state)
+  elapsed = true_elapsed else return continue_firing(laptop, firing)
+  saved_at = firing.elapsed
+  firing.advance_by_hand(laptop.read_clocks(), elapsed)
+  take_over(laptop, firing, [:clocks(:not_running(elapsed - saved_at))])
 }
 
 fn saved_firing(state: Path) -> Firing {
@@ -114,8 +126,14 @@ fn catch_up(edit firing: Firing, now: Reading) -> List<News> {
 }
 
 fn continue_firing(take laptop: RealLaptop, take firing: Firing) -> u8 {
+  changes = catch_up(edit firing, laptop.read_clocks())
+  take_over(laptop, firing, changes)
+}
+
+// Runs a firing that an earlier run saved, and that has been brought up to the present.
+fn take_over(take laptop: RealLaptop, take firing: Firing, changes: [News]) -> u8 {
   var news: List<News> = [:continued]
-  news.append(catch_up(edit firing, laptop.read_clocks()))
+  news.extend(changes)
   for index in firing.recover() { news.push(:interrupted(index)) }
   see_through(laptop, firing, news)
 }
@@ -168,7 +186,7 @@ fn carry_out(kiln: Kiln) -> u8 {
     :start(file) => start(file, state_folder(kiln.state))
     :status => status(state_folder(kiln.state))
     :abandon => abandon(state_folder(kiln.state))
-    :resume => resume(state_folder(kiln.state))
+    :resume(resumption) => resume(state_folder(kiln.state), resumption.elapsed)
   }
 }
 
@@ -176,6 +194,8 @@ fn carry_out_or_explain(kiln: Kiln) -> u8 {
   carry_out(kiln) catch e {
     message: Text = match e {
       Refusal(refusal) => refusal.message
+      WrongElapsed(:not_rebooted) => "the laptop hasn't restarted, so leave out --elapsed"
+      WrongElapsed(:too_short(least)) => "the firing began at least {spans.text(least)} ago"
       progress.InUse(_) => "another kiln is running this firing"
       progress.Damaged(_) => "the saved firing can't be read. Abandon it to begin another"
       machine.BadUptime(_) => "/proc/uptime doesn't hold an uptime"
