@@ -1,6 +1,102 @@
 #!/bin/sh
-# Tests the built program, $PROGRAM. It runs in an empty folder.
+# Tests the built program, $PROGRAM, with real clocks, processes and signals. It runs in an empty
+# folder.
 set -eu
 
-printf 'step off at 90m\n run true\n essential\n' > one.kiln
-"$PROGRAM" check one.kiln | grep -q '1h30m  off  off  essential'
+export XDG_STATE_HOME="$PWD/state"
+kiln=
+trap 'test -z "$kiln" || kill -KILL $kiln 2> /dev/null || true' EXIT
+
+# wait_for TEST...: waits up to twenty seconds for the test to pass.
+wait_for() {
+  for _ in $(seq 200); do
+    if "$@"; then return; fi
+    sleep 0.1
+  done
+  echo "still not true: $*"
+  exit 1
+}
+
+# expect_exit CODE: waits for the kiln in the background, and checks its exit code.
+expect_exit() {
+  code=0
+  wait $kiln || code=$?
+  kiln=
+  test $code = "$1" || { echo "expected exit code $1, but got $code"; cat out; exit 1; }
+}
+
+echo "A command that hangs is killed, with all that it started, before the next one runs."
+cat > hang.kiln <<'END'
+step stuck at 0s
+  run trap '' TERM; setsid sleep 60 & echo $! > helper; sleep 60
+  stale after 1m
+step off at 4s
+  say Shut off; it's "$(done)"
+  run kill -0 $(cat helper) 2> /dev/null || echo "$KILN_LATE_SECONDS $KILN_MESSAGE" > given
+  essential
+END
+"$PROGRAM" start hang.kiln > out & kiln=$!
+expect_exit 3
+grep -q 'stuck ran out of time' out
+grep -q '^[01] Shut off; it.s "$(done)"$' given
+
+echo "After a kill, the firing continues from any folder, and repeats no ordinary reminder."
+mkdir studio
+cat > studio/restart.kiln <<'END'
+run echo $KILN_STEP >> log
+step light at 0s
+  stale after 1m
+step off at 3s
+  essential
+END
+"$PROGRAM" start studio/restart.kiln > out & kiln=$!
+wait_for test -s studio/log
+kill -KILL $kiln
+expect_exit 137
+(cd / && exec "$PROGRAM" resume) > out & kiln=$!
+expect_exit 0
+test "$(cat studio/log)" = "$(printf 'light\noff')"
+
+echo "A frozen program says so, and catches up."
+cat > frozen.kiln <<'END'
+run touch $KILN_STEP
+step light at 0s
+  stale after 1m
+step cones at 6s
+  stale after 1s
+step off at 8s
+  essential
+END
+"$PROGRAM" start frozen.kiln > out & kiln=$!
+wait_for sh -c '"$PROGRAM" status | grep -q "light  given"'
+kill -STOP $kiln
+sleep 16
+kill -CONT $kiln
+expect_exit 0
+grep -q 'This program was frozen for' out
+grep -q 'Missed  cones' out
+test -e off && test ! -e cones || exit 1
+
+echo "An output that nobody reads delays no reminder."
+cat > flood.kiln <<'END'
+step flood at 0s
+  run yes
+  stale after 1m
+step next at 3s
+  run true
+  stale after 1m
+step last at 4s
+  run touch last
+  essential
+END
+"$PROGRAM" start flood.kiln | { wait_for test -e last; cat > /dev/null; }
+
+echo "SIGTERM stops the command that's running, and leaves the firing to be resumed."
+printf 'step off at 0s\n run echo $$ > command; exec sleep 60\n essential\n' > term.kiln
+"$PROGRAM" start term.kiln > out & kiln=$!
+wait_for test -s command
+kill -TERM $kiln
+expect_exit 143
+grep -q Stopped out
+if kill -0 "$(cat command)" 2> /dev/null; then echo "the command is still running"; exit 1; fi
+"$PROGRAM" abandon | grep -q 'Left    off'
