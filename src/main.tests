@@ -225,3 +225,10 @@ test "a command that was running when the laptop slept is stopped on waking" {
       """)
   })
 }
+
+test "a rehearsal reaches a step that's further off than `forever`" {
+  with_kiln(() => {
+    write_file("slow.kiln", "step off at 100y\nrun off\nessential")
+    expect run_command("rehearse slow.kiln").stdout.ends_with("876000h  off  given\n")
+  })
+}

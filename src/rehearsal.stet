@@ -49,7 +49,7 @@ pub PretendLaptop is Laptop {
   }
 
   fn wait(edit self, limit: Duration, has_commands: Bool) {
-    length = min(limit, @time_to_next_cue())
+    length = @cut_at_next_cue(limit)
     @elapsed += if has_commands { really_wait(length) } else { length }
     @play_cues()
   }
@@ -65,8 +65,11 @@ fn really_wait(length: Duration) -> Duration {
   min(clock.since(start), length)
 }
 
-fn PretendLaptop.time_to_next_cue(self) -> Duration {
-  min(@sleeps.last()?.at else forever, @jumps.last()?.at else forever) - @elapsed
+fn PretendLaptop.cut_at_next_cue(self, limit: Duration) -> Duration {
+  var length = limit
+  if @sleeps.last() is some(cue) { length = min(length, cue.at - @elapsed) }
+  if @jumps.last() is some(cue) { length = min(length, cue.at - @elapsed) }
+  length
 }
 
 // Sleeps that overlap make one long sleep, and a jump during a sleep is seen on waking.
