@@ -232,3 +232,15 @@ test "a rehearsal reaches a step that's further off than `forever`" {
     expect run_command("rehearse slow.kiln").stdout.ends_with("876000h  off  given\n")
   })
 }
+
+test "an essential step that a sleep interrupts is shown again, and its command carries on" {
+  with_kiln(() => {
+    Exec.register("/bin/sh", Script { steps: [:sleep(5s)] }, ["off"])
+    result = run_command("rehearse tiles.kiln --run --sleep 21s:1h")
+    expect result.exit_code == 0 and commands_run() == "light gas off"
+    expect result.stdout.contains("""
+        Away    The laptop slept for 1h.
+        DO NOW  Shut off the kiln (off, essential, 1h1s late)
+      """)
+  })
+}

@@ -65,13 +65,25 @@ pub fn bulletin(firing: Firing, news: [News], local: Zone) -> Text {
     }
   }
 
-  if was_away and due.is_empty() and firing.until_next() > 0s {
-    due = line("Now", "Nothing needs doing.")
+  if was_away {
+    due = unfinished_essentials(firing, news) + due
+    if due.is_empty() and firing.until_next() > 0s { due = line("Now", "Nothing needs doing.") }
   }
 
   time = local.format("%a %H:%M:%S", firing.last_reading.wall)
   heading = "{time}, {spans.text(firing.elapsed)} into the firing"
   "{heading}\n{events}{due}{missed}{next_line(firing, local)}\n"
+}
+
+// An essential step whose command was under way as the laptop fell asleep may have gone unseen.
+fn unfinished_essentials(firing: Firing, news: [News]) -> Text {
+  var lines = ""
+  for index, one in firing.reminders {
+    is_open = one.step.is_essential and one.step.at <= firing.elapsed and not one.is_settled()
+    if is_open and not news.has(:due(index)) { lines += due_line(one, firing.elapsed) }
+  }
+
+  lines
 }
 
 fn line(label: Str, text: Str) -> Text { "  {label.pad_end(7)} {text}\n" }
