@@ -328,3 +328,39 @@ test "after a reboot with a wrong clock, the potter can say how far the firing h
     expect commands_run() == "light gas"
   })
 }
+
+test "a reminder that goes stale because the laptop sleeps during a save isn't run" {
+  with_laptop((edit kernel) => {
+    kiln = launch("start tiles.kiln")
+    kernel.run_for(3)
+    set_disk_fault(:slow(1s))
+    kernel.run_for(1)  // It has taken up `gas`, and is saving that.
+    expect commands_run() == "light"
+    kernel.sleep_for(3h)
+    set_disk_fault(:ok)
+    expect kiln.wait_for_exit(20s) == 0 and commands_run() == "light off"
+    expect kiln.stdout().contains("Missed  gas")
+  })
+}
+
+test "a disk that has stalled doesn't keep an essential step back" {
+  with_laptop((edit kernel) => {
+    _ = launch("start tiles.kiln")
+    set_disk_fault(:slow(1h))
+    kernel.sleep_for(3h)
+    kernel.run_for(6)
+    expect commands_run() == "light off"
+    set_disk_fault(:ok)
+  })
+}
+
+test "commands that hang don't delay others that are due with them" {
+  with_laptop((edit kernel) => {
+    write_file("tiles.kiln", tiles.replace("replaced by off", "").replace("after 3s", "after 1h"))
+    Exec.register("/bin/sh", Script { steps: [:sleep(24h)], ignores_signals: true })
+    _ = launch("start tiles.kiln")
+    kernel.sleep_for(10m)
+    wait(1s)
+    expect commands_run() == "light gas off"
+  })
+}

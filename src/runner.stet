@@ -61,6 +61,8 @@ fn Runner.run(edit self) {
 }
 
 fn Runner.give_reminders(edit self) {
+  claim before Commands.start(_, index, _, _, _, _) { Firing.judge(_, index) returned true }
+
   // Saving comes first, so that a restart knows which commands may have been started.
   taken = @firing.take_up_due()
   if not taken.is_empty() {
