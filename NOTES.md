@@ -3,7 +3,8 @@
 ## Open questions
 - **How long was the laptop off?** After a reboot only the wall clock can say, so a clock that was
   changed between the last save and the restart can't be told from time that passed. The program
-  goes by the wall clock, never counts less than the new uptime, and says that it's an estimate.
+  goes by the wall clock, never counts less than the new uptime, and says that it went by the
+  clock. The potter can overrule it with `resume --elapsed`, but only on the first restart.
 - **Does a late reminder move the steps after it?** Here it doesn't. The kiln kept burning while the
   laptop slept, so every step keeps its time from the start of the firing, and a hold is the time
   between two steps in the schedule.
@@ -13,10 +14,30 @@
   reported and not run again, since turning the gas up twice is worse than reading that it was due.
 
 ## Rules that must always hold
-1. Changing the clock never shortens or stretches a hold, and time asleep counts in full.
+1. Changing the clock never shortens or stretches a hold, and time asleep counts in full. (For a
+   reboot, see the first question.)
 2. No reminder comes early.
 3. A stale or replaced reminder is never run, and I'm told that I missed it.
 4. An essential step always comes through, however late.
 5. A command that hangs never delays the next reminder.
 6. A restart continues the same firing, and doesn't repeat an ordinary reminder.
 7. A sleep is never reported as a clock change, nor a clock change as a sleep.
+
+## Other rules
+- A firing keeps the schedule that it began with. While it's under way, `start` refuses a different
+  one, and continues the same one however old it is. Once it's over, `start` begins another.
+- Only one copy of the program can run a firing, and `abandon` is refused while one does.
+- A firing doesn't begin if it can't be saved. If saving fails later, the reminders go on with a
+  warning, and a restart may then repeat those that weren't saved.
+- A save that stalls is given up after 5s. Progress is saved at each change, and every 30s.
+- A saved firing that can't be read is left alone until it's abandoned.
+- Waking is noticed within a second. A sleep or a clock change of under 2s isn't mentioned, nor is a
+  freeze of under 10s.
+- Every reminder is printed as well as run, and rings a terminal's bell. An output that's stuck or
+  closed delays no command.
+- Stopping a command sends SIGTERM to all that it started, and SIGKILL half a second later. What a
+  command leaves in the background when it exits by itself keeps running.
+- Time asleep counts against an ordinary command's time limit, and not against an essential one's.
+- If the schedule's folder has gone, commands run in the program's working folder.
+- `stale after` and `timeout` are at least 1s, and a step can only be replaced by one that's later.
+- In a rehearsal, a sleep that begins at a step's time comes first, except at 0s.
