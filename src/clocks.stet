@@ -91,6 +91,8 @@ pub proof fn sleep_and_clock_change_are_told_apart(
   running: Duration,
   asleep: Duration,
   shift: Duration,
+  planned_wait: Duration,
+  reported: Duration,
 ) {
   require running >= 0s and asleep >= 0s and after.boot == before.boot
   require after.awake.micros() == before.awake.micros() + running.micros()
@@ -99,6 +101,8 @@ pub proof fn sleep_and_clock_change_are_told_apart(
     == before.wall.micros() + running.micros() + asleep.micros() + shift.micros()
 
   claim passed(before, after) == running + asleep
-  claim time_asleep(before, after) == if asleep >= 2s { some(asleep) } else { none }
-  claim clock_shift(before, after) == if shift >= 2s or shift <= -2s { some(shift) } else { none }
+  claim changes_while_running(before, after, planned_wait).has(:slept(reported))
+    == (reported == asleep and asleep >= 2s)
+  claim changes_while_running(before, after, planned_wait).has(:clock_set(reported))
+    == (reported == shift and (shift >= 2s or shift <= -2s))
 }

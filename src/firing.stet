@@ -32,6 +32,7 @@ pub fn Firing.advance(edit self, now: Reading) {
     @elapsed == old @elapsed + max(now.uptime - (old @last_reading).uptime, 0s)
   }
 
+  claim if now.boot != (old @last_reading).boot { @elapsed >= old @elapsed + now.uptime }
   claim @elapsed >= old @elapsed
   claim @last_reading == now and @reminders == old @reminders
 
@@ -43,6 +44,9 @@ pub type WrongElapsed = not_rebooted | too_short(at_least: Duration)
 
 // After a reboot, takes the potter's word for how long ago the firing began.
 pub fn Firing.advance_by_hand(edit self, now: Reading, elapsed: Duration) {
+  claim fails == (now.boot == (old @last_reading).boot or elapsed < old @elapsed + now.uptime)
+  claim @elapsed == if fails { old @elapsed } else { elapsed }
+
   if now.boot == @last_reading.boot { fail WrongElapsed.not_rebooted }
   least = @elapsed + now.uptime
   if elapsed < least { fail WrongElapsed.too_short(least) }
