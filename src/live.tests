@@ -151,6 +151,17 @@ test "after a power cut, it counts from the clock as it was last set" {
   })
 }
 
+test "with no news, progress is saved every 30s" {
+  with_laptop((edit kernel) => {
+    (seconds, unsaved) = each((29, 29), (30, 0), (59, 29), (60, 0))
+    write_file("tiles.kiln", tiles.replace("4s", "4h"))
+    kiln = launch("start tiles.kiln")
+    kernel.run_for(seconds)
+    kiln.signal(:kill)
+    expect run_command("status").stdout.contains("It's been {unsaved}s since the last save.")
+  })
+}
+
 test "an interrupted command is run again only if it's essential" {
   with_laptop((edit kernel) => {
     for name in ["light", "off"] {

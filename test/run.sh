@@ -57,6 +57,33 @@ expect_exit 137
 expect_exit 0
 test "$(cat studio/log)" = "$(printf 'light\noff')"
 
+echo "If the schedule's folder has gone, the shut-off runs in the program's working folder."
+mkdir shed
+cat > shed/gone.kiln <<'END'
+step light at 0s
+  run mv ../shed ../barn
+  stale after 1m
+step off at 2s
+  run touch shut-off
+  essential
+END
+"$PROGRAM" start shed/gone.kiln > out 2>&1 & kiln=$!
+expect_exit 0
+test -d barn && test -e shut-off || exit 1
+
+echo "The shut-off still runs if the program's working folder has gone too."
+cat > barn/gone.kiln <<'END'
+step light at 0s
+  run rm -r ../barn
+  stale after 1m
+step off at 2s
+  run echo "The kiln is off"
+  essential
+END
+(cd barn && exec "$PROGRAM" start gone.kiln) > out 2>&1 & kiln=$!
+expect_exit 0
+test ! -e barn && grep -qx 'The kiln is off' out || exit 1
+
 echo "A frozen program says so, and catches up."
 cat > frozen.kiln <<'END'
 run touch $KILN_STEP
