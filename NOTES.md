@@ -33,6 +33,8 @@
 - A saved firing that can't be read is left alone until it's abandoned.
 - Waking is noticed within a second. A sleep or a clock change of under 2s isn't mentioned, nor is a
   freeze of under 10s.
+- If /proc/uptime can't be read, a firing doesn't begin or resume. One that's running goes on by
+  the kernel's own clock for the time since the boot.
 - Every reminder is printed as well as run, and rings a terminal's bell. An output that's stuck or
   closed delays no command.
 - Stopping a command sends SIGTERM to all that it started, and SIGKILL half a second later. What a

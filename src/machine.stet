@@ -14,31 +14,40 @@ pub const tick = 1s
 // /proc/uptime counts in steps of this size, so a shorter wait might see no time pass.
 const uptime_step = 10ms
 
+// A machine so slow that no two readings agree still has to give its reminders.
+const max_readings = 10
+
 pub data BadUptime {}
 
 pub type RealLaptop {
   state_folder: Path,
   boot: Text,
-  uptime: Uptime,        // The latest that was read.
-  since_boot: Duration,  // The kernel's own clock for the same thing, at that moment.
+  uptime: Uptime = 0s,  // The latest that was read.
+  // The uptime less the kernel's own clock for the same thing. That clock is read second, so a
+  // sleep between the two only makes this seem smaller, and the largest that's seen is the truest.
+  offset: Duration,
 }
 
 pub fn RealLaptop.open(state_folder: Path) -> RealLaptop {
   RealLaptop {
     state_folder,
     boot: io.read_text("/proc/sys/kernel/random/boot_id").trim(),
-    uptime: read_uptime(),
-    since_boot: read_since_boot(),
+    offset: max(read_uptime() - read_since_boot(), read_uptime() - read_since_boot()),
   }
 }
 
 pub RealLaptop is Laptop {
   // If the laptop fell asleep between the reads, the clocks would disagree as if one had been set.
-  // So it takes two readings, and a third if there's a gap between those.
+  // So a reading is only trusted if the next one follows it with no gap.
   fn read_clocks(edit self) -> Reading {
-    first = @read_once()
-    second = @read_once()
-    if second.uptime - first.uptime < 1s { first } else { @read_once() }
+    var reading = @read_once()
+    for _ in 1..max_readings {
+      next = @read_once()
+      if next.uptime - reading.uptime < 1s { break }
+      reading = next
+    }
+
+    reading
   }
 
   fn wait(edit self, limit: Duration, _has_commands: Bool) {
@@ -50,11 +59,11 @@ pub RealLaptop is Laptop {
 
 fn RealLaptop.read_once(edit self) -> Reading {
   // A read can fail, as when the system is out of files, and that mustn't stop a firing.
-  uptime = as_cleanup(read_uptime) catch _ { @uptime + (read_since_boot() - @since_boot) }
+  uptime = as_cleanup(read_uptime) catch _ { read_since_boot() + @offset }
 
   // That estimate may be a little ahead of the next real value, and no time may count twice.
   @uptime = max(uptime, @uptime)
-  @since_boot = read_since_boot()
+  @offset = max(@uptime - read_since_boot(), @offset)
   Reading { boot: @boot, wall: Clock.now(), uptime: @uptime, awake: Clock.monotonic_micros() * 1us }
 }
 
