@@ -36,8 +36,10 @@ pub fn passed(before: Reading, after: Reading) -> Duration {
   // Short of a reboot it's the uptime's count, whatever the other clocks say.
   claim if before.boot == after.boot { result == max(after.uptime - before.uptime, 0s) }
 
-  // After a reboot it's never less than the time since that boot.
+  // After a reboot it's never less than the time since that boot, or than the wall clock gained,
+  // and it's one of the two.
   claim if before.boot != after.boot { result >= after.uptime }
+  claim if before.boot != after.boot { result == max(after.wall - before.wall, after.uptime) }
 
   if before.boot == after.boot {
     max(after.uptime - before.uptime, 0s)  // An uptime that was estimated may be a little ahead.
@@ -62,6 +64,12 @@ pub fn changes_while_running(
 
 // Compares the last reading that one run saved with the first reading of the next run.
 pub fn changes_since_last_run(before: Reading, after: Reading) -> List<Change> {
+  // First it says how long the program was away, which is the time that the firing counts.
+  claim result.first()
+      is some(:not_running(away) | :rebooted(away) | :rebooted_with_wrong_clock(away))
+    and away == passed(before, after)
+  claim (result[0] is :not_running(_)) == (before.boot == after.boot)
+
   length = passed(before, after)
   if before.boot != after.boot {
     is_clock_behind = after.wall - before.wall < length
@@ -105,4 +113,51 @@ pub proof fn sleep_and_clock_change_are_told_apart(
     == (reported == asleep and asleep >= 2s)
   claim changes_while_running(before, after, planned_wait).has(:clock_set(reported))
     == (reported == shift and (shift >= 2s or shift <= -2s))
+}
+
+// The same goes for the time between two runs, short of a reboot. There a sleep is just part of the
+// time away.
+pub proof fn restart_and_clock_change_are_told_apart(
+  before: Reading,
+  after: Reading,
+  away: Duration,
+  shift: Duration,
+) {
+  require away >= 0s and after.boot == before.boot
+  require after.uptime.micros() == before.uptime.micros() + away.micros()
+  require after.wall.micros() == before.wall.micros() + away.micros() + shift.micros()
+
+  claim changes_since_last_run(before, after)
+    == if shift >= 2s or shift <= -2s {
+      [:not_running(away), :clock_set(shift)]
+    } else {
+      [:not_running(away)]
+    }
+}
+
+// `unseen` is the time from the last save to the new boot, including all the time that the laptop
+// was off. No uptime covers it.
+pub proof fn time_switched_off_counts(
+  before: Reading,
+  after: Reading,
+  unseen: Duration,
+  shift: Duration,
+) {
+  require unseen >= 0s and after.boot != before.boot
+  require after.wall.micros()
+    == before.wall.micros() + unseen.micros() + after.uptime.micros() + shift.micros()
+
+  // If the clock was left alone, all of the time is counted and reported.
+  claim if shift == 0s {
+    passed(before, after) == unseen + after.uptime
+      and changes_since_last_run(before, after) == [:rebooted(unseen + after.uptime)]
+  }
+
+  // If it was set, the count is out by no more than that.
+  claim (passed(before, after).micros() - unseen.micros() - after.uptime.micros()).abs()
+    <= shift.micros().abs()
+
+  // The clock is called wrong exactly when it went back so far that the uptime shows it.
+  claim changes_since_last_run(before, after).has(:rebooted_with_wrong_clock(after.uptime))
+    == (shift < -unseen)
 }

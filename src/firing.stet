@@ -14,10 +14,16 @@ pub type Firing {
   claim @elapsed >= 0s
   // No reminder is taken up before its time.
   claim every one in @reminders { one.state is :waiting or one.step.at <= @elapsed }
+  // Nothing else moves the firing's time.
+  claim every method except [advance, advance_by_hand] {
+    @elapsed == old @elapsed and @last_reading == old @last_reading
+  }
 
 pub Firing is Bytes { is_saved = true }
 
 pub fn Firing.begin(plan: Schedule, folder: Str, now: Reading) -> Firing {
+  claim result.elapsed == 0s and result.last_reading == now
+
   reminders = plan.steps.map(step => Reminder.new(step))
   Firing { title: plan.title, folder, reminders, elapsed: 0s, last_reading: now }
 }
@@ -30,6 +36,11 @@ pub fn Firing.advance(edit self, now: Reading) {
   // Short of a reboot, the wall clock has no say in how far the firing has got.
   claim if now.boot == (old @last_reading).boot {
     @elapsed == old @elapsed + max(now.uptime - (old @last_reading).uptime, 0s)
+  }
+
+  // After one, the time that the laptop was off counts too, as far as the wall clock shows it.
+  claim if now.boot != (old @last_reading).boot {
+    @elapsed == old @elapsed + max(now.wall - (old @last_reading).wall, now.uptime)
   }
 
   claim if now.boot != (old @last_reading).boot { @elapsed >= old @elapsed + now.uptime }
@@ -46,6 +57,10 @@ pub type WrongElapsed = not_rebooted | too_short(at_least: Duration)
 pub fn Firing.advance_by_hand(edit self, now: Reading, elapsed: Duration) {
   claim fails == (now.boot == (old @last_reading).boot or elapsed < old @elapsed + now.uptime)
   claim @elapsed == if fails { old @elapsed } else { elapsed }
+
+  // The reboot is then behind it, so the next `advance` doesn't count that time again.
+  claim @last_reading == if fails { old @last_reading } else { now }
+  claim @reminders == old @reminders
 
   if now.boot == @last_reading.boot { fail WrongElapsed.not_rebooted }
   least = @elapsed + now.uptime
