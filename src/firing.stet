@@ -1,7 +1,7 @@
 // A firing in progress. Nothing here reads a clock or runs a command.
 import bytes { Bytes }
 import ./clocks { Reading }
-import ./reminder { Reminder, still_matters }
+import ./reminder { Reminder, has_ended, still_matters }
 import ./schedule { Schedule }
 
 pub type Firing {
@@ -14,6 +14,18 @@ pub type Firing {
   claim @elapsed >= 0s
   // No reminder is taken up before its time.
   claim every one in @reminders { one.state is :waiting or one.step.at <= @elapsed }
+  // No step is added, dropped or changed, and a reminder that has ended stays as it is.
+  claim every method {
+    @reminders.size == (old @reminders).size and every index, was in old @reminders {
+      @reminders[index].step == was.step and if has_ended(was.state) { @reminders[index] == was }
+    }
+  }
+  // Only the end of its command settles an essential step.
+  claim every method except [command_ended] {
+    every index, one in @reminders {
+      if one.step.is_essential and has_ended(one.state) { (old @reminders).get(index) == one }
+    }
+  }
   // Nothing else moves the firing's time.
   claim every method except [advance, advance_by_hand] {
     @elapsed == old @elapsed and @last_reading == old @last_reading
@@ -23,6 +35,8 @@ pub Firing is Bytes { is_saved = true }
 
 pub fn Firing.begin(plan: Schedule, folder: Str, now: Reading) -> Firing {
   claim result.elapsed == 0s and result.last_reading == now
+  claim result.reminders.map(one => one.step) == plan.steps
+  claim every one in result.reminders { one.state is :waiting }
 
   reminders = plan.steps.map(step => Reminder.new(step))
   Firing { title: plan.title, folder, reminders, elapsed: 0s, last_reading: now }
@@ -102,6 +116,9 @@ pub fn Firing.judge(edit self, index: Int) -> Bool {
 }
 
 pub fn Firing.command_ended(edit self, index: Int, has_worked: Bool) {
+  claim (@reminders[index].state is :done) == has_worked
+  claim every other, one in @reminders { other == index or one == (old @reminders)[other] }
+
   @reminders[index].command_ended(has_worked, @elapsed)
 }
 
@@ -119,10 +136,39 @@ pub fn Firing.recover(edit self) -> List<Int> {
 
 // Returns the time until the next reminder or retry, which is `forever` if there are no more.
 pub fn Firing.until_next(self) -> Duration {
+  claim result >= 0s
+
+  // Waiting that long never passes the time of a reminder or a retry.
+  claim every one in @reminders {
+    if one.state is :waiting { result <= max(one.step.at - @elapsed, 0s) }
+  }
+
+  claim every one in @reminders {
+    if one.state is :retrying(at, _) { result <= max(at - @elapsed, 0s) }
+  }
+
+  // Nor is it too short, which would cut a command's time for nothing.
+  claim if @reminders.any(one => one.state is :waiting | :retrying(_, _)) {
+    any one in @reminders { one.is_due(@elapsed + result) }
+  } else {
+    result == forever
+  }
+
   next = @reminders.filter_map(one => one.due_at()).min() else return forever
   max(next - @elapsed, 0s)
 }
 
 pub fn Firing.has_failed_command(self) -> Bool { @reminders.any(one => one.state is :failed) }
 
-pub fn Firing.is_over(self) -> Bool { @reminders.all(one => one.is_settled()) }
+pub fn Firing.is_over(self) -> Bool {
+  claim result == every one in @reminders { has_ended(one.state) }
+
+  // It isn't over until the command of each essential step has worked or used up its attempts.
+  claim if result {
+    every one in @reminders {
+      if one.step.is_essential { one.state is :done | :failed }
+    }
+  }
+
+  @reminders.all(one => one.is_settled())
+}

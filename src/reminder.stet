@@ -25,6 +25,10 @@ pub type Reminder { pub readonly step: Step, pub readonly state: State = :waitin
   // No other step is tried again.
   claim if @state is :retrying(_, _) { @step.is_essential }
   claim every method { @step == old @step }
+  // Only the end of its command settles an essential step.
+  claim every method except [command_ended] {
+    if @step.is_essential and has_ended(@state) { @state == old @state }
+  }
   // Once an ordinary reminder has been taken up, it never waits for another turn.
   claim every method {
     if not @step.is_essential and old @state is not :waiting { @state is not :waiting }
@@ -33,6 +37,9 @@ pub type Reminder { pub readonly step: Step, pub readonly state: State = :waitin
 pub Reminder is Bytes
 
 pub fn Reminder.new(take step: Step) -> Reminder { Reminder { step } }
+
+// Nothing more will be done for a reminder in this state.
+pub spec fn has_ended(state: State) -> Bool { state is :done | :failed | :missed(_) | :interrupted }
 
 pub spec fn still_matters(step: Step, elapsed: Duration) -> Bool {
   is_stale = step.stale_after is some(limit) and elapsed >= step.at + limit
@@ -66,6 +73,12 @@ pub fn Reminder.is_settled(self) -> Bool { @due_at() is none and @state is not :
 
 // If the reminder is due, marks it as running.
 pub fn Reminder.take_up(edit self, elapsed: Duration) {
+  claim match old @state {
+    :waiting if @step.at <= elapsed => @state is :running(1)
+    :retrying(at, next) if at <= elapsed => @state == :running(next)
+    else => @state == old @state
+  }
+
   if not @is_due(elapsed) { return }
   @state = :running(if @state is :retrying(_, next) { next } else { 1 })
 }
@@ -78,6 +91,18 @@ pub fn Reminder.judge(edit self, elapsed: Duration) {
 }
 
 pub fn Reminder.command_ended(edit self, has_worked: Bool, elapsed: Duration) {
+  claim (@state is :done) == has_worked
+
+  // An essential command is only given up when its third attempt fails.
+  claim (@state is :failed)
+    == (not has_worked and (not @step.is_essential or old @state is :running(3)))
+  claim if not has_ended(@state) {
+    old @state is :running(attempt)
+      and @state is :retrying(at, next)
+      and at == elapsed + 10s
+      and next == attempt + 1
+  }
+
   :running(attempt) = @state else panic("only a running reminder has a command")
   @state = if has_worked {
     :done
