@@ -15,9 +15,10 @@ pub type Firing {
   // No reminder is taken up before its time.
   claim every one in @reminders { one.state is :waiting or one.step.at <= @elapsed }
   // No step is added, dropped or changed, and a reminder that has ended stays as it is.
+  claim every method { @has_steps_of(old self) }
   claim every method {
-    @reminders.size == (old @reminders).size and every index, was in old @reminders {
-      @reminders[index].step == was.step and if has_ended(was.state) { @reminders[index] == was }
+    every index, was in old @reminders {
+      if has_ended(was.state) { @reminders.get(index) == was }
     }
   }
   // Only the end of its command settles an essential step.
@@ -32,6 +33,11 @@ pub type Firing {
   }
 
 pub Firing is Bytes { is_saved = true }
+
+pub spec fn Firing.has_steps_of(self, other: Firing) -> Bool {
+  @reminders.size == other.reminders.size
+    and every index, one in @reminders { one.step == other.reminders[index].step }
+}
 
 pub fn Firing.begin(plan: Schedule, folder: Str, now: Reading) -> Firing {
   claim result.elapsed == 0s and result.last_reading == now

@@ -5,7 +5,10 @@ import ./clocks
 import ./commands { Commands }
 import ./firing { Firing }
 import ./laptop { Laptop }
+import ./machine { RealLaptop }
+import ./reminder { still_matters }
 import ./report { News }
+import ./schedule { Step }
 import ./screen
 
 // Even with no news, the clocks are saved this often, for a restart to count from.
@@ -46,7 +49,10 @@ pub fn run<L: Laptop>(
 }
 
 fn Runner.run(edit self) {
-  while not tasks.is_canceled() {
+  // Only a signal ends it while a reminder is left.
+  claim @firing.is_over() or is_signaled returned true
+
+  while not is_signaled() {
     // A signal mustn't come between saving a reminder as taken up and showing it.
     tasks.uncanceled(forever, () => {
       @give_reminders()
@@ -60,14 +66,63 @@ fn Runner.run(edit self) {
   tasks.uncanceled(forever, () => @finish())
 }
 
+// A claim can't name `tasks.is_canceled`, so it names this.
+fn is_signaled() -> Bool { tasks.is_canceled() }
+
 fn Runner.give_reminders(edit self) {
   claim before Commands.start(_, index, _, _, _, _) { Firing.judge(_, index) returned true }
+
+  // No command starts early, or for a reminder that's stale or replaced by then.
+  claim before Commands.start(_, index, step, _, elapsed, _) {
+    (old @firing).reminders.get(index)?.step == step
+      and step.at <= elapsed
+      and still_matters(step, elapsed)
+  }
+
+  // Every reminder that's due and still matters has its command started, as an essential one must.
+  claim every index, one in (old @firing).reminders {
+    if @options.runs_commands
+        and one.is_due((old @firing).elapsed)
+        and still_matters(one.step, @firing.elapsed) {
+      Commands.start(_, index) called
+    }
+  }
+
+  // Every reminder that's due goes to a bulletin, either to be done or as missed.
+  claim every index, one in (old @firing).reminders {
+    if one.is_due((old @firing).elapsed) {
+      any report.bulletin(_, news, _) returned _ {
+        news.has(verdict(index, one.step, @firing.elapsed))
+      }
+    }
+  }
 
   // Saving comes first, so that a restart knows which commands may have been started.
   taken = @firing.take_up_due()
   if not taken.is_empty() {
     @save()
     @save_soon()
+  }
+
+  wanted = @judge(taken)
+  @print_bulletin()
+  if not wanted.is_empty() { screen.ring_bell() }
+  @start_commands(wanted)
+}
+
+spec fn verdict(index: Int, step: Step, elapsed: Duration) -> News {
+  if still_matters(step, elapsed) { :due(index) } else { :missed(index) }
+}
+
+// Adds each reminder that was taken up to the news, and returns those that still matter.
+fn Runner.judge(edit self, taken: [Int]) -> List<Int> {
+  claim @options == old @options and @firing.elapsed == (old @firing).elapsed
+  claim @firing.has_steps_of(old @firing)
+  claim every index in result { taken.has(index) and Firing.judge(_, index) returned true }
+  claim every index in taken {
+    (old @firing).reminders.get(index) is some(one)
+      and result.has(index) == still_matters(one.step, @firing.elapsed)
+      and @news.has(verdict(index, one.step, @firing.elapsed))
   }
 
   var wanted = List<Int>()
@@ -80,8 +135,22 @@ fn Runner.give_reminders(edit self) {
     }
   }
 
-  @print_bulletin()
-  if not wanted.is_empty() { screen.ring_bell() }
+  wanted
+}
+
+fn Runner.start_commands(edit self, wanted: [Int]) {
+  claim @options == old @options and @firing.elapsed == (old @firing).elapsed
+  claim before Commands.start(_, index, step, _, elapsed, until_next) {
+    wanted.has(index)
+      and (old @firing).reminders.get(index)?.step == step
+      and elapsed == (old @firing).elapsed
+      and until_next == (old @firing).until_next()
+  }
+
+  claim if @options.runs_commands {
+    every index in wanted { Commands.start(_, index) called }
+  }
+
   until_next = @firing.until_next()
   for index in wanted {
     if @options.runs_commands {
@@ -95,6 +164,10 @@ fn Runner.give_reminders(edit self) {
 
 // Waits for the next reminder, the next tick or the end of a command.
 fn Runner.wait(edit self) {
+  claim before RealLaptop.wait(_, limit, _) {
+    limit <= (old @firing).until_next() and limit <= (old @options).tick
+  }
+
   limit = min(@firing.until_next(), @options.tick)
   has_commands = not @commands.is_empty()
   tasks.cancel_when_with(
@@ -126,6 +199,9 @@ fn Runner.save_soon(edit self) { @next_save = 0s }
 
 // The kiln is still burning if the disk is full, so a failure is reported and the firing goes on.
 fn Runner.save(edit self) {
+  claim @options == old @options and @firing.reminders == (old @firing).reminders
+  claim @firing.elapsed >= (old @firing).elapsed
+
   var failure: Text? = none
   tasks.limit_waits(save_limit, () => @laptop.save(@firing)) catch e { failure = e.unquoted() }
   match failure {
@@ -149,6 +225,10 @@ fn Runner.finish(edit self) {
 }
 
 fn Runner.print_bulletin(edit self) {
+  claim if not (old @news).is_empty() {
+    any report.bulletin(_, news, _) returned text { news == old @news and screen.show(text) called }
+  }
+
   if @news.is_empty() { return }
   screen.show(report.bulletin(@firing, @news, @options.zone))
   @news.clear()
