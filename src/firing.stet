@@ -100,6 +100,12 @@ pub fn Firing.take_up_due(edit self) -> List<Int> {
   }
 
   claim every one in @reminders { not one.is_due(@elapsed) }
+  claim every index in result { @reminders.get(index)?.state is some(:running(_)) }
+
+  // None is listed twice.
+  claim every later in 0..result.size {
+    every earlier in 0..later { result[earlier] < result[later] }
+  }
 
   var taken = List<Int>()
   for index, one in @reminders {
@@ -131,8 +137,23 @@ pub fn Firing.command_ended(edit self, index: Int, has_worked: Bool) {
 // Settles the reminders that an earlier run left running, and returns the positions of those that
 // won't be run again.
 pub fn Firing.recover(edit self) -> List<Int> {
+  claim every index, was in old @reminders {
+    if was.state is not :running(_) {
+      @reminders.get(index) == was and not result.has(index)
+    } else if was.step.is_essential {
+      @reminders.get(index)?.state == :waiting and not result.has(index)
+    } else {
+      @reminders.get(index)?.state == :interrupted and result.has(index)
+    }
+  }
+
   var interrupted = List<Int>()
   for index, one in @reminders {
+    invariant every at, other in @reminders {
+      interrupted.has(at)
+        == (at < index and other.state is :running(_) and not other.step.is_essential)
+    }
+
     if one.state is :running(_) and not one.step.is_essential { interrupted.push(index) }
   }
 
@@ -177,4 +198,22 @@ pub fn Firing.is_over(self) -> Bool {
   }
 
   @reminders.all(one => one.is_settled())
+}
+
+// Returns the reminders that a restart would take up, if it loaded `saved` and the clocks read
+// `now`. Nothing calls this. It's here for its claims, about the methods above in the order of a
+// restart.
+pub fn taken_up_on_restart(saved: Firing, now: Reading) -> List<Int> {
+  claim every index, one in saved.reminders {
+    if not one.step.is_essential and one.state is not :waiting { not result.has(index) }
+  }
+
+  claim every index, one in saved.reminders {
+    if one.step.is_essential and one.state is :running(_) { result.has(index) }
+  }
+
+  var firing = copy saved
+  firing.advance(now)
+  _ = firing.recover()
+  firing.take_up_due()
 }

@@ -84,6 +84,14 @@ fn state_folder(chosen: cli.File?) -> Path {
 }
 
 fn start(file: cli.File, state: Path) -> u8 {
+  // It never begins a firing over one that's under way, or that can't be read.
+  claim before Firing.begin(_, _, _) {
+    last progress.load(state) returned found
+      and (found is none or (found is some(saved) and saved.is_over()))
+  }
+
+  claim before progress.load(_) { progress.lock(state) returned _ }
+
   plan = read_schedule(file)
   _lock = progress.lock(state)
   var laptop = RealLaptop.open(state)
@@ -103,6 +111,9 @@ fn start(file: cli.File, state: Path) -> u8 {
 }
 
 fn resume(state: Path, true_elapsed: Duration?) -> u8 {
+  claim never uses Firing.begin
+  claim before progress.load(_) { progress.lock(state) returned _ }
+
   _lock = progress.lock(state)
   var firing = saved_firing(state)
   if firing.is_over() { return conclude(firing) }
@@ -132,6 +143,16 @@ fn continue_firing(take laptop: RealLaptop, take firing: Firing) -> u8 {
 
 // Runs a firing that an earlier run saved, and that has been brought up to the present.
 fn take_over(take laptop: RealLaptop, take firing: Firing, changes: [News]) -> u8 {
+  // What the earlier run left running is settled first, and each ordinary one of those is reported.
+  claim before see_through(_, continued, news) {
+    continued.has_steps_of(firing)
+      and continued.elapsed == firing.elapsed
+      and every one in continued.reminders { one.state is not :running(_) }
+      and every index, one in firing.reminders {
+        if one.state is :running(_) and not one.step.is_essential { news.has(:interrupted(index)) }
+      }
+  }
+
   var news: List<News> = [:continued]
   news.extend(changes)
   for index in firing.recover() { news.push(:interrupted(index)) }
@@ -151,6 +172,8 @@ fn conclude(firing: Firing) -> u8 {
 }
 
 fn status(state: Path) -> u8 {
+  claim never uses files except [files.read, progress.is_locked]
+
   var firing = saved_firing(state)
   if not firing.is_over() {
     var laptop = RealLaptop.open(state)

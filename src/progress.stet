@@ -30,7 +30,13 @@ pub fn load(folder: Path) -> Firing? {
 }
 
 // After a crash or a power cut, the file holds either this firing or the one that was saved before.
-pub fn save(folder: Path, firing: Firing) { io.save("{folder}/firing", bytes.encode(firing)) }
+pub fn save(folder: Path, firing: Firing) {
+  claim if succeeds {
+    any io.save(_, contents, durable) returned _ { contents == bytes.encode(firing) and durable }
+  }
+
+  io.save("{folder}/firing", bytes.encode(firing))
+}
 
 pub fn forget(folder: Path) { io.remove("{folder}/firing") }
 

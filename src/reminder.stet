@@ -116,6 +116,8 @@ pub fn Reminder.command_ended(edit self, has_worked: Bool, elapsed: Duration) {
 // Settles a reminder that an earlier run left running, since nobody knows how far its command got.
 pub fn Reminder.recover(edit self) {
   claim if @step.is_essential and old @state is :running(_) { @state is :waiting }
+  claim if not @step.is_essential and old @state is :running(_) { @state is :interrupted }
+  claim if old @state is not :running(_) { @state == old @state }
 
   if @state is :running(_) {
     @state = if @step.is_essential { :waiting } else { :interrupted }

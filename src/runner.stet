@@ -79,6 +79,12 @@ fn Runner.give_reminders(edit self) {
       and still_matters(step, elapsed)
   }
 
+  // No command starts until there has been an attempt to save its reminder as running, so that a
+  // restart knows which commands may have been started.
+  claim before Commands.start(_, index, _, _, _, _) {
+    any try_to_save(_, saved) returned _ { saved.reminders.get(index)?.state is some(:running(_)) }
+  }
+
   // Every reminder that's due and still matters has its command started, as an essential one must.
   claim every index, one in (old @firing).reminders {
     if @options.runs_commands
@@ -97,7 +103,6 @@ fn Runner.give_reminders(edit self) {
     }
   }
 
-  // Saving comes first, so that a restart knows which commands may have been started.
   taken = @firing.take_up_due()
   if not taken.is_empty() {
     @save()
@@ -202,8 +207,7 @@ fn Runner.save(edit self) {
   claim @options == old @options and @firing.reminders == (old @firing).reminders
   claim @firing.elapsed >= (old @firing).elapsed
 
-  var failure: Text? = none
-  tasks.limit_waits(save_limit, () => @laptop.save(@firing)) catch e { failure = e.unquoted() }
+  failure = try_to_save(@laptop, @firing)
   match failure {
     some(reason) => if not @is_save_failing { @news.push(:save_failed(reason)) }
     none => if @is_save_failing { @news.push(:saving_again) }
@@ -214,6 +218,12 @@ fn Runner.save(edit self) {
 
   // A save takes time, and the laptop may even have slept during it.
   @look_at_clocks(save_limit)
+}
+
+// Returns why the firing couldn't be saved, or none if it was.
+fn try_to_save<L: Laptop>(laptop: L, firing: Firing) -> Text? {
+  tasks.limit_waits(save_limit, () => laptop.save(firing)) catch e { return e.unquoted() }
+  none
 }
 
 fn Runner.finish(edit self) {
