@@ -1,11 +1,13 @@
 // Reads the text of a schedule. README.md describes the format.
 import time
-import ./schedule { Replacement, Schedule, Step }
+import ./schedule { Replacement, Schedule, Step, is_workable }
 
 const default_timeout = 30s
 
 // A reminder that's on time is still a few milliseconds late, and a command needs time to start.
 const shortest_limit = 1s
+
+type Limit = Duration where it >= shortest_limit
 
 pub data Mistake { line_number: Int, problem: Text }
 
@@ -17,8 +19,8 @@ data Details {
   title: Text? = none,
   message: Text? = none,
   command: Text? = none,
-  timeout: Duration? = none,
-  stale_after: Duration? = none,
+  timeout: Limit? = none,
+  stale_after: Limit? = none,
   replaced_by: List<Text> = [],
   is_essential: Bool = false,
 }
@@ -29,6 +31,8 @@ data Problem { text: Text }
 pub fn parse(source: Str) -> Schedule fails Mistake {
   var heading = Details {}, drafts = List<Draft>()
   for index, line in source.trim_prefix("\u{feff}").lines() {
+    invariant are_in_order(drafts)
+
     read_line(edit heading, edit drafts, index + 1, line.trim()) catch e {
       fail Mistake { line_number: index + 1, problem: e.text }
     }
@@ -38,18 +42,54 @@ pub fn parse(source: Str) -> Schedule fails Mistake {
     fail Mistake { line_number: 1, problem: "the schedule has no steps" }
   }
 
+  times = times_by_name(drafts)
+  var steps = List<Step>()
+  for index, draft in drafts {
+    invariant steps.size == index
+    invariant every at, step in steps { is_made_from(step, drafts[at], times) }
+
+    steps.push(draft.finish(heading, times))
+  }
+
+  Schedule.new(heading.title else "Firing", steps)
+}
+
+spec fn are_in_order(drafts: [Draft]) -> Bool {
+  every index in 1..drafts.size { drafts[index - 1].at <= drafts[index].at }
+}
+
+spec fn is_made_from(step: Step, draft: Draft, times: Map<Text, Duration>) -> Bool {
+  step.name == draft.name
+    and step.at == draft.at
+    and is_workable(step)
+    and every later in step.replaced_by { times.get(later.name) == later.at }
+}
+
+fn times_by_name(drafts: [Draft]) -> Map<Text, Duration> {
+  claim if succeeds {
+    every name, at in result {
+      any draft in drafts { draft.name == name and draft.at == at }
+    }
+  }
+
+  claim if succeeds {
+    every later in 0..drafts.size {
+      every earlier in 0..later { drafts[earlier].name != drafts[later].name }
+    }
+  }
+
   var times = Map<Text, Duration>()
   for draft in drafts {
     if times.has(draft.name) { fail draft.mistake("has the same name as an earlier step") }
     times[draft.name] = draft.at
   }
 
-  var steps = List<Step>()
-  for draft in drafts { steps.push(draft.finish(heading, times)) }
-  Schedule { title: heading.title else "Firing", steps }
+  times
 }
 
 fn read_line(edit heading: Details, edit drafts: List<Draft>, line_number: Int, line: Str) {
+  claim if are_in_order(old drafts) { are_in_order(drafts) }
+
   if line.is_empty() or line.starts_with("#") { return }
   for c in line.chars {
     if c != '\t' and c.is_unsafe_to_print() { fail Problem { text: "it has a control character" } }
@@ -68,6 +108,8 @@ fn read_line(edit heading: Details, edit drafts: List<Draft>, line_number: Int, 
 
 // Reads "NAME at TIME" or "NAME after HOLD".
 fn parse_step(text: Str, previous: Duration) -> (Text, Duration) {
+  claim if succeeds { result.1 >= previous }
+
   (name, timing) = first_word(text)
   if name.contains(",") { fail Problem { text: "a step's name can't have a comma" } }
   at = match first_word(timing) {
@@ -109,6 +151,8 @@ fn Details.read_step_line(edit self, keyword: Str, rest: Str) {
 }
 
 fn Draft.finish(self, heading: Details, times: Map<Text, Duration>) -> Step {
+  claim if succeeds { is_made_from(result, self, times) }
+
   if @details.stale_after is none and not @details.is_essential {
     fail @mistake("needs a `stale after` line, or to be `essential`")
   }
@@ -159,6 +203,8 @@ fn set_once<T>(edit slot: T?, take value: T, keyword: Str) {
 }
 
 fn parse_length(text: Str, least: Duration) -> Duration {
+  claim if succeeds { result >= least }
+
   length = time.parse_duration(text)
     else fail Problem { text: "expected a length of time, such as 45s, 20m or 1h30m" }
 

@@ -40,7 +40,7 @@ test "a step has its own lines, and the heading's command and timeout if it give
     is_essential: true,
   }
 
-  expect parse(source) == Schedule { title: "Test tiles", steps: [gas, off] }
+  expect parse(source) == Schedule.new("Test tiles", [gas, off])
 }
 
 test "a file from Windows, with tabs, is read the same" {

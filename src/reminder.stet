@@ -1,6 +1,6 @@
 // The life of one step's reminder. `elapsed` is always the time since the firing began.
 import bytes { Bytes }
-import ./schedule { Step }
+import ./schedule { Schedule, Step }
 
 // Just after a laptop wakes, its network or its sound may not be back yet. So the command of an
 // essential step gets more than one attempt.
@@ -45,6 +45,25 @@ pub spec fn still_matters(step: Step, elapsed: Duration) -> Bool {
   is_stale = step.stale_after is some(limit) and elapsed >= step.at + limit
   is_replaced = any later in step.replaced_by { elapsed >= later.at }
   step.is_essential or not (is_stale or is_replaced)
+}
+
+// `still_matters` reads the time that's copied into each replacement. This gives the same rule by
+// the times of the steps themselves.
+pub proof fn replaced_when_a_named_step_is_due(plan: Schedule, step: Step, elapsed: Duration) {
+  require plan.steps.has(step) and not step.is_essential
+  require step.stale_after is some(limit) and elapsed < step.at + limit
+
+  claim still_matters(step, elapsed) == every other in plan.steps {
+    if step.replaced_by.any(later => later.name == other.name) { elapsed < other.at }
+  }
+}
+
+// No schedule has a step that's missed even when it comes on time. The second condition only leaves
+// out the last second that a Duration can hold.
+pub proof fn on_time_is_never_missed(plan: Schedule, step: Step) {
+  require plan.steps.has(step) and step.at + 1s - 1s == step.at
+
+  claim still_matters(step, step.at)
 }
 
 fn reason_to_skip(step: Step, elapsed: Duration) -> Reason? {

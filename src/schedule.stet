@@ -14,5 +14,40 @@ pub data Step {
   is_essential: Bool = false,
 }
 
-// The steps are in order of time.
-pub data Schedule { title: Text, steps: List<Step> }
+// A firing copies these steps and never changes them, so what's claimed here holds of it too.
+pub type Schedule { pub readonly title: Text, pub readonly steps: List<Step> }
+  claim fit_together(@steps)
+
+pub fn Schedule.new(take title: Text, take steps: List<Step>) -> Schedule {
+  proved require fit_together(steps)
+
+  Schedule { title, steps }
+}
+
+pub spec fn fit_together(steps: [Step]) -> Bool {
+  is_in_order = every index in 1..steps.size { steps[index - 1].at <= steps[index].at }
+  has_no_name_twice = every later in 0..steps.size {
+    every earlier in 0..later { steps[earlier].name != steps[later].name }
+  }
+
+  has_true_replacements = every step in steps {
+    every copied in step.replaced_by {
+      any named in steps { named.name == copied.name and named.at == copied.at }
+    }
+  }
+
+  is_in_order
+    and has_no_name_twice
+    and has_true_replacements
+    and every step in steps { is_workable(step) }
+}
+
+// The step has time to be given before it's stale or replaced, and its command has time to start.
+pub spec fn is_workable(step: Step) -> Bool {
+  has_time = match step.stale_after {
+    some(limit) => limit >= 1s
+    none => step.is_essential
+  }
+
+  has_time and step.timeout >= 1s and every later in step.replaced_by { later.at > step.at }
+}
