@@ -46,6 +46,11 @@ pub fn Commands.start(
   elapsed: Duration,
   until_next: Duration,
 ) {
+  // No command is left to run without its time limit.
+  claim before Children<Int>.add(_, key, _, limit, stop) {
+    key == index and limit == time_allowed(step, until_next) and stop.grace == grace
+  }
+
   options = exec.Start {
     output: :inherit,
     error: :inherit,

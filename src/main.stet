@@ -8,6 +8,7 @@ import sockets
 import system
 import zone { Zone }
 import ./clocks { Reading }
+import ./commands
 import ./firing { Firing, WrongElapsed }
 import ./machine { RealLaptop }
 import ./parser
@@ -17,6 +18,9 @@ import ./report { News }
 import ./runner
 import ./schedule { Schedule }
 import ./spans
+
+// There's one way to start a command, so the claims on `give_reminders` cover them all.
+claim never uses commands.Commands.start except [runner.Runner.give_reminders]
 
 // Runs a potter's reminders through a long firing.
 data Kiln {

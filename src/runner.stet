@@ -79,6 +79,10 @@ fn Runner.give_reminders(edit self) {
       and still_matters(step, elapsed)
   }
 
+  // It never waits for a command, so one that hangs can't hold it up.
+  claim never uses Commands.wait
+  claim never uses Commands.stop_all
+
   // No command starts until there has been an attempt to save its reminder as running, so that a
   // restart knows which commands may have been started.
   claim before Commands.start(_, index, _, _, _, _) {
