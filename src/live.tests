@@ -26,11 +26,11 @@ const tiles = """
 const saved_file = "/home/ann/.local/state/kiln/firing"
 
 // Plays the part of the kernel, by keeping /proc up to date.
-type Kernel { uptime: Int = 5000 }
+type Kernel { uptime: Int }
 
-fn Kernel.boot(name: Str) -> Kernel {
+fn Kernel.boot(name: Str, uptime: Int = 5000) -> Kernel {
   write_file("/proc/sys/kernel/random/boot_id", "{name}\n")
-  kernel = Kernel {}
+  kernel = Kernel { uptime }
   kernel.publish()
   kernel
 }
@@ -373,5 +373,116 @@ test "commands that hang don't delay others that are due with them" {
     kernel.sleep_for(10m)
     wait(1s)
     expect commands_run() == "light gas off"
+  })
+}
+
+type Minutes = Int where 1 <= it <= 8
+type Hold = Int where 0 <= it <= 4
+type Distance = Int where 1 <= it <= 3
+
+// `replaced_by` says how far down the schedule the replacement is.
+data DrawnStep { hold: Hold, stale_after: Minutes, replaced_by: Distance?, is_essential: Bool }
+type DrawnSteps = List<DrawnStep> where it.size <= 6
+
+type Event = sleep(Minutes) | set_clock(hours: i8) | kill(Minutes) | power_cut(Minutes)
+type Events = List<Event> where it.size <= 6
+
+// Its times are in minutes from the start.
+data ModelStep { name: Text, at: Int, too_late_at: Int? }
+
+// Writes the schedule, which ends with a step that keeps the program running.
+fn write_schedule(drawn: [DrawnStep]) -> List<ModelStep> {
+  times = List.filled_by(drawn.size, index => drawn[..=index].sum(step => step.hold))
+  var source = "", steps = List<ModelStep>()
+  for index, step in drawn {
+    source.add("step s{index} after {step.hold}m\nrun s{index}\nstale after {step.stale_after}m\n")
+    var too_late_at: Int? = times[index] + step.stale_after
+    later = min(index + (step.replaced_by else 0), drawn.size - 1)
+    if times[later] > times[index] {
+      source.add("replaced by s{later}\n")
+      too_late_at = min(times[index] + step.stale_after, times[later])
+    }
+
+    if step.is_essential {
+      source.add("essential\n")
+      too_late_at = none
+    }
+
+    steps.push(ModelStep { name: "s{index}", at: times[index], too_late_at })
+  }
+
+  write_file("drawn.kiln", "{source}step end after 1d\nrun end\nessential")
+  steps
+}
+
+// What the potter should have been given and told so far.
+data Model {
+  to_come: List<ModelStep>,
+  now: Int = 0,
+  given: List<Text> = [],
+  missed: List<Text> = [],
+}
+
+// The program next looks at the clocks after this long.
+fn Model.look_after(edit self, minutes: Int) {
+  @now += minutes
+  while @to_come.size > 0 and @to_come[0].at <= @now {
+    step = @to_come.remove(0)
+    if step.too_late_at is some(at) and @now >= at {
+      @missed.push(step.name)
+    } else {
+      @given.push(step.name)
+    }
+  }
+}
+
+// Returns the word after `label` in each line of the output that begins with it.
+fn words_after(label: Str, output: Str) -> List<Text> {
+  output.lines().filter_map(line => Text(try line.trim().strip_prefix(label)?.words().first()))
+}
+
+// Each event comes half a minute from any step, since this kernel's uptime is only in whole
+// seconds.
+test "any schedule gives what a model says, through sleeps, clock changes and restarts" (
+  drawn: DrawnSteps,
+  events: Events,
+) {
+  set_time_limit(120s)
+  with_laptop((edit kernel) => {
+    var model = Model { to_come: write_schedule(drawn) }, earlier_output = ""
+    var kiln = launch("start drawn.kiln")
+    model.look_after(0)
+    kernel.run_for(30)
+
+    for index, event in events {
+      match event {
+        :set_clock(hours) => move_clock(hours * 1h)
+        :sleep(minutes) | :kill(minutes) | :power_cut(minutes) => {
+          if event is :kill(_) { kiln.signal(:kill) }
+          if event is :power_cut(_) { power_loss() }
+          kernel.sleep_for(minutes * 1m)
+          model.look_after(minutes)
+        }
+      }
+
+      if event is :power_cut(_) { kernel = Kernel.boot("boot {index}", uptime: 20) }
+      if event is :kill(_) | :power_cut(_) {
+        earlier_output += kiln.stdout()
+        kiln = launch("resume")
+      }
+
+      kernel.run_for(60)
+      model.look_after(1)
+
+      output = earlier_output + kiln.stdout()
+      expect commands_run() == model.given.join(" ")
+      expect words_after("DO NOW", output) == model.given
+      expect words_after("Missed", output) == model.missed
+
+      so_far = events[..=index]
+      expect output.count("The laptop slept") == so_far.count(past => past is :sleep(_))
+      expect output.count("The clock was set")
+        == so_far.count(past => past is :set_clock(hours) and hours != 0)
+    }
   })
 }
