@@ -29,7 +29,8 @@
 - Only one copy of the program can run a firing, and `abandon` is refused while one does.
 - A firing doesn't begin if it can't be saved. If saving fails later, the reminders go on with a
   warning, and a restart may then repeat those that weren't saved.
-- A save that stalls is given up after 5s. Progress is saved at each change, and every 30s.
+- A save that stalls is given up after 5s, unless the disk hangs in the very rename that ends it.
+  Progress is saved at each change, and every 30s.
 - A saved firing that can't be read is left alone until it's abandoned.
 - Waking is noticed within a second. A sleep or a clock change of under 2s isn't mentioned, nor is a
   freeze of under 10s.

@@ -23,6 +23,7 @@ const tiles = """
     essential
   """
 
+const state_folder = "/home/ann/.local/state/kiln"
 const saved_file = "/home/ann/.local/state/kiln/firing"
 
 // Plays the part of the kernel, by keeping /proc up to date.
@@ -362,6 +363,34 @@ test "a disk that has stalled doesn't keep an essential step back" {
     kernel.run_for(6)
     expect commands_run() == "light off"
     set_disk_fault(:ok)
+  })
+}
+
+test "nor does a state folder whose mount has hung, and saving goes on when it's back" {
+  with_laptop((edit kernel) => {
+    write_file("tiles.kiln", "{tiles}\nstep unload after 1d\nrun unload\nessential")
+    kiln = launch("start tiles.kiln")
+    set_disk_fault(:stalled(state_folder))
+    kernel.sleep_for(3h)
+    kernel.run_for(6)
+    expect commands_run() == "light off" and kiln.stdout().contains("progress can't be saved")
+
+    set_disk_fault(:ok)
+    kernel.run_for(36)
+    expect kiln.stdout().contains("being saved again")
+    expect run_command("status").stdout.contains("off     given")
+  })
+}
+
+test "a save that takes 4s isn't given up, and the command waits for it" {
+  with_laptop((edit kernel) => {
+    kiln = launch("start tiles.kiln")
+    set_disk_fault(:slow(2s))  // A save has two syncs.
+    kernel.run_for(7)
+    expect commands_run() == "light"
+    set_disk_fault(:ok)
+    kernel.run_for(1)
+    expect kiln.wait_for_exit(1s) == 0 and not kiln.stdout().contains("Trouble")
   })
 }
 

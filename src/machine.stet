@@ -1,4 +1,5 @@
 // The real laptop.
+import cores
 import io
 import tasks
 import time
@@ -54,7 +55,12 @@ pub RealLaptop is Laptop {
     _ = tasks.sleep(max(limit, uptime_step))
   }
 
-  fn save(self, firing: Firing) { progress.save(@state_folder, firing) }
+  // A call on a disk that has hung would block the whole program, whatever its time limit.
+  fn save(self, firing: Firing) {
+    cores.without_blocking(() => progress.save(@state_folder, firing)) catch cores.Interrupted(_) {
+      fail io.error(@state_folder, :busy)
+    }
+  }
 }
 
 fn RealLaptop.read_once(edit self) -> Reading {
