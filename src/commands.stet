@@ -33,6 +33,7 @@ pub fn time_allowed(step: Step, until_next: Duration) -> Duration {
   claim result >= min(step.timeout, 2s)
   claim if step.is_essential { result == step.timeout }
   claim if not step.is_essential and until_next >= 3s { result + grace < until_next }
+  claim if not step.is_essential { result == min(step.timeout, max(until_next - 1s, 2s)) }
 
   if step.is_essential { return step.timeout }
   min(step.timeout, max(until_next - clearance, shortest_turn))
@@ -97,6 +98,9 @@ pub fn Commands.next_ended(edit self) -> Ended? {
 pub fn Commands.stop_all(edit self) { @running.stop_all() }
 
 fn trouble(status: exec.ExitStatus) -> Text? {
+  // Anything else has to count as a failure, or an essential command wouldn't be tried again.
+  claim (result is none) == (status is :exited(0))
+
   match status {
     :exited(0) => none
     :exited(code) => "exited with code {code}"

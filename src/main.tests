@@ -226,6 +226,50 @@ test "a command that was running when the laptop slept is stopped on waking" {
   })
 }
 
+test "a short sleep takes only its own length from a command's time" {
+  with_kiln(() => {
+    Exec.register("/bin/sh", Script { steps: [:sleep(24h)] }, ["gas"])
+    expect run_command("rehearse tiles.kiln --run --sleep 11s:3s").stdout.contains("""
+       19s into the firing
+        Trouble The command for gas ran out of time, and was stopped.
+      """)
+  })
+}
+
+test "an essential command that hangs gets its whole timeout three times, and delays nothing" {
+  with_kiln(() => {
+    write_file("tiles.kiln", "{tiles}\nstep damper after 5s\nrun damper\nstale after 1s")
+    Exec.register("/bin/sh", Script { steps: [:sleep(24h)] }, ["off"])
+    result = run_command("rehearse tiles.kiln --run")
+    expect result.exit_code == 3 and commands_run() == "light gas off damper off off"
+    expect result.stdout.contains(" 25s into the firing\n  DO NOW  damper")
+    for time in ["50s", "1m30s", "2m10s"] {
+      expect result.stdout.contains(
+        " {time} into the firing\n  Trouble The command for off ran out"
+      )
+    }
+  })
+}
+
+test "an essential step is shown and tried three times even if no shell can be started" {
+  with_kiln(() => {
+    Exec.register("/bin/sh", Script { runnable: false }, ["off"])
+    result = run_command("rehearse tiles.kiln --run")
+    expect result.exit_code == 3 and result.stdout.count("DO NOW  Shut off the kiln") == 3
+    expect result.stdout.count("The command for off couldn't be started") == 3
+  })
+}
+
+test "an essential step that's waiting to be tried again is shown on waking" {
+  with_kiln(() => {
+    Exec.register_once("/bin/sh", Script { code: 7 }, ["off"])
+    expect run_command("rehearse tiles.kiln --run --sleep 22s:5s").stdout.contains("""
+        Away    The laptop slept for 5s.
+        DO NOW  Shut off the kiln (off, essential, 7s late)
+      """)
+  })
+}
+
 test "a rehearsal reaches a step that's further off than `forever`" {
   with_kiln(() => {
     write_file("slow.kiln", "step off at 100y\nrun off\nessential")

@@ -43,6 +43,23 @@ test "a step has its own lines, and the heading's command and timeout if it give
   expect parse(source) == Schedule.new("Test tiles", [gas, off])
 }
 
+test "a command gets 30s unless the schedule says otherwise" {
+  expect parse("step a at 1m\nrun x\nessential").steps[0].timeout == 30s
+}
+
+test "a step keeps every replacement that it names, on any number of lines" {
+  source = """
+    run x
+    step a at 1m
+      stale after 1h
+      replaced by c, b
+      replaced by d
+    """
+  later_steps = ["b", "c", "d"].map(name => "\nstep {name} after 1m\nessential").join("")
+  expect parse(source + later_steps).steps[0].replaced_by.map(later => "{later.name} {later.at}")
+    == ["c 180s", "b 120s", "d 240s"]
+}
+
 test "a file from Windows, with tabs, is read the same" {
   expect parse("\u{feff}step\ta  at\t1m\r\n\trun x\r\n\tessential\r\n")
     == parse("step a at 1m\nrun x\nessential")

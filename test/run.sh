@@ -40,6 +40,17 @@ expect_exit 3
 grep -q 'stuck ran out of time' out
 grep -q '^[01] Shut off; it.s "$(done)"$' given
 
+echo "What a command leaves in the background keeps running, and its errors are shown."
+cat > chime.kiln <<'END'
+step off at 0s
+  run echo 'No sound card' >&2; (sleep 1; touch chimed) &
+  essential
+END
+"$PROGRAM" start chime.kiln > out 2> errors & kiln=$!
+expect_exit 0
+grep -qx 'No sound card' errors
+wait_for test -e chimed
+
 echo "After a kill, the firing continues from any folder, and repeats no ordinary reminder."
 mkdir studio
 cat > studio/restart.kiln <<'END'
@@ -119,11 +130,16 @@ END
 "$PROGRAM" start flood.kiln | { wait_for test -e last; cat > /dev/null; }
 
 echo "SIGTERM stops the command that's running, and leaves the firing to be resumed."
-printf 'step off at 0s\n run echo $$ > command; exec sleep 60\n essential\n' > term.kiln
+cat > term.kiln <<'END'
+step off at 0s
+  run trap ': > tidied' TERM; echo $$ > command; while :; do sleep 1 & wait; done
+  essential
+END
 "$PROGRAM" start term.kiln > out & kiln=$!
 wait_for test -s command
 kill -TERM $kiln
 expect_exit 143
 grep -q Stopped out
+test -e tidied
 if kill -0 "$(cat command)" 2> /dev/null; then echo "the command is still running"; exit 1; fi
 "$PROGRAM" abandon | grep -q 'Left    off'
