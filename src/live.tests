@@ -163,6 +163,41 @@ test "with no news, progress is saved every 30s" {
   })
 }
 
+test "a missed reminder is saved as missed at once" {
+  with_laptop((edit kernel) => {
+    write_file("tiles.kiln", tiles.replace("after 4s", "after 4h"))
+    kiln = launch("start tiles.kiln")
+    kernel.sleep_for(3h)
+    kernel.run_for(1)
+    kiln.signal(:kill)
+    expect run_command("status").stdout.contains("gas    missed: stale")
+  })
+}
+
+test "a signal saves the firing before it ends the program" {
+  with_laptop((edit kernel) => {
+    kiln = launch("start tiles.kiln")
+    kernel.run_for(3)
+    kiln.signal(:term)
+    expect kiln.wait_for_exit(1s) is not none
+    expect run_command("status").stdout.contains("It's been 0s since the last save.")
+  })
+}
+
+test "a signal that comes during a save doesn't lose the reminder that's being saved" {
+  with_laptop((edit kernel) => {
+    kiln = launch("start tiles.kiln")
+    kernel.run_for(3)
+    set_disk_fault(:slow(1s))
+    kernel.run_for(1)
+    expect commands_run() == "light"
+    kiln.signal(:term)
+    set_disk_fault(:ok)
+    expect kiln.wait_for_exit(5s) is not none and commands_run() == "light gas"
+    expect kiln.stdout().contains("DO NOW  gas") and not kiln.stdout().contains("Trouble")
+  })
+}
+
 test "an interrupted command is run again only if it's essential" {
   with_laptop((edit kernel) => {
     for name in ["light", "off"] {
@@ -198,7 +233,8 @@ test "resume never begins a firing, and start begins another once the last is ov
 test "a firing that's under way isn't replaced by another schedule" {
   with_laptop((edit _kernel) => {
     launch("start tiles.kiln").signal(:kill)
-    write_file("tiles.kiln", tiles.replace("after 4s", "after 5s"))
+    (was, now) = each(("after 4s", "after 5s"), ("run gas", "run air"), ("Test tiles", "Mugs"))
+    write_file("tiles.kiln", tiles.replace(was, now))
     expect launch("start tiles.kiln").stderr().contains("under way, on a different schedule")
     expect launch("--state other start tiles.kiln").stdout().contains("Begun")
   })
@@ -210,6 +246,29 @@ test "of several copies that start at once, only one gives the reminders" {
     kernel.run_for(8)
     expect copies.filter_map(process => process.exit_code()).sorted() == [0, 1, 1]
     expect commands_run() == "light gas off"
+  })
+}
+
+test "of several copies that resume at once, only one does, and the firing can't be abandoned" {
+  with_laptop((edit kernel) => {
+    launch("start tiles.kiln").signal(:kill)
+    copies = ["resume", "resume", "start tiles.kiln"].map(arguments => start_command(arguments))
+    kernel.run_for(2)
+    expect run_command("abandon").exit_code == 1
+    kernel.run_for(6)
+    expect copies.filter_map(process => process.exit_code()).sorted() == [0, 1, 1]
+    expect commands_run() == "light gas off"
+  })
+}
+
+test "a status that's under way doesn't keep a firing from resuming" {
+  with_laptop((edit kernel) => {
+    launch("start tiles.kiln").signal(:kill)
+    _ = start_command("status")
+    wait(each(0..30) * 1ms)
+    kiln = launch("resume")
+    kernel.run_for(1)
+    expect kiln.stdout().contains("Resumed")
   })
 }
 

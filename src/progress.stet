@@ -25,6 +25,9 @@ pub fn is_locked(folder: Path) -> Bool {
 }
 
 pub fn load(folder: Path) -> Firing? {
+  // Only a missing file counts as no firing, so `start` never replaces one that it couldn't read.
+  claim if succeeds and result is none { io.read failed io.Error { reason: :missing, .. } }
+
   saved = io.read("{folder}/firing") catch io.Error { reason: :missing, .. } { return none }
   some(bytes.try_decode<Firing>(saved) else fail Damaged {})
 }

@@ -64,6 +64,8 @@ END
 wait_for test -s studio/log
 kill -KILL $kiln
 expect_exit 137
+# The saved firing holds commands that will be run, so nobody else may write it.
+test "$(stat -c %a state/kiln)" = 700
 (cd / && exec "$PROGRAM" resume) > out & kiln=$!
 expect_exit 0
 test "$(cat studio/log)" = "$(printf 'light\noff')"
