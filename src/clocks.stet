@@ -113,6 +113,8 @@ pub proof fn sleep_and_clock_change_are_told_apart(
     == (reported == asleep and asleep >= 2s)
   claim changes_while_running(before, after, planned_wait).has(:clock_set(reported))
     == (reported == shift and (shift >= 2s or shift <= -2s))
+  claim changes_while_running(before, after, planned_wait).has(:held_up(reported))
+    == (reported == running and running - planned_wait >= 10s)
 }
 
 // The same goes for the time between two runs, short of a reboot. There a sleep is just part of the

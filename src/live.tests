@@ -320,6 +320,21 @@ test "abandon forgets a firing that nothing is running, and names its essential 
   })
 }
 
+test "status and abandon never count an essential step as given before its command has worked" {
+  with_laptop((edit _kernel) => {
+    (script, outcome) = each(
+      (Script { steps: [:sleep(1h)] }, "its command was started"),
+      (Script { code: 7 }, "its command failed, and will be tried again"),
+      (Script {}, "given"),
+    )
+    Exec.register("/bin/sh", script, ["off"])
+    write_file("off.kiln", "run off\nstep off at 0s\nessential\nstep look at 1h\nstale after 1h")
+    launch("start off.kiln").signal(:kill)
+    expect run_command("status").stdout.contains("off   {outcome}\n")
+    expect run_command("abandon").stdout.contains("Left    off") == (outcome != "given")
+  })
+}
+
 test "a damaged firing is kept until it's abandoned" {
   with_laptop((edit _kernel) => {
     launch("start tiles.kiln").signal(:kill)
@@ -379,9 +394,11 @@ test "the reminders go on when nothing reads the output" {
 
 test "a terminal's bell rings when there's something to do" {
   with_laptop((edit kernel) => {
+    logged = start_command("--state other start tiles.kiln")
     kiln = start_command("start tiles.kiln", has_terminal: true)
     kernel.run_for(8)
     expect kiln.terminal_output().count("\u{7}") == 3
+    expect logged.exit_code() == 0 and not logged.stdout().contains("\u{7}")
   })
 }
 
@@ -395,8 +412,26 @@ test "after a reboot with a wrong clock, the potter can say how far the firing h
     kernel = Kernel.boot("second")
     expect run_command("resume --elapsed 1h").stderr
       == "kiln: the firing began at least 1h23m20s ago\n"
-    expect launch("resume --elapsed 4h30m").stdout().contains("DO NOW  gas (gas, 30m late)")
+    expect launch("resume --elapsed 4h30m").stdout().contains("""
+        Away    It's been 4h30m since the last save.
+        DO NOW  gas (gas, 30m late)
+      """)
     expect commands_run() == "light gas"
+  })
+}
+
+test "after a reboot with a clock that went back, it says so and counts the new uptime" {
+  with_laptop((edit kernel) => {
+    write_file("tiles.kiln", tiles.replace("4s", "4h"))
+    launch("start tiles.kiln").signal(:kill)
+    move_clock(-1000h)
+    kernel = Kernel.boot("second", uptime: 600)
+    expect launch("resume").stdout().contains("""
+       10m into the firing
+        Resumed Test tiles.
+        Away    The laptop restarted, and its clock went back. At least 10m has passed.
+        Now     Nothing needs doing.
+      """)
   })
 }
 

@@ -24,15 +24,14 @@ pub type RealLaptop {
   state_folder: Path,
   boot: Text,
   uptime: Uptime = 0s,  // The latest that was read.
-  // The uptime less the kernel's own clock for the same thing. That clock is read second, so a
-  // sleep between the two only makes this seem smaller, and the largest that's seen is the truest.
-  offset: Duration,
+  offset: Duration,     // The uptime less the kernel's own clock for the same thing.
 }
 
 pub fn RealLaptop.open(state_folder: Path) -> RealLaptop {
   RealLaptop {
     state_folder,
     boot: io.read_text("/proc/sys/kernel/random/boot_id").trim(),
+    // A sleep between the two reads only makes this seem smaller, so the larger of two is true.
     offset: max(read_uptime() - read_since_boot(), read_uptime() - read_since_boot()),
   }
 }
@@ -41,6 +40,9 @@ pub RealLaptop is Laptop {
   // If the laptop fell asleep between the reads, the clocks would disagree as if one had been set.
   // So a reading is only trusted if the next one follows it with no gap.
   fn read_clocks(edit self) -> Reading {
+    // The uptime never goes back from one reading to the next, so no time counts twice.
+    claim old @uptime <= result.uptime <= @uptime
+
     var reading = @read_once()
     for _ in 1..max_readings {
       next = @read_once()
@@ -69,7 +71,6 @@ fn RealLaptop.read_once(edit self) -> Reading {
 
   // That estimate may be a little ahead of the next real value, and no time may count twice.
   @uptime = max(uptime, @uptime)
-  @offset = max(@uptime - read_since_boot(), @offset)
   Reading { boot: @boot, wall: Clock.now(), uptime: @uptime, awake: Clock.monotonic_micros() * 1us }
 }
 

@@ -2,8 +2,6 @@
 import system { At }
 import unix { SystemClock }
 
-const nap = 3h
-
 data Truth { awake: Duration = 5h, asleep: Duration = 0s, is_proc_broken: Bool = false }
 
 fn Truth.uptime(self) -> Duration { @awake + @asleep }
@@ -14,6 +12,7 @@ port Hardware {
 
 // Each look at a clock or at /proc takes a millisecond.
 shared type FakeHardware {
+  nap: Duration = 3h,
   truth: Truth = Truth {},
   looks: Int = 0,
   lid_closes: List<Int> = [],  // The laptop takes a nap just before each of these looks.
@@ -24,7 +23,7 @@ FakeHardware is Hardware {
   fn look(edit self) -> Truth {
     @looks += 1
     @truth.awake += 1ms
-    if @lid_closes.has(@looks) { @truth.asleep += nap }
+    if @lid_closes.has(@looks) { @truth.asleep += @nap }
     if @proc_breaks == @looks { @truth.is_proc_broken = true }
     @truth
   }
@@ -122,6 +121,7 @@ fn expect_only_sleep(lid_closes: [Int], proc_breaks: Int? = none) {
 with Hardware = FakeHardware {}
 
 test "a lid that closes in the middle of a reading is only a sleep" {
+  Hardware.nap = each(2100ms, 3h)
   expect_only_sleep([each(1..=12)])
 }
 
@@ -138,7 +138,7 @@ test "a lid that closes as the program starts doesn't spoil a later estimate of 
     Hardware.plan([each(1..=5)])
     var laptop = RealLaptop.open("state")
     Hardware.plan(proc_breaks: 1)
-    expect (laptop.read_clocks().uptime - (5h + nap)).abs() < 50ms
+    expect (laptop.read_clocks().uptime - (5h + Hardware.nap)).abs() < 50ms
   }
 }
 
