@@ -108,6 +108,7 @@ step off at 8s
   essential
 END
 "$PROGRAM" start frozen.kiln > out & kiln=$!
+wait_for test -e light  # Until then, status may still show the last firing.
 wait_for sh -c '"$PROGRAM" status | grep -q "light  given"'
 kill -STOP $kiln
 sleep 16
