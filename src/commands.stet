@@ -52,6 +52,11 @@ pub fn Commands.start(
     key == index and limit == time_allowed(step, until_next) and stop.grace == grace
   }
 
+  // No command shares a stream with this program, where it could be blocked or killed.
+  claim before exec.start(_, given) {
+    given.input is not :inherit and given.output is not :inherit and given.error is not :inherit
+  }
+
   options = exec.Start {
     output: :inherit,
     error: :inherit,
