@@ -36,10 +36,13 @@
   freeze of under 10s.
 - If /proc/uptime can't be read, a firing doesn't begin or resume. One that's running goes on by
   the kernel's own clock for the time since the boot.
-- Every reminder is printed as well as run, and rings a terminal's bell. An output that's stuck or
-  closed delays no command.
+- Every reminder is printed as well as run, and rings a terminal's bell. An output that's stuck,
+  closed or full neither delays a command nor makes it fail.
+- Commands print to pipes, which the program passes on. An output that falls far behind (4 MB, or
+  1,024 short writes) loses what they print next, but never one of the program's own messages.
 - Stopping a command sends SIGTERM to all that it started, and SIGKILL half a second later. What a
-  command leaves in the background when it exits by itself keeps running.
+  command leaves in the background when it exits by itself keeps running, and can still print
+  after the program has ended, unless the program was killed outright.
 - Time asleep counts against an ordinary command's time limit, and not against an essential one's.
 - If the schedule's folder has gone, commands run in the program's working folder.
 - `stale after` and `timeout` are at least 1s, and a step can only be replaced by one that's later.

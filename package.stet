@@ -5,4 +5,4 @@ limits src/main.stet
   may read args, /etc/localtime, /usr/share/zoneinfo, /proc/sys/kernel/random/boot_id, /proc/uptime
   may run /bin/sh -c *
   may edit $--state, $XDG_STATE_HOME/kiln, $HOME/.local/state/kiln
-  only src/commands may use exec.any_program
+  only src/commands, src/relay may use exec.any_program

@@ -1,6 +1,7 @@
 // Runs the reminders' commands. They run side by side, so the firing never waits for one.
 import children { Children }
 import exec
+import net { ConnId }
 import ./schedule { Step }
 
 // How long a command has between SIGTERM and SIGKILL.
@@ -18,6 +19,8 @@ const launcher = `cd -- "$1"; exec /bin/sh -c "$2"`
 
 pub type Commands {
   running: Children<Int>,
+  output: ConnId,
+  errors: ConnId,
   // When each ordinary command has to stop, as a time in the firing.
   deadlines: Map<Int, Duration> = Map(),
 }
@@ -25,7 +28,9 @@ pub type Commands {
 // `trouble` completes the sentence "Its command ...", and is none if the command worked.
 pub data Ended { index: Int, trouble: Text? }
 
-pub fn Commands.new() -> Commands { Commands { running: Children<Int>.new(0) } }
+pub fn Commands.new(output: ConnId, errors: ConnId) -> Commands {
+  Commands { running: Children<Int>.new(0), output, errors }
+}
 
 // Returns how long a step's command may run, when the next reminder is due in `until_next`.
 pub fn time_allowed(step: Step, until_next: Duration) -> Duration {
@@ -58,8 +63,8 @@ pub fn Commands.start(
   }
 
   options = exec.Start {
-    output: :inherit,
-    error: :inherit,
+    output: :conn(@output),
+    error: :conn(@errors),
     // Stopping a command stops all that it started. One that exits may leave a sound playing.
     group: :tree_until_exit,
     env: [

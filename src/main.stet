@@ -2,6 +2,7 @@
 //
 // Runs a potter's reminders through a long firing. README.md describes the commands.
 import cli
+import exec
 import io
 import settings
 import sockets
@@ -14,6 +15,7 @@ import ./machine { RealLaptop }
 import ./parser
 import ./progress
 import ./rehearsal { Cue, PretendLaptop }
+import ./relay
 import ./report { News }
 import ./runner
 import ./schedule { Schedule }
@@ -21,6 +23,8 @@ import ./spans
 
 // There's one way to start a command, so the claims on `give_reminders` cover them all.
 claim never uses commands.Commands.start except [runner.Runner.give_reminders]
+claim never uses exec.start except [commands.Commands.start, relay.hand_over]
+claim never uses exec.start_detached except [relay.hand_over]
 
 // Runs a potter's reminders through a long firing.
 data Kiln {
@@ -226,6 +230,7 @@ fn carry_out_or_explain(kiln: Kiln) -> u8 {
       progress.InUse(_) => "another kiln is running this firing"
       progress.Damaged(_) => "the saved firing can't be read. Abandon it to begin another"
       machine.BadUptime(_) => "/proc/uptime doesn't hold an uptime"
+      relay.NoPipe(_) => "no pipe could be opened for the commands' output"
       settings.Invalid(invalid) => "{invalid}"
       io.Error(failure) => failure.unquoted()
     }

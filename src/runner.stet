@@ -6,6 +6,7 @@ import ./commands { Commands }
 import ./firing { Firing }
 import ./laptop { Laptop }
 import ./machine { RealLaptop }
+import ./relay { Relay }
 import ./reminder { still_matters }
 import ./report { News }
 import ./schedule { Step }
@@ -40,9 +41,13 @@ pub fn run<L: Laptop>(
   options: Options,
   news: [News],
 ) -> Firing {
-  var runner = Runner { laptop, firing, options, commands: Commands.new(), news }
+  (output, errors) = (Relay.open(:output), Relay.open(:error))
+  commands = Commands.new(output.inlet(), errors.inlet())
+  var runner = Runner { laptop, firing, options, commands, news }
   with screen.Backlog = screen.new_backlog() {
-    _ = tasks.all(() => runner.run(), screen.keep_printing)
+    output.during(() => errors.during(() => {
+      _ = tasks.all(() => runner.run(), screen.keep_printing)
+    }))
   }
 
   runner.firing

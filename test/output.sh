@@ -36,6 +36,10 @@ echo "The output is on a full disk."
 "$PROGRAM" start loud.kiln > /dev/full 2>&1 || test $? = 1
 expect_given
 
+echo "Only the errors are."
+"$PROGRAM" start loud.kiln > /dev/null 2> /dev/full
+expect_given
+
 echo "The output is stuck."
 "$PROGRAM" start loud.kiln 2>&1 | { wait_for test -e off; cat > /dev/null; }
 expect_given
