@@ -270,6 +270,20 @@ test "an essential step that's waiting to be tried again is shown on waking" {
   })
 }
 
+test "waking after an essential command has been given up doesn't say that all is well" {
+  with_kiln(() => {
+    write_file("tiles.kiln", "{tiles}\nstep unload after 1d\nrun unload\nstale after 1h")
+    Exec.register("/bin/sh", Script { code: 7 }, ["off"])
+    expect run_command("rehearse tiles.kiln --run --sleep 1m20s:3h").stdout.contains(
+      """
+          Away    The laptop slept for 3h.
+          Unsure  Shut off the kiln (off, essential, due 3h1m ago, its command failed)
+          Next    unload
+        """.trim_end()
+    )
+  })
+}
+
 test "a rehearsal reaches a step that's further off than `forever`" {
   with_kiln(() => {
     write_file("slow.kiln", "step off at 100y\nrun off\nessential")
