@@ -36,6 +36,8 @@
   freeze of under 10s.
 - If /proc/uptime can't be read, a firing doesn't begin or resume. One that's running goes on by
   the kernel's own clock for the time since the boot.
+- An essential step whose command has been given up is listed as `Unsure` each time that the potter
+  comes back. "Nothing needs doing" is never said beside an `Unsure` step.
 - Every reminder is printed as well as run, and rings a terminal's bell. An output that's stuck,
   closed or full neither delays a command nor makes it fail.
 - Commands print to pipes, which the program passes on. An output that falls far behind (4 MB, or

@@ -44,7 +44,7 @@ fn when_skipped(step: Step) -> Text {
 
 // Says what has happened, then what needs doing now, what was missed and what comes next.
 pub fn bulletin(firing: Firing, news: [News], local: Zone) -> Text {
-  var events = "", due = "", missed = "", was_away = false
+  var events = "", due = "", unsure = "", missed = "", was_away = false
   for item in news {
     match item {
       :began => events += line("Begun", "{firing.title}.")
@@ -59,7 +59,8 @@ pub fn bulletin(firing: Firing, news: [News], local: Zone) -> Text {
         events += line("Trouble", "The reminders go on, but progress can't be saved: {reason}")
       :saving_again => events += line("Saved", "Progress is being saved again.")
       :stopped => events += line("Stopped", "Time runs on, with no reminders until you resume.")
-      :interrupted(index) => missed += interrupted_line(firing.reminders[index], firing.elapsed)
+      :interrupted(index) =>
+        unsure += unsure_line(firing.reminders[index], firing.elapsed, "interrupted")
       :due(index) => due += due_line(firing.reminders[index], firing.elapsed)
       :missed(index) => missed += missed_line(firing.reminders[index], firing.elapsed)
     }
@@ -67,12 +68,15 @@ pub fn bulletin(firing: Firing, news: [News], local: Zone) -> Text {
 
   if was_away {
     due = unfinished_essentials(firing, news) + due
-    if due.is_empty() and firing.until_next() > 0s { due = line("Now", "Nothing needs doing.") }
+    unsure = failed_essentials(firing) + unsure
+    if due.is_empty() and unsure.is_empty() and firing.until_next() > 0s {
+      due = line("Now", "Nothing needs doing.")
+    }
   }
 
   time = local.format("%a %H:%M:%S", firing.last_reading.wall)
   heading = "{time}, {spans.text(firing.elapsed)} into the firing"
-  "{heading}\n{events}{due}{missed}{next_line(firing, local)}\n"
+  "{heading}\n{events}{due}{unsure}{missed}{next_line(firing, local)}\n"
 }
 
 // An essential step whose command was under way as the laptop fell asleep may have gone unseen.
@@ -81,6 +85,18 @@ fn unfinished_essentials(firing: Firing, news: [News]) -> Text {
   for index, one in firing.reminders {
     is_open = one.step.is_essential and one.step.at <= firing.elapsed and not one.is_settled()
     if is_open and not news.has(:due(index)) { lines += due_line(one, firing.elapsed) }
+  }
+
+  lines
+}
+
+// One whose command was given up may never have reached the potter.
+fn failed_essentials(firing: Firing) -> Text {
+  var lines = ""
+  for one in firing.reminders {
+    if one.step.is_essential and one.state is :failed {
+      lines += unsure_line(one, firing.elapsed, "its command failed")
+    }
   }
 
   lines
@@ -121,8 +137,8 @@ fn missed_line(one: Reminder, elapsed: Duration) -> Text {
   step_line("Missed", one.step, ", due {spans.text(elapsed - one.step.at)} ago, {why(reason)}")
 }
 
-fn interrupted_line(one: Reminder, elapsed: Duration) -> Text {
-  step_line("Unsure", one.step, ", due {spans.text(elapsed - one.step.at)} ago, interrupted")
+fn unsure_line(one: Reminder, elapsed: Duration, cause: Str) -> Text {
+  step_line("Unsure", one.step, ", due {spans.text(elapsed - one.step.at)} ago, {cause}")
 }
 
 fn why(reason: Reason) -> Text {
