@@ -435,6 +435,26 @@ test "after a reboot with a clock that went back, it says so and counts the new 
   })
 }
 
+test "the potter can put the time right after she has seen that the reboot's clock was wrong" {
+  with_laptop((edit kernel) => {
+    write_file("tiles.kiln", tiles.replace("4s", "4h"))
+    launch("start tiles.kiln").signal(:kill)
+    move_clock(-1000h)
+    kernel = Kernel.boot("second", uptime: 600)
+    launch("resume").signal(:kill)
+
+    kiln = launch("resume --elapsed 4h30m")
+    expect kiln.stderr() == "" and kiln.stdout().contains("""
+        Moved   The firing is moved on by 4h20m, as you asked.
+        DO NOW  gas (gas, 30m late)
+      """)
+    kiln.signal(:kill)
+    expect run_command("resume --elapsed 4h").stderr
+      == "kiln: the firing has already been resumed and has reached 4h30m, so it can't go back\n"
+    expect commands_run() == "light gas"
+  })
+}
+
 test "a reminder that goes stale because the laptop sleeps during a save isn't run" {
   with_laptop((edit kernel) => {
     kiln = launch("start tiles.kiln")
