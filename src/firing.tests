@@ -99,3 +99,32 @@ test "the wall clock never moves the firing" (ticks: List<(u16, Moment)>) {
     expect firing.elapsed == uptime
   }
 }
+
+data Gap { seconds: u16, wall: Moment, is_reboot: Bool }
+
+test "once the laptop has rebooted, the potter can always move the firing on, and never before" (
+  gaps: List<Gap>,
+  extra_seconds: u16,
+) {
+  var firing = begun(), now = reading(0s)
+  for index, gap in gaps {
+    length = Duration.from_seconds(gap.seconds)
+    now = if gap.is_reboot {
+      Reading { ..reading(length, gap.wall), boot: "boot {index}" }
+    } else {
+      Reading { ..now, wall: gap.wall, uptime: now.uptime + length }
+    }
+
+    // Each time, it's saved and loaded again.
+    firing.advance(now)
+    firing = bytes.try_decode<Firing>(bytes.encode(firing)) else panic("it reads back")
+  }
+
+  truth = firing.elapsed + Duration.from_seconds(extra_seconds)
+  if gaps.any(gap => gap.is_reboot) {
+    firing.advance_by_hand(now, truth)
+    expect firing.elapsed == truth
+  } else {
+    expect firing.advance_by_hand(now, truth) fails :not_rebooted
+  }
+}
