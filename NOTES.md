@@ -4,7 +4,9 @@
 - **How long was the laptop off?** After a reboot only the wall clock can say, so a clock that was
   changed between the last save and the restart can't be told from time that passed. The program
   goes by the wall clock, never counts less than the new uptime, and says that it went by the
-  clock. The potter can overrule it with `resume --elapsed`, but only on the first restart.
+  clock. The potter can overrule it with `resume --elapsed`: either way on the first restart, and
+  only forward after that. So if the clock came back hours ahead and she resumes without looking at
+  `status`, steps come early or are missed, for good. Should `resume` ask before it trusts the clock?
 - **Does a late reminder move the steps after it?** Here it doesn't. The kiln kept burning while the
   laptop slept, so every step keeps its time from the start of the firing, and a hold is the time
   between two steps in the schedule.

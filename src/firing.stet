@@ -10,6 +10,8 @@ pub type Firing {
   pub readonly reminders: List<Reminder>,
   pub readonly elapsed: Duration,  // The time since the firing began, as of `last_reading`.
   pub readonly last_reading: Reading,
+  // Whether a reboot has been counted. If so, `elapsed` may rest on a wall clock that was wrong.
+  pub readonly has_rebooted: Bool = false,
 }
   claim @elapsed >= 0s
   // No reminder is taken up before its time.
@@ -31,6 +33,10 @@ pub type Firing {
   claim every method except [advance, advance_by_hand] {
     @elapsed == old @elapsed and @last_reading == old @last_reading
   }
+  claim every method { @elapsed >= old @elapsed }
+  claim every method {
+    @has_rebooted == (old @has_rebooted or @last_reading.boot != (old @last_reading).boot)
+  }
 
 pub Firing is Bytes { is_saved = true }
 
@@ -40,7 +46,7 @@ pub spec fn Firing.has_steps_of(self, other: Firing) -> Bool {
 }
 
 pub fn Firing.begin(plan: Schedule, folder: Str, now: Reading) -> Firing {
-  claim result.elapsed == 0s and result.last_reading == now
+  claim result.elapsed == 0s and result.last_reading == now and not result.has_rebooted
   claim result.reminders.map(one => one.step) == plan.steps
   claim every one in result.reminders { one.state is :waiting }
 
@@ -68,23 +74,38 @@ pub fn Firing.advance(edit self, now: Reading) {
   claim @last_reading == now and @reminders == old @reminders
 
   @elapsed += clocks.passed(@last_reading, now)
+  if now.boot != @last_reading.boot { @has_rebooted = true }
   @last_reading = now
 }
 
-pub type WrongElapsed = not_rebooted | too_short(at_least: Duration)
+pub type WrongElapsed = not_rebooted | too_short(at_least: Duration) | already_counted(Duration)
 
-// After a reboot, takes the potter's word for how long ago the firing began.
+// After a reboot, takes the potter's word for how long ago the firing began. Time that has been
+// counted can't be taken back, since reminders may have been given in it.
 pub fn Firing.advance_by_hand(edit self, now: Reading, elapsed: Duration) {
-  claim fails == (now.boot == (old @last_reading).boot or elapsed < old @elapsed + now.uptime)
+  claim if now.boot != (old @last_reading).boot { fails == (elapsed < old @elapsed + now.uptime) }
+  claim if now.boot == (old @last_reading).boot {
+    fails
+      == (not old @has_rebooted
+        or elapsed < old @elapsed + max(now.uptime - (old @last_reading).uptime, 0s))
+  }
+
   claim @elapsed == if fails { old @elapsed } else { elapsed }
 
   // The reboot is then behind it, so the next `advance` doesn't count that time again.
   claim @last_reading == if fails { old @last_reading } else { now }
   claim @reminders == old @reminders
 
-  if now.boot == @last_reading.boot { fail WrongElapsed.not_rebooted }
-  least = @elapsed + now.uptime
-  if elapsed < least { fail WrongElapsed.too_short(least) }
+  if now.boot == @last_reading.boot {
+    if not @has_rebooted { fail WrongElapsed.not_rebooted }
+    counted = @elapsed + clocks.passed(@last_reading, now)
+    if elapsed < counted { fail WrongElapsed.already_counted(counted) }
+  } else {
+    least = @elapsed + now.uptime
+    if elapsed < least { fail WrongElapsed.too_short(least) }
+  }
+
+  @has_rebooted = true
   @elapsed = elapsed
   @last_reading = now
 }

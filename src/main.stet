@@ -128,9 +128,8 @@ fn resume(state: Path, true_elapsed: Duration?) -> u8 {
 
   var laptop = RealLaptop.open(state)
   elapsed = true_elapsed else return continue_firing(laptop, firing)
-  saved_at = firing.elapsed
-  firing.advance_by_hand(laptop.read_clocks(), elapsed)
-  take_over(laptop, firing, [:clocks(:not_running(elapsed - saved_at))])
+  changes = catch_up_by_hand(edit firing, laptop.read_clocks(), elapsed)
+  take_over(laptop, firing, changes)
 }
 
 fn saved_firing(state: Path) -> Firing {
@@ -142,6 +141,20 @@ fn catch_up(edit firing: Firing, now: Reading) -> List<News> {
   changes = clocks.changes_since_last_run(firing.last_reading, now)
   firing.advance(now)
   changes.map(change => News.clocks(change))
+}
+
+// Does the same by the potter's word for how long ago the firing began.
+fn catch_up_by_hand(edit firing: Firing, now: Reading, elapsed: Duration) -> List<News> {
+  if now.boot != firing.last_reading.boot {
+    away = elapsed - firing.elapsed
+    firing.advance_by_hand(now, elapsed)
+    return [:clocks(:not_running(away))]
+  }
+
+  changes = catch_up(edit firing, now)
+  correction = elapsed - firing.elapsed
+  firing.advance_by_hand(now, elapsed)
+  changes + [News.moved_on(correction)]
 }
 
 fn continue_firing(take laptop: RealLaptop, take firing: Firing) -> u8 {
@@ -227,6 +240,7 @@ fn carry_out_or_explain(kiln: Kiln) -> u8 {
       Refusal(refusal) => refusal.message
       WrongElapsed(:not_rebooted) => "the laptop hasn't restarted, so leave out --elapsed"
       WrongElapsed(:too_short(least)) => "the firing began at least {spans.text(least)} ago"
+      WrongElapsed(:already_counted(counted)) => "the firing has already been resumed and has reached {spans.text(counted)}, so it can't go back"
       progress.InUse(_) => "another kiln is running this firing"
       progress.Damaged(_) => "the saved firing can't be read. Abandon it to begin another"
       machine.BadUptime(_) => "/proc/uptime doesn't hold an uptime"

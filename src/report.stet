@@ -16,6 +16,7 @@ pub type News =
   | continued
   | rehearsal_began
   | clocks(Change)
+  | moved_on(by: Duration)
   | due(Int)
   | missed(Int)
   | interrupted(Int)
@@ -54,6 +55,8 @@ pub fn bulletin(firing: Firing, news: [News], local: Zone) -> Text {
         events += change_line(change)
         if change is not :clock_set(_) { was_away = true }
       }
+      :moved_on(length) =>
+        events += line("Moved", "The firing is moved on by {spans.text(length)}, as you asked.")
       :command_failed(index, trouble) => events += trouble_line(firing.reminders[index], trouble)
       :save_failed(reason) =>
         events += line("Trouble", "The reminders go on, but progress can't be saved: {reason}")
