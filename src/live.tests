@@ -2,8 +2,8 @@
 import exec { Script }
 import unix
 import server/scenarios {
-  HostProcess, move_clock, power_loss, read_file_bytes, remove_file, run_command, set_disk_fault,
-  start_command, wait, write_file,
+  HostProcess, move_clock, power_loss, read_file, read_file_bytes, remove_file, run_command,
+  set_disk_fault, start_command, wait, write_file,
 }
 import ./main
 
@@ -343,6 +343,19 @@ test "a damaged firing is kept until it's abandoned" {
     expect run_command(each("start tiles.kiln", "resume", "status")).stderr
       .contains("can't be read")
     expect run_command("abandon").exit_code == 0 and read_file_bytes(saved_file) is none
+  })
+}
+
+test "abandon doesn't destroy a file of the potter's that happens to be named firing" {
+  with_laptop((edit _kernel) => {
+    for notes in ["Cone 10 flat at 17:20", "Cone 9 only"] {
+      write_file("{state_folder}/firing", notes)
+      expect run_command("start tiles.kiln").stderr.contains("Abandon it")
+      expect run_command("abandon").exit_code == 0
+    }
+
+    expect read_file("{state_folder}/firing.unreadable-1") == "Cone 10 flat at 17:20"
+    expect read_file("{state_folder}/firing.unreadable-2") == "Cone 9 only"
   })
 }
 
