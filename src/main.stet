@@ -208,6 +208,9 @@ fn status(state: Path) -> u8 {
 }
 
 fn abandon(state: Path) -> u8 {
+  // It only deletes what it has read as a firing, since anything else may be the potter's own file.
+  claim before io.remove(_, _) { last progress.load(state) returned some(_) }
+
   _lock = progress.lock(state)
   message = report.farewell(saved_firing(state)) catch progress.Damaged(_) {
     "The damaged firing is forgotten.\n"
