@@ -33,7 +33,8 @@
   warning, and a restart may then repeat those that weren't saved.
 - A save that stalls is given up after 5s, unless the disk hangs in the very rename that ends it.
   Progress is saved at each change, and every 30s.
-- A saved firing that can't be read is left alone until it's abandoned.
+- A saved firing that can't be read is left alone until it's abandoned, and is then renamed to
+  `firing.unreadable-N` and not deleted.
 - Waking is noticed within a second. A sleep or a clock change of under 2s isn't mentioned, nor is a
   freeze of under 10s.
 - If /proc/uptime can't be read, a firing doesn't begin or resume. One that's running goes on by

@@ -212,12 +212,14 @@ fn abandon(state: Path) -> u8 {
   claim before io.remove(_, _) { last progress.load(state) returned some(_) }
 
   _lock = progress.lock(state)
-  message = report.farewell(saved_firing(state)) catch progress.Damaged(_) {
-    "The damaged firing is forgotten.\n"
+  firing = saved_firing(state) catch progress.Damaged(_) {
+    name = progress.set_aside(state)
+    io.write_stdout("What couldn't be read is kept in the same folder, as {name}.\n")
+    return 0
   }
 
   progress.forget(state)
-  io.write_stdout(message)
+  io.write_stdout(report.farewell(firing))
   0
 }
 

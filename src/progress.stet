@@ -43,4 +43,18 @@ pub fn save(folder: Path, firing: Firing) {
 
 pub fn forget(folder: Path) { io.remove("{folder}/firing") }
 
+// Moves a file that can't be read out of the way, without replacing another, and returns its name.
+pub fn set_aside(folder: Path) -> Text {
+  var number = 0
+  loop {
+    number += 1
+    name = "firing.unreadable-{number}"
+    io.rename_new("{folder}/firing", "{folder}/{name}") catch io.Error { reason: :exists, .. } {
+      continue
+    }
+
+    return name
+  }
+}
+
 claim every firing: Firing { bytes.try_decode<Firing>(bytes.encode(firing)) == firing }
