@@ -346,6 +346,17 @@ test "a damaged firing is kept until it's abandoned" {
   })
 }
 
+test "a saved firing whose shut-off has been damaged isn't resumed" {
+  with_laptop((edit kernel) => {
+    launch("start tiles.kiln").signal(:kill)
+    saved = read_file_bytes(saved_file) else panic("it was saved")
+    write_file(saved_file, saved.replace("off", "ofg"))
+    kiln = launch("resume")
+    kernel.run_for(8)
+    expect kiln.stderr().contains("can't be read") and commands_run() == "light"
+  })
+}
+
 test "abandon doesn't destroy a file of the potter's that happens to be named firing" {
   with_laptop((edit _kernel) => {
     for notes in ["Cone 10 flat at 17:20", "Cone 9 only"] {
