@@ -1,8 +1,12 @@
 // The folder where a firing is saved. The file holds the schedule too, so editing or removing the
 // schedule doesn't disturb a firing that has begun.
 import bytes
+import crc
 import io
 import ./firing { Firing }
+
+// A file is this mark, a checksum of the rest and the firing's bytes.
+const mark: [u8] = "KILN"
 
 pub data InUse {}
 pub data Damaged {}
@@ -29,16 +33,16 @@ pub fn load(folder: Path) -> Firing? {
   claim if succeeds and result is none { io.read failed io.Error { reason: :missing, .. } }
 
   saved = io.read("{folder}/firing") catch io.Error { reason: :missing, .. } { return none }
-  some(bytes.try_decode<Firing>(saved) else fail Damaged {})
+  some(decode(saved) else fail Damaged {})
 }
 
 // After a crash or a power cut, the file holds either this firing or the one that was saved before.
 pub fn save(folder: Path, firing: Firing) {
   claim if succeeds {
-    any io.save(_, contents, durable) returned _ { contents == bytes.encode(firing) and durable }
+    any io.save(_, contents, durable) returned _ { contents == encode(firing) and durable }
   }
 
-  io.save("{folder}/firing", bytes.encode(firing))
+  io.save("{folder}/firing", encode(firing))
 }
 
 pub fn forget(folder: Path) { io.remove("{folder}/firing") }
@@ -57,4 +61,18 @@ pub fn set_aside(folder: Path) -> Text {
   }
 }
 
-claim every firing: Firing { bytes.try_decode<Firing>(bytes.encode(firing)) == firing }
+fn encode(firing: Firing) -> List<u8> {
+  body = bytes.encode(firing)
+  concat([mark, checksum(body), body])
+}
+
+fn decode(saved: [u8]) -> Firing? {
+  // Earlier builds saved just the firing's bytes, which never begin with the mark.
+  rest = saved.strip_prefix(mark) else return bytes.try_decode<Firing>(saved)
+  body = try rest.slice(4, rest.size)
+  if rest[..4] == checksum(body) { bytes.try_decode<Firing>(body) } else { none }
+}
+
+fn checksum(body: [u8]) -> [u8; 4] { crc.crc32(0, body).be_bytes() }
+
+claim every firing: Firing { decode(encode(firing)) == firing }

@@ -1,3 +1,4 @@
+import codec
 import system { FakeDisk }
 import tasks
 import ./clocks { Reading }
@@ -43,4 +44,17 @@ test "a saved firing is refused if any bit is flipped, or if it's cut short anyw
       expect load("state") fails Damaged {}
     }
   }
+}
+
+test "a firing that was saved before there were checksums still loads" {
+  hex = """
+    856c2db36caa8d8dd62df046466972696e67482f73747564696f2f1a107a07a102c74a4bddc072e8
+    887e14162cdf30ad42828bebd9edd97af61b80c3c901436f6666436f66661c00209db4066045616c
+    61726de001841c004171338acce31bf0794447582430303030303030303030303030303030303030
+    30303030303030303030303030303030301ea50bcd736164061b6a964447
+    """
+  io.make_folders("state")
+  io.save("state/firing", codec.from_hex(hex.replace("\n", "")) else panic("it's hex"))
+  firing = load("state") else panic("it was saved")
+  expect firing.reminders == sample().reminders and not firing.has_rebooted
 }
