@@ -532,6 +532,18 @@ test "a save that takes 4s isn't given up, and the command waits for it" {
   })
 }
 
+test "on a disk that has stalled, a command that hangs doesn't make the next reminder stale" {
+  with_laptop((edit kernel) => {
+    write_file("tiles.kiln", tiles.replace("4s", "20s").replace("after 1h", "after 7s"))
+    Exec.register("/bin/sh", Script { steps: [:sleep(24h)] }, ["light"])
+    _ = launch("start tiles.kiln")
+    set_disk_fault(:stalled(state_folder))
+    kernel.run_for(35)
+    expect commands_run() == "light gas"
+    set_disk_fault(:ok)
+  })
+}
+
 test "commands that hang don't delay others that are due with them" {
   with_laptop((edit kernel) => {
     write_file("tiles.kiln", tiles.replace("replaced by off", "").replace("after 3s", "after 1h"))
