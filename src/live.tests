@@ -544,6 +544,36 @@ test "on a disk that has stalled, a command that hangs doesn't make the next rem
   })
 }
 
+type Gap = Int where 6 <= it <= 40
+type Length = Int where 0 <= it <= 45
+data TimedStep { seconds_after: Gap, runs_for: Length, is_essential: Bool }
+type TimedSteps = List<TimedStep> where 1 <= it.size <= 4
+
+test "however long commands run, a stalled disk costs each reminder only its own save" (
+  steps: TimedSteps,
+) {
+  set_time_limit(120s)
+  with_laptop((edit _kernel) => {
+    var source = "timeout 1m\n"
+    for index, step in steps {
+      kind = if step.is_essential { "essential" } else { "stale after 1h" }
+      source.add("step s{index} after {step.seconds_after}s\nrun s{index}\n{kind}\n")
+      Exec.register("/bin/sh", Script { steps: [:sleep(step.runs_for * 1s)] }, ["s{index}"])
+    }
+
+    write_file("timed.kiln", source)
+    kiln = launch("start timed.kiln")
+    remove_file("/proc/uptime")  // It then goes by a clock that's finer than this kernel's.
+    set_disk_fault(:stalled(state_folder))
+    expect kiln.wait_for_exit(5m) is not none
+    set_disk_fault(:ok)
+
+    seconds_late = Exec.start_settings.map(settings => settings.env[2].value)
+    expect seconds_late == List<Text>.filled(steps.size, "5")
+    expect kiln.stdout().count("progress can't be saved") == 1
+  })
+}
+
 test "commands that hang don't delay others that are due with them" {
   with_laptop((edit kernel) => {
     write_file("tiles.kiln", tiles.replace("replaced by off", "").replace("after 3s", "after 1h"))
