@@ -32,6 +32,7 @@
 - A firing doesn't begin if it can't be saved. If saving fails later, the reminders go on with a
   warning, and a restart may then repeat those that weren't saved.
 - A save that stalls is given up after 5s, unless the disk hangs in the very rename that ends it.
+  A reminder waits for its own save, and for that of one given just before it, but for no other.
   Progress is saved at each change, and every 30s.
 - A saved firing that can't be read is left alone until it's abandoned, and is then renamed to
   `firing.unreadable-N` and not deleted.

@@ -15,7 +15,7 @@ import ./screen
 // Even with no news, the clocks are saved this often, for a restart to count from.
 const save_interval = 30s
 
-// A disk that has stalled holds the reminders up for no longer than this.
+// A save on a disk that has stalled is given up after this long.
 const save_limit = 5s
 
 pub data Options {
@@ -61,7 +61,9 @@ fn Runner.run(edit self) {
     // A signal mustn't come between saving a reminder as taken up and showing it.
     tasks.uncanceled(forever, () => {
       @give_reminders()
-      if @firing.elapsed >= @next_save { @save() }
+
+      // This save gives way to the next reminder, which has a save of its own.
+      if @firing.elapsed >= @next_save { @save(min(@firing.until_next(), save_limit)) }
     })
 
     if @firing.is_over() { break }
@@ -91,7 +93,9 @@ fn Runner.give_reminders(edit self) {
   // No command starts until there has been an attempt to save its reminder as running, so that a
   // restart knows which commands may have been started.
   claim before Commands.start(_, index, _, _, _, _) {
-    any try_to_save(_, saved) returned _ { saved.reminders.get(index)?.state is some(:running(_)) }
+    any try_to_save(_, saved, limit) returned _ {
+      limit == 5s and saved.reminders.get(index)?.state is some(:running(_))
+    }
   }
 
   // Every reminder that's due and still matters has its command started, as an essential one must.
@@ -114,7 +118,7 @@ fn Runner.give_reminders(edit self) {
 
   taken = @firing.take_up_due()
   if not taken.is_empty() {
-    @save()
+    @save(save_limit)
     @save_soon()
   }
 
@@ -212,17 +216,22 @@ fn Runner.look_at_clocks(edit self, planned_wait: Duration) {
 fn Runner.save_soon(edit self) { @next_save = 0s }
 
 // The kiln is still burning if the disk is full, so a failure is reported and the firing goes on.
-fn Runner.save(edit self) {
+fn Runner.save(edit self, limit: Duration) {
   claim @options == old @options and @firing.reminders == (old @firing).reminders
   claim @firing.elapsed >= (old @firing).elapsed
 
-  failure = try_to_save(@laptop, @firing)
-  match failure {
-    some(reason) => if not @is_save_failing { @news.push(:save_failed(reason)) }
-    none => if @is_save_failing { @news.push(:saving_again) }
+  match try_to_save(@laptop, @firing, limit) {
+    some(_) if limit < save_limit => {}  // It may only have lacked time, and another follows.
+    some(reason) => {
+      if not @is_save_failing { @news.push(:save_failed(reason)) }
+      @is_save_failing = true
+    }
+    none => {
+      if @is_save_failing { @news.push(:saving_again) }
+      @is_save_failing = false
+    }
   }
 
-  @is_save_failing = failure is not none
   @next_save = @firing.elapsed + save_interval
 
   // A save takes time, and the laptop may even have slept during it.
@@ -230,14 +239,14 @@ fn Runner.save(edit self) {
 }
 
 // Returns why the firing couldn't be saved, or none if it was.
-fn try_to_save<L: Laptop>(laptop: L, firing: Firing) -> Text? {
-  tasks.limit_waits(save_limit, () => laptop.save(firing)) catch e { return e.unquoted() }
+fn try_to_save<L: Laptop>(laptop: L, firing: Firing, limit: Duration) -> Text? {
+  tasks.limit_waits(limit, () => laptop.save(firing)) catch e { return e.unquoted() }
   none
 }
 
 fn Runner.finish(edit self) {
   @commands.stop_all()
-  @save()
+  @save(save_limit)
   if not @firing.is_over() { @news.push(:stopped) }
   @print_bulletin()
   screen.close()
