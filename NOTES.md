@@ -6,7 +6,7 @@
   goes by the wall clock, never counts less than the new uptime, and says that it went by the
   clock. The potter can overrule it with `resume --elapsed`: either way on the first restart, and
   only forward after that. So if the clock came back hours ahead and she resumes without looking at
-  `status`, steps come early or are missed, for good. Should `resume` ask before it trusts the clock?
+  `status`, steps come early or are missed, for good. Should `resume` ask first?
 - **Does a late reminder move the steps after it?** Here it doesn't. The kiln kept burning while the
   laptop slept, so every step keeps its time from the start of the firing, and a hold is the time
   between two steps in the schedule.
@@ -14,6 +14,18 @@
   older instruction is even further out of date. Both are reported.
 - **Is a reminder repeated if the program died while giving it?** An essential one is. Any other is
   reported and not run again, since turning the gas up twice is worse than reading that it was due.
+- **Should the program give up its limits on files, to survive every hung disk?** Under those
+  limits, a disk that hangs in the rename that ends a save blocks the whole program, and the
+  shut-off with it. A build that may read and edit anything gives that save up after 5s like any
+  other, but nothing then confines it to the state folder. Here the limits stay.
+- **Are three attempts enough for an essential step?** If its command fails at once, they're over in
+  20s, and if it's the last step the program then exits with 3. It could instead keep trying until
+  the potter stops it.
+- **Should a missed reminder run a command?** Here it's only printed, with no bell. A potter who
+  relies on the commands and isn't watching the terminal doesn't hear of it.
+- **Should `start` continue a firing that's days old, or whose schedule has moved?** Here it does.
+  One that was stopped last week gives its shut-off and ends, and `start` has to be run again. One
+  whose folder was renamed still looks for the old folder, so a command such as `./alarm` fails.
 
 ## Rules that must always hold
 1. Changing the clock never shortens or stretches a hold, and time asleep counts in full. (For a
@@ -27,11 +39,11 @@
 
 ## Other rules
 - A firing keeps the schedule that it began with. While it's under way, `start` refuses a different
-  one, and continues the same one however old it is. Once it's over, `start` begins another.
+  one. Once it's over, `start` begins another.
 - Only one copy of the program can run a firing, and `abandon` is refused while one does.
 - A firing doesn't begin if it can't be saved. If saving fails later, the reminders go on with a
   warning, and a restart may then repeat those that weren't saved.
-- A save that stalls is given up after 5s, unless the disk hangs in the very rename that ends it.
+- A save that stalls is given up after 5s, unless it hangs in its rename (see the questions).
   A reminder waits for its own save, and for that of one given just before it, but for no other.
   Progress is saved at each change, and every 30s.
 - A saved firing that can't be read is left alone until it's abandoned, and is then renamed to
@@ -50,6 +62,8 @@
   command leaves in the background when it exits by itself keeps running, and can still print
   after the program has ended, unless the program was killed outright.
 - Time asleep counts against an ordinary command's time limit, and not against an essential one's.
+- The schedule's folder is the one that really holds the file, after any links. So `start` and
+  `rehearse` can't read a schedule from a pipe.
 - If the schedule's folder has gone, commands run in the program's working folder.
 - `stale after` and `timeout` are at least 1s, and a step can only be replaced by one that's later.
 - In a rehearsal, a sleep that begins at a step's time comes first, except at 0s.
