@@ -1,35 +1,16 @@
 # Notes
 
 ## Open questions
-- **How long was the laptop off?** After a reboot only the wall clock can say, so a clock that was
-  changed between the last save and the restart can't be told from time that passed. The program
-  goes by the wall clock, never counts less than the new uptime, and says that it went by the
-  clock. The potter can overrule it with `resume --elapsed`: either way on the first restart, and
-  only forward after that. So if the clock came back hours ahead and she resumes without looking at
-  `status`, steps come early or are missed, for good. Should `resume` ask first?
-- **Does a late reminder move the steps after it?** Here it doesn't. The kiln kept burning while the
-  laptop slept, so every step keeps its time from the start of the firing, and a hold is the time
-  between two steps in the schedule.
-- **Is a step still replaced if the step that replaces it was missed too?** Here it is, since the
-  older instruction is even further out of date. Both are reported.
-- **Is a reminder repeated if the program died while giving it?** An essential one is. Any other is
-  reported and not run again, since turning the gas up twice is worse than reading that it was due.
-- **Should the program give up its limits on files, to survive every hung disk?** Under those
-  limits, a disk that hangs in the rename that ends a save blocks the whole program, and the
-  shut-off with it. A build that may read and edit anything gives that save up after 5s like any
-  other, but nothing then confines it to the state folder. Here the limits stay.
 - **Are three attempts enough for an essential step?** If its command fails at once, they're over in
   20s, and if it's the last step the program then exits with 3. It could instead keep trying until
   the potter stops it.
-- **Should a missed reminder run a command?** Here it's only printed, with no bell. A potter who
-  relies on the commands and isn't watching the terminal doesn't hear of it.
 - **Should `start` continue a firing that's days old, or whose schedule has moved?** Here it does.
   One that was stopped last week gives its shut-off and ends, and `start` has to be run again. One
   whose folder was renamed still looks for the old folder, so a command such as `./alarm` fails.
 
 ## Rules that must always hold
 1. Changing the clock never shortens or stretches a hold, and time asleep counts in full. (For a
-   reboot, see the first question.)
+   reboot, see the first of the other rules.)
 2. No reminder comes early.
 3. A stale or replaced reminder is never run, and I'm told that I missed it.
 4. An essential step always comes through, however late.
@@ -38,13 +19,23 @@
 7. A sleep is never reported as a clock change, nor a clock change as a sleep.
 
 ## Other rules
+- After a reboot only the wall clock can say how long the laptop was off. `resume` goes by it
+  without asking, never counts less than the new uptime, and says that it went by the clock.
+  `resume --elapsed` overrules it: either way on the first restart, and only forward after that.
+- A late reminder doesn't move later steps. Every step keeps its time from the start of the firing,
+  and a hold is the time between two steps in the schedule.
+- A step is replaced even if its replacement was missed. Both are reported.
+- Only an essential reminder is repeated if the program died while giving it. Any other is reported
+  and not run again.
+- A missed reminder runs no command. It's only printed, with no bell.
 - A firing keeps the schedule that it began with. While it's under way, `start` refuses a different
   one. Once it's over, `start` begins another.
 - Only one copy of the program can run a firing, and `abandon` is refused while one does.
 - A firing doesn't begin if it can't be saved. If saving fails later, the reminders go on with a
   warning, and a restart may then repeat those that weren't saved.
-- A save that stalls is given up after 5s, unless it hangs in its rename (see the questions).
-  A reminder waits for its own save, and for that of one given just before it, but for no other.
+- A save that stalls is given up after 5s, unless it hangs in its rename. Under the program's limits
+  on files, which stay, that blocks the whole program, and the shut-off with it.
+- A reminder waits for its own save, and for that of one given just before it, but for no other.
   Progress is saved at each change, and every 30s.
 - A saved firing that can't be read is left alone until it's abandoned, and is then renamed to
   `firing.unreadable-N` and not deleted.
@@ -54,7 +45,7 @@
   the kernel's own clock for the time since the boot.
 - An essential step whose command has been given up is listed as `Unsure` each time that the potter
   comes back. "Nothing needs doing" is never said beside an `Unsure` step.
-- Every reminder is printed as well as run, and rings a terminal's bell. An output that's stuck,
+- Every reminder that's run is printed too, and rings a terminal's bell. An output that's stuck,
   closed or full neither delays a command nor makes it fail.
 - Commands print to pipes, which the program passes on. An output that falls far behind (4 MB, or
   1,024 short writes) loses what they print next, but never one of the program's own messages.
