@@ -219,6 +219,19 @@ test "an interrupted command is run again only if it's essential" {
   })
 }
 
+test "the shut-off comes through though the network is down for 25s as it falls due" {
+  with_laptop((edit kernel) => {
+    Exec.register("/bin/sh", Script { code: 7 }, ["off"])
+    kiln = launch("start tiles.kiln")
+    kernel.run_for(8 + 25)
+    Exec.register("/bin/sh", Script {}, ["off"])
+    kernel.run_for(54)
+    expect commands_run() == "light gas off off off" and kiln.exit_code() is none
+    kernel.run_for(1)
+    expect commands_run() == "light gas off off off off" and kiln.exit_code() == 0
+  })
+}
+
 test "resume never begins a firing, and start begins another once the last is over" {
   with_laptop((edit kernel) => {
     expect launch("resume").stderr() == "kiln: no firing has been started\n"
