@@ -45,6 +45,15 @@ pub spec fn Firing.has_steps_of(self, other: Firing) -> Bool {
     and every index, one in @reminders { one.step == other.reminders[index].step }
 }
 
+// Each essential step has worked or is still to be tried, unless it had been given up already.
+pub spec fn Firing.has_kept_trying_since(self, earlier: Firing) -> Bool {
+  every index, one in @reminders {
+    if one.step.is_essential and has_ended(one.state) and one.state is not :done {
+      earlier.reminders.get(index) == one
+    }
+  }
+}
+
 pub fn Firing.begin(plan: Schedule, folder: Str, now: Reading) -> Firing {
   claim result.elapsed == 0s and result.last_reading == now and not result.has_rebooted
   claim result.reminders.map(one => one.step) == plan.steps

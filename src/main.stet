@@ -181,6 +181,9 @@ fn take_over(take laptop: RealLaptop, take firing: Firing, changes: [News]) -> u
 }
 
 fn see_through(take laptop: RealLaptop, take firing: Firing, news: [News]) -> u8 {
+  // A real firing never gives up on an essential step.
+  claim before conclude(ended) { ended.has_kept_trying_since(firing) }
+
   options = runner.Options { zone: local_zone(), runs_commands: true, tick: machine.tick }
   conclude(runner.run(laptop, firing, options, news))
 }
