@@ -1,9 +1,6 @@
 # Notes
 
 ## Open questions
-- **Are three attempts enough for an essential step?** If its command fails at once, they're over in
-  20s, and if it's the last step the program then exits with 3. It could instead keep trying until
-  the potter stops it.
 - **Should `start` continue a firing that's days old, or whose schedule has moved?** Here it does.
   One that was stopped last week gives its shut-off and ends, and `start` has to be run again. One
   whose folder was renamed still looks for the old folder, so a command such as `./alarm` fails.
@@ -13,7 +10,7 @@
    reboot, see the first of the other rules.)
 2. No reminder comes early.
 3. A stale or replaced reminder is never run, and I'm told that I missed it.
-4. An essential step always comes through, however late.
+4. An essential step always comes through, however late. A real firing never gives up on one.
 5. A command that hangs never delays the next reminder.
 6. A restart continues the same firing, and doesn't repeat an ordinary reminder.
 7. A sleep is never reported as a clock change, nor a clock change as a sleep.
@@ -43,8 +40,11 @@
   freeze of under 10s.
 - If /proc/uptime can't be read, a firing doesn't begin or resume. One that's running goes on by
   the kernel's own clock for the time since the boot.
-- An essential step whose command has been given up is listed as `Unsure` each time that the potter
-  comes back. "Nothing needs doing" is never said beside an `Unsure` step.
+- An attempt at an essential command that's cut off by the program's end is made again on resuming,
+  and only counts once.
+- An essential step that an earlier build gave up stays given up. Like one that a rehearsal gives
+  up, it's listed as `Unsure` each time that the potter comes back. "Nothing needs doing" is never
+  said beside an `Unsure` step.
 - Every reminder that's run is printed too, and rings a terminal's bell. An output that's stuck,
   closed or full neither delays a command nor makes it fail.
 - Commands print to pipes, which the program passes on. An output that falls far behind (4 MB, or

@@ -1,7 +1,7 @@
 // A firing in progress. Nothing here reads a clock or runs a command.
 import bytes { Bytes }
 import ./clocks { Reading }
-import ./reminder { Reminder, has_ended, still_matters }
+import ./reminder { Attempt, Reminder, has_ended, still_matters }
 import ./schedule { Schedule }
 
 pub type Firing {
@@ -157,11 +157,11 @@ pub fn Firing.judge(edit self, index: Int) -> Bool {
   @reminders[index].state is :running(_)
 }
 
-pub fn Firing.command_ended(edit self, index: Int, has_worked: Bool) {
+pub fn Firing.command_ended(edit self, index: Int, has_worked: Bool, last_attempt: Attempt?) {
   claim (@reminders[index].state is :done) == has_worked
   claim every other, one in @reminders { other == index or one == (old @reminders)[other] }
 
-  @reminders[index].command_ended(has_worked, @elapsed)
+  @reminders[index].command_ended(has_worked, @elapsed, last_attempt)
 }
 
 // Settles the reminders that an earlier run left running, and returns the positions of those that
@@ -171,7 +171,7 @@ pub fn Firing.recover(edit self) -> List<Int> {
     if was.state is not :running(_) {
       @reminders.get(index) == was and not result.has(index)
     } else if was.step.is_essential {
-      @reminders.get(index)?.state == :waiting and not result.has(index)
+      @reminders.get(index)?.due_at() == was.step.at and not result.has(index)
     } else {
       @reminders.get(index)?.state == :interrupted and result.has(index)
     }
@@ -220,7 +220,7 @@ pub fn Firing.has_failed_command(self) -> Bool { @reminders.any(one => one.state
 pub fn Firing.is_over(self) -> Bool {
   claim result == every one in @reminders { has_ended(one.state) }
 
-  // It isn't over until the command of each essential step has worked or used up its attempts.
+  // It isn't over until the command of each essential step has worked or been given up.
   claim if result {
     every one in @reminders {
       if one.step.is_essential { one.state is :done | :failed }

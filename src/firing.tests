@@ -66,22 +66,38 @@ test "a step stays replaced when its replacement was missed too" {
 test "an essential step comes through years late, though it's stale and replaced" {
   var firing = begun()
   expect firing.wake_at(100_000h) == "off" and not firing.is_over()
-  firing.command_ended(3, true)
+  firing.command_ended(3, true, none)
   expect firing.is_over()
 }
 
-test "only an essential command is tried again, three times in all" {
-  var firing = begun()
-  expect firing.wake_at(5h) == "off damper"
-  firing.command_ended(4, false)
-  for attempt in 1..=2 {
-    firing.command_ended(3, false)
-    expect firing.wake_at(5h + 10s * attempt - 1us) == ""
-    expect firing.wake_at(5h + 10s * attempt) == "off"
+test "only an essential command is tried again: twice after 10s, and then after each minute" {
+  var firing = begun(), now = 5h
+  expect firing.wake_at(now) == "off damper"
+  firing.command_ended(4, false, none)
+  for delay in [10s, 10s] + List.filled(1000, 1m) {
+    firing.command_ended(3, false, none)
+    now += delay
+    expect firing.wake_at(now - 1us) == "" and not firing.is_over()
+    expect firing.wake_at(now) == "off"
   }
 
-  firing.command_ended(3, false)
-  expect firing.states()[3..] == [:failed, :failed] and firing.is_over()
+  firing.command_ended(3, true, none)
+  expect firing.states()[3..] == [:done, :failed] and firing.is_over()
+}
+
+test "an attempt that a crash interrupts is made again at once, and keeps its place in the count" {
+  (failures, delay) = each((0, 10s), (1, 10s), (2, 1m), (7, 1m))
+  var firing = begun()
+  expect firing.wake_at(5h) == "off damper"
+  for _ in 0..failures {
+    firing.command_ended(3, false, none)
+    expect firing.wake_at(firing.elapsed + 1m) == "off"
+  }
+
+  _ = firing.recover()
+  expect firing.wake_at(firing.elapsed) == "off"
+  firing.command_ended(3, false, none)
+  expect firing.until_next() == delay
 }
 
 test "after a crash, only an essential command is run again" {

@@ -1,4 +1,5 @@
 // These tests run real firings through the real main, on a simulated laptop.
+import codec
 import exec { Script }
 import unix
 import server/scenarios {
@@ -229,6 +230,73 @@ test "the shut-off comes through though the network is down for 25s as it falls 
     expect commands_run() == "light gas off off off" and kiln.exit_code() is none
     kernel.run_for(1)
     expect commands_run() == "light gas off off off off" and kiln.exit_code() == 0
+  })
+}
+
+test "a real firing keeps trying past the tenth attempt, until it's stopped and abandoned" {
+  with_laptop((edit kernel) => {
+    Exec.register("/bin/sh", Script { code: 7 }, ["off"])
+    kiln = launch("start tiles.kiln")
+    for _ in 0..15 {
+      kernel.sleep_for(1h)
+      kernel.run_for(1)
+    }
+
+    expect commands_run() == "light{" off".repeat(15)}" and kiln.exit_code() is none
+    expect kiln.stdout().count("DO NOW  off") == 15
+    expect kiln.stdout().count("It will be tried again.") == 15
+    kiln.signal(:int)
+    expect kiln.wait_for_exit(1s) is not none
+    expect run_command("abandon").stdout.contains("Left    off")
+    expect launch("resume").stderr() == "kiln: no firing has been started\n"
+  })
+}
+
+test "resume and start go on trying, with one attempt if any fell due while it was stopped" {
+  with_laptop((edit kernel) => {
+    Exec.register("/bin/sh", Script { code: 7 }, ["off"])
+    first = launch("start tiles.kiln")
+    kernel.run_for(8 + 20)
+    first.signal(each(unix.SignalKind.kill, :int))
+
+    (stopped_for, attempts, next_in) = each((50s, 3, 10), (3h, 4, 60))
+    kernel.sleep_for(stopped_for)
+    second = launch(each("resume", "start tiles.kiln"))
+    kernel.run_for(next_in - 1)
+    expect commands_run() == "light gas{" off".repeat(attempts)}"
+    Exec.register("/bin/sh", Script {}, ["off"])
+    kernel.run_for(1)
+    expect commands_run() == "light gas{" off".repeat(attempts + 1)}" and second.exit_code() == 0
+  })
+}
+
+// A build that stopped at three attempts saved these, for `off` at 0s and `look` at 2m.
+const saved_after_two_failures = """
+  4b494c4ec4e55462866c2db36caa8dc1958dd62df046466972696e67462f686572652f1a80969800
+  a202c74a4bddc24e9d1b002d310103887e14162cdf30ad42828bebd9edd97af61b80c3c901436f66
+  66436f66660060436f6666e001c072e8887e14162cdf30ad42828bebd9edd97af61b80c3c901446c
+  6f6f6b446c6f6f6b1b000e270760446c6f6f6b1b00a493d600841c004171338acce31c80889e2a01
+  4566697273741ec65da33ea168061a88599b
+  """
+
+const saved_after_giving_up = """
+  4b494c4ee9172e85866c2db36caa8dc1958dd62df046466972696e67462f686572652f1b002d3101
+  00a202c74a4bddc0182f887e14162cdf30ad42828bebd9edd97af61b80c3c901436f6666436f6666
+  0060436f6666e001c072e8887e14162cdf30ad42828bebd9edd97af61b80c3c901446c6f6f6b446c
+  6f6f6b1b000e270760446c6f6f6b1b00a493d600841c004171338acce31c001f372b014566697273
+  741e3a633d3fa168061b385f3501
+  """
+
+test "a step that an earlier build gave up stays given up, and one that it was trying goes on" {
+  with_laptop((edit kernel) => {
+    (hex, expected, exit_code) =
+      each((saved_after_giving_up, "look", 3), (saved_after_two_failures, "off off look", 0))
+    write_file(saved_file, codec.from_hex(hex.replace("\n", "")) else panic("it's hex"))
+    Exec.register_once("/bin/sh", Script { code: 7 }, ["off"])
+    kernel.sleep_for(30s)
+    kiln = launch("resume")
+    kernel.run_for(90)
+    expect commands_run() == expected and kiln.exit_code() == exit_code
   })
 }
 

@@ -26,6 +26,9 @@ claim never uses commands.Commands.start except [runner.Runner.give_reminders]
 claim never uses exec.start except [commands.Commands.start, relay.hand_over]
 claim never uses exec.start_detached except [relay.hand_over]
 
+// A rehearsal has to end, so it only tries an essential command this many times.
+const rehearsed_attempts = 10
+
 // Runs a potter's reminders through a long firing.
 data Kiln {
   state: cli.File?,  // where progress is saved, in place of ~/.local/state/kiln
@@ -80,7 +83,13 @@ fn folder_of(file: cli.File) -> Text {
 fn rehearse(file: cli.File, rehearsal: Rehearsal) -> u8 {
   var laptop = PretendLaptop.new(Clock.now(), rehearsal.sleeps, rehearsal.jumps)
   firing = Firing.begin(read_schedule(file), folder_of(file), laptop.read_clocks())
-  options = runner.Options { zone: local_zone(), runs_commands: rehearsal.run, tick: forever }
+  options = runner.Options {
+    zone: local_zone(),
+    runs_commands: rehearsal.run,
+    tick: forever,
+    last_attempt: rehearsed_attempts,
+  }
+
   conclude(runner.run(laptop, firing, options, [:rehearsal_began]))
 }
 
@@ -184,7 +193,13 @@ fn see_through(take laptop: RealLaptop, take firing: Firing, news: [News]) -> u8
   // A real firing never gives up on an essential step.
   claim before conclude(ended) { ended.has_kept_trying_since(firing) }
 
-  options = runner.Options { zone: local_zone(), runs_commands: true, tick: machine.tick }
+  options = runner.Options {
+    zone: local_zone(),
+    runs_commands: true,
+    tick: machine.tick,
+    last_attempt: none,
+  }
+
   conclude(runner.run(laptop, firing, options, news))
 }
 

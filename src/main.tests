@@ -205,14 +205,57 @@ test "a command that hangs is stopped before the next, which comes on time" {
   })
 }
 
-test "an essential command that fails is tried three times" {
+// Returns how many seconds late each command was started, in order.
+fn seconds_late() -> Text {
+  Exec.start_settings.map(settings => settings.env[2].value).join(" ")
+}
+
+const shut_off = "step off at 1h\nrun off\nessential\n"
+
+test "a rehearsal gives an essential command up when its tenth attempt fails" {
   with_kiln(() => {
     Exec.register("/bin/sh", Script { code: 7 }, ["off"])
     result = run_command("rehearse tiles.kiln --run")
-    expect result.exit_code == 3 and commands_run() == "light gas off off off"
+    expect result.exit_code == 3 and commands_run() == "light gas{" off".repeat(10)}"
+    expect seconds_late() == "0 0 0 10 20 80 140 200 260 320 380 440"
     expect result.stdout.count("The command for off exited with code 7. It will be tried again.")
-      == 2
+      == 9
     expect result.stdout.ends_with("off    its command FAILED\n")
+  })
+}
+
+test "an essential command is tried until it works, and a sleep counts towards the wait" {
+  with_kiln(() => {
+    (failures, cues, expected) = each(
+      (2, "", "0 10 20"),
+      (3, "", "0 10 20 80"),
+      (9, "", "0 10 20 80 140 200 260 320 380 440"),
+      (3, "--sleep 1h30s:20s", "0 10 20 80"),
+      (3, "--sleep 1h30s:3h", "0 10 20 10830"),
+      (4, "--sleep 1h30s:3h", "0 10 20 10830 10890"),
+      (3, "--jump 1h30s:+2h", "0 10 20 80"),
+    )
+    write_file("off.kiln", shut_off)
+    for _ in 0..failures { Exec.register_once("/bin/sh", Script { code: 7 }, ["off"]) }
+    expect run_command("rehearse off.kiln --run {cues}").exit_code == 0
+    expect seconds_late() == expected
+  })
+}
+
+test "a step keeps its time while an essential one is being tried again" {
+  with_kiln(() => {
+    write_file("off.kiln", "{shut_off}step router after 1m40s\nrun router\nstale after 5s")
+    for _ in 0..4 { Exec.register_once("/bin/sh", Script { code: 7 }, ["off"]) }
+    expect run_command("rehearse off.kiln --run").exit_code == 0
+    expect commands_run() == "off off off off router off" and seconds_late() == "0 10 20 80 0 140"
+  })
+}
+
+test "an ordinary command that fails isn't tried again" {
+  with_kiln(() => {
+    write_file("gas.kiln", "step gas at 1h\nrun gas\nstale after 1h")
+    Exec.register("/bin/sh", Script { code: 7 }, ["gas"])
+    expect run_command("rehearse gas.kiln --run").exit_code == 3 and commands_run() == "gas"
   })
 }
 
@@ -236,14 +279,14 @@ test "a short sleep takes only its own length from a command's time" {
   })
 }
 
-test "an essential command that hangs gets its whole timeout three times, and delays nothing" {
+test "an essential command that hangs gets its whole timeout each time, and delays nothing" {
   with_kiln(() => {
     write_file("tiles.kiln", "{tiles}\nstep damper after 5s\nrun damper\nstale after 1s")
     Exec.register("/bin/sh", Script { steps: [:sleep(24h)] }, ["off"])
     result = run_command("rehearse tiles.kiln --run")
-    expect result.exit_code == 3 and commands_run() == "light gas off damper off off"
+    expect result.exit_code == 3 and commands_run() == "light gas off damper{" off".repeat(9)}"
     expect result.stdout.contains(" 25s into the firing\n  DO NOW  damper")
-    for time in ["50s", "1m30s", "2m10s"] {
+    for time in ["50s", "1m30s", "2m10s", "3m40s", "12m40s"] {
       expect result.stdout.contains(
         " {time} into the firing\n  Trouble The command for off ran out"
       )
@@ -251,12 +294,12 @@ test "an essential command that hangs gets its whole timeout three times, and de
   })
 }
 
-test "an essential step is shown and tried three times even if no shell can be started" {
+test "an essential step is shown and tried again even if no shell can be started" {
   with_kiln(() => {
     Exec.register("/bin/sh", Script { runnable: false }, ["off"])
     result = run_command("rehearse tiles.kiln --run")
-    expect result.exit_code == 3 and result.stdout.count("DO NOW  Shut off the kiln") == 3
-    expect result.stdout.count("The command for off couldn't be started") == 3
+    expect result.exit_code == 3 and result.stdout.count("DO NOW  Shut off the kiln") == 10
+    expect result.stdout.count("The command for off couldn't be started") == 10
   })
 }
 
@@ -274,10 +317,10 @@ test "waking after an essential command has been given up doesn't say that all i
   with_kiln(() => {
     write_file("tiles.kiln", "{tiles}\nstep unload after 1d\nrun unload\nstale after 1h")
     Exec.register("/bin/sh", Script { code: 7 }, ["off"])
-    expect run_command("rehearse tiles.kiln --run --sleep 1m20s:3h").stdout.contains(
+    expect run_command("rehearse tiles.kiln --run --sleep 8m20s:3h").stdout.contains(
       """
           Away    The laptop slept for 3h.
-          Unsure  Shut off the kiln (off, essential, due 3h1m ago, its command failed)
+          Unsure  Shut off the kiln (off, essential, due 3h8m ago, its command failed)
           Next    unload
         """.trim_end()
     )

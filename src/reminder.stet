@@ -2,12 +2,7 @@
 import bytes { Bytes }
 import ./schedule { Schedule, Step }
 
-// Just after a laptop wakes, its network or its sound may not be back yet. So the command of an
-// essential step gets more than one attempt.
-pub const max_attempts = 3
-pub const retry_delay = 10s
-
-pub type Attempt = Int where 1 <= it <= max_attempts
+pub type Attempt = Int where it >= 1
 pub type Reason = stale | replaced(by: Text)
 
 pub type State =
@@ -109,36 +104,59 @@ pub fn Reminder.judge(edit self, elapsed: Duration) {
   if reason_to_skip(@step, elapsed) is some(reason) { @state = :missed(reason) }
 }
 
-pub fn Reminder.command_ended(edit self, has_worked: Bool, elapsed: Duration) {
+// An essential command is tried until it works, or until its `last_attempt` if it's given one.
+pub fn Reminder.command_ended(
+  edit self,
+  has_worked: Bool,
+  elapsed: Duration,
+  last_attempt: Attempt?,
+) {
   claim (@state is :done) == has_worked
+  claim if not has_worked {
+    is_last = last_attempt is some(last) and old @state is :running(attempt) and attempt >= last
+    if @step.is_essential and not is_last { @state is :retrying(_, _) } else { @state is :failed }
+  }
 
-  // An essential command is only given up when its third attempt fails.
-  claim (@state is :failed)
-    == (not has_worked and (not @step.is_essential or old @state is :running(3)))
+  // The second and third attempts come 10s after the failure before them, and the rest a minute.
   claim if not has_ended(@state) {
     old @state is :running(attempt)
       and @state is :retrying(at, next)
-      and at == elapsed + 10s
       and next == attempt + 1
+      and at == elapsed + if next is 2 | 3 { 10s } else { 1m }
   }
 
   :running(attempt) = @state else panic("only a running reminder has a command")
   @state = if has_worked {
     :done
-  } else if @step.is_essential and attempt < max_attempts {
-    :retrying(elapsed + retry_delay, attempt + 1)
-  } else {
+  } else if not @step.is_essential or (last_attempt is some(last) and attempt >= last) {
     :failed
+  } else {
+    :retrying(elapsed + retry_delay(attempt), attempt + 1)
   }
+}
+
+// Just after a laptop wakes, its network or its sound may not be back yet. So the first retries
+// come soon.
+fn retry_delay(failed: Attempt) -> Duration {
+  if failed < 3 { 10s } else { 1m }
 }
 
 // Settles a reminder that an earlier run left running, since nobody knows how far its command got.
 pub fn Reminder.recover(edit self) {
-  claim if @step.is_essential and old @state is :running(_) { @state is :waiting }
+  // An essential one has the same attempt again, so a restart doesn't bring back the quick retries.
+  claim if @step.is_essential and old @state is :running(attempt) {
+    @state == if attempt == 1 { :waiting } else { :retrying(@step.at, attempt) }
+  }
+
   claim if not @step.is_essential and old @state is :running(_) { @state is :interrupted }
   claim if old @state is not :running(_) { @state == old @state }
 
-  if @state is :running(_) {
-    @state = if @step.is_essential { :waiting } else { :interrupted }
+  :running(attempt) = @state else return
+  @state = if not @step.is_essential {
+    :interrupted
+  } else if attempt == 1 {
+    :waiting
+  } else {
+    :retrying(@step.at, attempt)
   }
 }

@@ -1,5 +1,6 @@
 import ./clocks { Reading }
 import ./parser
+import ./reminder { Attempt }
 
 const glaze = """
   run remind
@@ -37,9 +38,9 @@ fn Firing.go_on(edit self, length: Duration) -> List<News> {
   news
 }
 
-fn Firing.end_commands(edit self, has_worked: Bool) {
+fn Firing.end_commands(edit self, has_worked: Bool, last_attempt: Attempt? = none) {
   for index in 0..@reminders.size {
-    if @reminders[index].state is :running(_) { @command_ended(index, has_worked) }
+    if @reminders[index].state is :running(_) { @command_ended(index, has_worked, last_attempt) }
   }
 }
 
@@ -49,7 +50,7 @@ fn Firing.play(edit self, round: Round) {
     :works => @end_commands(true)
     :fails_once => @end_commands(false)
     :fails_for_good => for _ in 0..3 {
-      @end_commands(false)
+      @end_commands(false, last_attempt: 3)
       _ = @go_on(10s)
     }
     :hangs => {}

@@ -7,7 +7,7 @@ import ./firing { Firing }
 import ./laptop { Laptop }
 import ./machine { RealLaptop }
 import ./relay { Relay }
-import ./reminder { still_matters }
+import ./reminder { Attempt, still_matters }
 import ./report { News }
 import ./schedule { Step }
 import ./screen
@@ -21,7 +21,8 @@ const save_limit = 5s
 pub data Options {
   zone: Zone,
   runs_commands: Bool,
-  tick: Duration,  // The longest wait between two looks at the clocks.
+  tick: Duration,          // The longest wait between two looks at the clocks.
+  last_attempt: Attempt?,  // When to give up on an essential command, if ever.
 }
 
 type Runner<L: Laptop> {
@@ -33,6 +34,10 @@ type Runner<L: Laptop> {
   next_save: Duration = 0s,  // This is a time in the firing.
   is_save_failing: Bool = false,
 }
+  claim every method { @options == old @options }
+  claim every method {
+    if @options.last_attempt is none { @firing.has_kept_trying_since(old @firing) }
+  }
 
 // Gives the reminders until the firing is over or the task is canceled, and returns how it stands.
 pub fn run<L: Laptop>(
@@ -41,6 +46,8 @@ pub fn run<L: Laptop>(
   options: Options,
   news: [News],
 ) -> Firing {
+  claim if succeeds and options.last_attempt is none { result.has_kept_trying_since(firing) }
+
   (output, errors) = (Relay.open(:output), Relay.open(:error))
   commands = Commands.new(output.inlet(), errors.inlet())
   var runner = Runner { laptop, firing, options, commands, news }
@@ -175,7 +182,7 @@ fn Runner.start_commands(edit self, wanted: [Int]) {
       step = @firing.reminders[index].step
       @commands.start(index, step, @firing.folder, @firing.elapsed, until_next)
     } else {
-      @firing.command_ended(index, true)
+      @firing.command_ended(index, true, @options.last_attempt)
     }
   }
 }
@@ -196,7 +203,7 @@ fn Runner.wait(edit self) {
 
   @look_at_clocks(limit)
   while @commands.next_ended() is some(ended) {
-    @firing.command_ended(ended.index, ended.trouble is none)
+    @firing.command_ended(ended.index, ended.trouble is none, @options.last_attempt)
     @save_soon()
     if ended.trouble is some(trouble) { @news.push(:command_failed(ended.index, trouble)) }
   }
