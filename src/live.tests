@@ -625,6 +625,21 @@ test "on a disk that has stalled, a command that hangs doesn't make the next rem
   })
 }
 
+test "on a disk that has stalled, a retry doesn't make the next reminder stale" {
+  with_laptop((edit kernel) => {
+    write_file(
+      "off.kiln",
+      "step off at 0s\nrun off\nessential\nstep gas at 11s\nrun gas\nstale after 7s",
+    )
+    Exec.register_once("/bin/sh", Script { code: 7 }, ["off"])
+    _ = launch("start off.kiln")
+    set_disk_fault(:stalled(state_folder))
+    kernel.run_for(25)
+    expect commands_run() == "off off gas"
+    set_disk_fault(:ok)
+  })
+}
+
 type Gap = Int where 6 <= it <= 40
 type Length = Int where 0 <= it <= 45
 data TimedStep { seconds_after: Gap, runs_for: Length, is_essential: Bool }

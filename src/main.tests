@@ -251,6 +251,17 @@ test "a step keeps its time while an essential one is being tried again" {
   })
 }
 
+test "an ordinary command isn't stopped because an essential one is about to be tried again" {
+  with_kiln(() => {
+    write_file("off.kiln", "{shut_off}step damper after 1m18s\nrun damper\nstale after 1h")
+    for _ in 0..3 { Exec.register_once("/bin/sh", Script { code: 7 }, ["off"]) }
+    Exec.register("/bin/sh", Script { steps: [:sleep(5s)] }, ["damper"])
+    result = run_command("rehearse off.kiln --run")
+    expect result.stdout.ends_with("damper  given\n") and result.exit_code == 0
+    expect seconds_late() == "0 10 20 0 80"
+  })
+}
+
 test "an ordinary command that fails isn't tried again" {
   with_kiln(() => {
     write_file("gas.kiln", "step gas at 1h\nrun gas\nstale after 1h")
