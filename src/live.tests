@@ -645,19 +645,24 @@ type Length = Int where 0 <= it <= 45
 data TimedStep { seconds_after: Gap, runs_for: Length, is_essential: Bool }
 type TimedSteps = List<TimedStep> where 1 <= it.size <= 4
 
+// Sets up each step's command, and returns the steps as a schedule has them.
+fn register_timed(steps: [TimedStep]) -> Text {
+  var source = ""
+  for index, step in steps {
+    kind = if step.is_essential { "essential" } else { "stale after 1h" }
+    source.add("step s{index} after {step.seconds_after}s\nrun s{index}\n{kind}\n")
+    Exec.register("/bin/sh", Script { steps: [:sleep(step.runs_for * 1s)] }, ["s{index}"])
+  }
+
+  source
+}
+
 test "however long commands run, a stalled disk costs each reminder only its own save" (
   steps: TimedSteps,
 ) {
   set_time_limit(120s)
   with_laptop((edit _kernel) => {
-    var source = "timeout 1m\n"
-    for index, step in steps {
-      kind = if step.is_essential { "essential" } else { "stale after 1h" }
-      source.add("step s{index} after {step.seconds_after}s\nrun s{index}\n{kind}\n")
-      Exec.register("/bin/sh", Script { steps: [:sleep(step.runs_for * 1s)] }, ["s{index}"])
-    }
-
-    write_file("timed.kiln", source)
+    write_file("timed.kiln", "timeout 1m\n{register_timed(steps)}")
     kiln = launch("start timed.kiln")
     remove_file("/proc/uptime")  // It then goes by a clock that's finer than this kernel's.
     set_disk_fault(:stalled(state_folder))
@@ -668,6 +673,50 @@ test "however long commands run, a stalled disk costs each reminder only its own
     expect seconds_late == List<Text>.filled(steps.size, "5")
     expect kiln.stdout().count("progress can't be saved") == 1
   })
+}
+
+// Fires the steps after an essential `off`, and returns what became of them: when each command
+// started, and which were stopped.
+fn beside_shut_off(steps: [TimedStep], off: Script, is_disk_stalled: Bool) -> List<Text> {
+  var events = List<Text>()
+  with_laptop((edit _kernel) => {
+    Exec.register("/bin/sh", off, ["off"])
+    write_file(
+      "timed.kiln",
+      "timeout 1m\nstep off at 0s\nrun off\nessential\n{register_timed(steps)}",
+    )
+    earlier_starts = Exec.start_settings.size
+    kiln = launch("start timed.kiln")
+    remove_file("/proc/uptime")
+    if is_disk_stalled { set_disk_fault(:stalled(state_folder)) }
+    wait(4m)
+    set_disk_fault(:ok)
+    kiln.signal(:kill)
+
+    for settings in Exec.start_settings[earlier_starts..] {
+      name = settings.env[0].value
+      if name != "off" { events.push("{name} started {settings.env[2].value}s late") }
+    }
+
+    for line in kiln.stdout().lines() {
+      if line.contains("The command for s") { events.push(line) }
+    }
+  })
+
+  events
+}
+
+test "other steps go the same way, whether an essential command works or keeps failing" (
+  steps: TimedSteps,
+  fails_after: Length,
+  is_disk_stalled: Bool,
+) {
+  set_time_limit(120s)
+  undisturbed = beside_shut_off(steps, Script {}, is_disk_stalled)
+  expect undisturbed.count(event => event.contains("started")) == steps.size
+
+  failing = Script { steps: [:sleep(fails_after * 1s)], code: 7 }
+  expect beside_shut_off(steps, failing, is_disk_stalled) == undisturbed
 }
 
 test "commands that hang don't delay others that are due with them" {
