@@ -14,6 +14,7 @@
 5. A command that hangs never delays the next reminder.
 6. A restart continues the same firing, and doesn't repeat an ordinary reminder.
 7. A sleep is never reported as a clock change, nor a clock change as a sleep.
+8. Trying a step again never makes another reminder early, repeated or lost.
 
 ## Other rules
 - After a reboot only the wall clock can say how long the laptop was off. `resume` goes by it
@@ -33,7 +34,7 @@
 - A save that stalls is given up after 5s, unless it hangs in its rename. Under the program's limits
   on files, which stay, that blocks the whole program, and the shut-off with it.
 - A reminder waits for its own save, and for that of one given just before it, but for no other.
-  Progress is saved at each change, and every 30s.
+  A retry's save gives way to the next step. Progress is saved at each change, and every 30s.
 - A saved firing that can't be read is left alone until it's abandoned, and is then renamed to
   `firing.unreadable-N` and not deleted.
 - Waking is noticed within a second. A sleep or a clock change of under 2s isn't mentioned, nor is a

@@ -7,7 +7,7 @@ import ./schedule { Step }
 // How long a command has between SIGTERM and SIGKILL.
 const grace = 500ms
 
-// A command is told to stop this long before the next reminder, so that it's gone by then.
+// A command is told to stop this long before the next step, so that it's gone by then.
 const clearance = 1s
 
 // A reminder that comes just before the next one still needs time to be seen or heard.
@@ -32,7 +32,7 @@ pub fn Commands.new(output: ConnId, errors: ConnId) -> Commands {
   Commands { running: Children<Int>.new(0), output, errors }
 }
 
-// Returns how long a step's command may run, when the next reminder is due in `until_next`.
+// Returns how long a step's command may run, when the next step is due in `until_next`.
 pub fn time_allowed(step: Step, until_next: Duration) -> Duration {
   claim result <= step.timeout
   claim result >= min(step.timeout, 2s)

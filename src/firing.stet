@@ -204,7 +204,7 @@ pub fn Firing.until_next(self) -> Duration {
     if one.state is :retrying(at, _) { result <= max(at - @elapsed, 0s) }
   }
 
-  // Nor is it too short, which would cut a command's time for nothing.
+  // Nor is it too short, which would cut a save's time for nothing.
   claim if @reminders.any(one => one.state is :waiting | :retrying(_, _)) {
     any one in @reminders { one.is_due(@elapsed + result) }
   } else {
@@ -212,6 +212,26 @@ pub fn Firing.until_next(self) -> Duration {
   }
 
   next = @reminders.filter_map(one => one.due_at()).min() else return forever
+  max(next - @elapsed, 0s)
+}
+
+// Returns the time until the next step's first turn. A retry doesn't count, since no other reminder
+// should have to make room for one.
+pub fn Firing.until_next_step(self) -> Duration {
+  claim result >= 0s
+  claim every one in @reminders {
+    if one.state is :waiting { result <= max(one.step.at - @elapsed, 0s) }
+  }
+
+  // Nor is it too short, which would cut a command's time for nothing.
+  claim if @reminders.any(one => one.state is :waiting) {
+    any one in @reminders { one.state is :waiting and one.is_due(@elapsed + result) }
+  } else {
+    result == forever
+  }
+
+  next = @reminders.filter_map(one => if one.state is :waiting { one.step.at } else { none }).min()
+    else return forever
   max(next - @elapsed, 0s)
 }
 

@@ -100,9 +100,17 @@ fn Runner.give_reminders(edit self) {
   // No command starts until there has been an attempt to save its reminder as running, so that a
   // restart knows which commands may have been started.
   claim before Commands.start(_, index, _, _, _, _) {
+    is_retry = (old @firing).reminders.get(index)?.state is some(:retrying(_, _))
     any try_to_save(_, saved, limit) returned _ {
-      limit == 5s and saved.reminders.get(index)?.state is some(:running(_))
+      saved.reminders.get(index)?.state is some(:running(_))
+        and (limit == 5s or (is_retry and 0s < limit and limit == (old @firing).until_next_step()))
     }
+  }
+
+  // A round that only has retries never asks to save for longer than the next step can wait.
+  claim before try_to_save(_, _, limit) {
+    until_step = (old @firing).until_next_step()
+    until_step == 0s or limit <= until_step
   }
 
   // Every reminder that's due and still matters has its command started, as an essential one must.
@@ -123,9 +131,11 @@ fn Runner.give_reminders(edit self) {
     }
   }
 
+  until_step = @firing.until_next_step()
   taken = @firing.take_up_due()
   if not taken.is_empty() {
-    @save(save_limit)
+    // A restart repeats a retry whether or not it was saved, so its save gives way to a step.
+    @save(if until_step == 0s { save_limit } else { min(until_step, save_limit) })
     @save_soon()
   }
 
@@ -169,14 +179,14 @@ fn Runner.start_commands(edit self, wanted: [Int]) {
     wanted.has(index)
       and (old @firing).reminders.get(index)?.step == step
       and elapsed == (old @firing).elapsed
-      and until_next == (old @firing).until_next()
+      and until_next == (old @firing).until_next_step()
   }
 
   claim if @options.runs_commands {
     every index in wanted { Commands.start(_, index) called }
   }
 
-  until_next = @firing.until_next()
+  until_next = @firing.until_next_step()
   for index in wanted {
     if @options.runs_commands {
       step = @firing.reminders[index].step
