@@ -72,6 +72,8 @@ fn with_laptop(scene: fn(edit Kernel)) {
 
 fn commands_run() -> Text { Exec.calls.map(words => words[words.size - 1]).join(" ") }
 
+fn command_folders() -> Text { Exec.calls.map(words => words[words.size - 2]).join(" ") }
+
 // Starts the program, and gives it time to read the clocks.
 fn launch(arguments: Str) -> HostProcess {
   process = start_command(arguments)
@@ -318,6 +320,47 @@ test "a firing that's under way isn't replaced by another schedule" {
     write_file("tiles.kiln", tiles.replace(was, now))
     expect launch("start tiles.kiln").stderr().contains("under way, on a different schedule")
     expect launch("--state other start tiles.kiln").stdout().contains("Begun")
+  })
+}
+
+test "start continues a firing in the schedule's new folder, and a later resume stays there" {
+  with_laptop((edit kernel) => {
+    write_file("/old/s.kiln", tiles)
+    launch("start /old/s.kiln").signal(:int)
+    kernel.run_for(2)
+    remove_file("/old/s.kiln")
+    write_file("/new/s.kiln", tiles)
+
+    second = launch("start /new/s.kiln")
+    expect second.stdout().contains(" 2s into the firing\n  Resumed")
+    seconds = each(0, 3)
+    kernel.run_for(seconds)
+    second.signal(each(unix.SignalKind.kill, :int))
+    third = launch("resume")
+    kernel.run_for(6 - seconds)
+    expect third.exit_code() == 0 and commands_run() == "light gas off"
+    expect command_folders() == "/old/ /new/ /new/"
+  })
+}
+
+test "a start that's refused changes nothing" {
+  with_laptop((edit kernel) => {
+    write_file("/old/s.kiln", tiles)
+    write_file("/new/s.kiln", tiles)
+    write_file("/new/other.kiln", tiles.replace("run gas", "run air"))
+    first = launch("start /old/s.kiln")
+    saved = read_file_bytes(saved_file) else panic("it was saved")
+    expect start_command("start /new/s.kiln").wait_for_exit(2s) == 1  // It's still running.
+    first.signal(:kill)
+    expect run_command("start /new/other.kiln").exit_code == 1
+    remove_file("/proc/uptime")
+    expect run_command("start /new/s.kiln").exit_code == 1
+    expect read_file_bytes(saved_file) == saved
+
+    kernel.publish()
+    _ = launch("resume")
+    kernel.run_for(8)
+    expect command_folders() == "/old/ /old/ /old/"
   })
 }
 

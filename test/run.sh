@@ -70,6 +70,27 @@ test "$(stat -c %a state/kiln)" = 700
 expect_exit 0
 test "$(cat studio/log)" = "$(printf 'light\noff')"
 
+echo "Once the schedule's folder has been renamed, start runs the commands in the new one."
+mkdir old
+printf '#!/bin/sh\necho $KILN_STEP >> rung\n' > old/alarm
+chmod +x old/alarm
+cat > old/s.kiln <<'END'
+run ./alarm
+step light at 0s
+  stale after 1m
+step gas at 3s
+  stale after 1m
+END
+"$PROGRAM" start old/s.kiln > out & kiln=$!
+wait_for test -s old/rung
+wait_for sh -c '"$PROGRAM" status | grep -q "light  given"'
+kill -TERM $kiln
+expect_exit 143
+mv old new
+"$PROGRAM" start new/s.kiln > out 2>&1 & kiln=$!
+expect_exit 0
+test "$(cat new/rung)" = "$(printf 'light\ngas')"
+
 echo "If the schedule's folder has gone, the shut-off runs in the program's working folder."
 mkdir shed
 cat > shed/gone.kiln <<'END'
