@@ -9,7 +9,7 @@ import sockets
 import system
 import zone { Zone }
 import ./clocks { Reading }
-import ./commands
+import ./commands { Commands }
 import ./firing { Firing, WrongElapsed }
 import ./machine { RealLaptop }
 import ./parser
@@ -22,8 +22,8 @@ import ./schedule { Schedule }
 import ./spans
 
 // There's one way to start a command, so the claims on `give_reminders` cover them all.
-claim never uses commands.Commands.start except [runner.Runner.give_reminders]
-claim never uses exec.start except [commands.Commands.start, relay.hand_over]
+claim never uses Commands.start except [runner.Runner.give_reminders]
+claim never uses exec.start except [Commands.start, relay.hand_over]
 claim never uses exec.start_detached except [relay.hand_over]
 
 // A rehearsal has to end, so it only tries an essential command this many times.
@@ -108,6 +108,9 @@ fn start(file: cli.File, state: Path) -> u8 {
   }
 
   claim before progress.load(_) { progress.lock(state) returned _ }
+
+  // Whether it begins a firing or continues one, the commands run in the folder of this schedule.
+  claim before Commands.start(_, _, _, folder, _, _) { folder_of(file) returned folder }
 
   plan = read_schedule(file)
   _lock = progress.lock(state)
