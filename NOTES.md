@@ -1,9 +1,8 @@
 # Notes
 
 ## Open questions
-- **Should `start` continue a firing that's days old, or whose schedule has moved?** Here it does.
-  One that was stopped last week gives its shut-off and ends, and `start` has to be run again. One
-  whose folder was renamed still looks for the old folder, so a command such as `./alarm` fails.
+- **Should `start` continue a firing that's days old?** Here it does. One that was stopped last week
+  gives its shut-off and ends, and `start` has to be run again.
 
 ## Rules that must always hold
 1. Changing the clock never shortens or stretches a hold, and time asleep counts in full. (For a
@@ -15,6 +14,7 @@
 6. A restart continues the same firing, and doesn't repeat an ordinary reminder.
 7. A sleep is never reported as a clock change, nor a clock change as a sleep.
 8. Trying a step again never makes another reminder early, repeated or lost.
+9. Continuing a firing, from whatever folder, keeps its steps and its time.
 
 ## Other rules
 - After a reboot only the wall clock can say how long the laptop was off. `resume` goes by it
@@ -27,7 +27,7 @@
   and not run again.
 - A missed reminder runs no command. It's only printed, with no bell.
 - A firing keeps the schedule that it began with. While it's under way, `start` refuses a different
-  one. Once it's over, `start` begins another.
+  one. Once it's over, `start` begins another. A `start` that's refused changes nothing.
 - Only one copy of the program can run a firing, and `abandon` is refused while one does.
 - A firing doesn't begin if it can't be saved. If saving fails later, the reminders go on with a
   warning, and a restart may then repeat those that weren't saved.

@@ -34,6 +34,7 @@ pub type Firing {
     @elapsed == old @elapsed and @last_reading == old @last_reading
   }
   claim every method { @elapsed >= old @elapsed }
+  claim every method except [move_to] { @folder == old @folder }
   claim every method {
     @has_rebooted == (old @has_rebooted or @last_reading.boot != (old @last_reading).boot)
   }
@@ -65,6 +66,12 @@ pub fn Firing.begin(plan: Schedule, folder: Str, now: Reading) -> Firing {
 
 pub fn Firing.follows(self, plan: Schedule) -> Bool {
   @title == plan.title and @reminders.map(one => one.step) == plan.steps
+}
+
+pub fn Firing.move_to(edit self, take folder: Text) {
+  claim self == Firing { ..old self, folder }
+
+  @folder = folder
 }
 
 pub fn Firing.advance(edit self, now: Reading) {

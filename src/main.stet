@@ -112,6 +112,14 @@ fn start(file: cli.File, state: Path) -> u8 {
   // Whether it begins a firing or continues one, the commands run in the folder of this schedule.
   claim before Commands.start(_, _, _, folder, _, _) { folder_of(file) returned folder }
 
+  // Wherever that is, a firing that it continues keeps its steps, and its time goes by the clocks.
+  claim before take_over(_, continued, _) {
+    last progress.load(state) returned some(saved)
+      and continued.reminders == saved.reminders
+      and continued.elapsed
+        == saved.elapsed + clocks.passed(saved.last_reading, continued.last_reading)
+  }
+
   plan = read_schedule(file)
   _lock = progress.lock(state)
   var laptop = RealLaptop.open(state)
@@ -122,7 +130,9 @@ fn start(file: cli.File, state: Path) -> u8 {
       }
     }
 
-    return continue_firing(laptop, saved)
+    var firing = saved
+    firing.move_to(folder_of(file))
+    return continue_firing(laptop, firing)
   }
 
   firing = Firing.begin(plan, folder_of(file), laptop.read_clocks())

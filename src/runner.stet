@@ -34,7 +34,9 @@ type Runner<L: Laptop> {
   next_save: Duration = 0s,  // This is a time in the firing.
   is_save_failing: Bool = false,
 }
-  claim every method { @options == old @options }
+  claim every method {
+    @options == old @options and @firing.folder == (old @firing).folder
+  }
   claim every method {
     if @options.last_attempt is none { @firing.has_kept_trying_since(old @firing) }
   }
