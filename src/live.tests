@@ -313,6 +313,20 @@ test "resume never begins a firing, and start begins another once the last is ov
   })
 }
 
+const note =
+  "  Note    No new firing has begun. For that, stop this one, abandon it and start again.\n"
+
+test "start says that it began nothing when it continues last week's firing" {
+  with_laptop((edit kernel) => {
+    launch("start tiles.kiln").signal(:int)
+    kernel.run_for(1)
+    kernel.sleep_for(24h * 7)
+    kiln = launch("start tiles.kiln")
+    expect kiln.exit_code() == 0 and commands_run() == "light off"
+    expect kiln.stdout().contains("  Resumed Test tiles.\n{note}  Away ")
+  })
+}
+
 test "a firing that's under way isn't replaced by another schedule" {
   with_laptop((edit _kernel) => {
     launch("start tiles.kiln").signal(:kill)
