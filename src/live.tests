@@ -327,6 +327,39 @@ test "start says that it began nothing when it continues last week's firing" {
   })
 }
 
+type Launch = start | resume | resume_by_hand | abandon
+type Absence = moment | seconds | week | reboot
+data Visit { launch: Launch, then: Absence }
+type Visits = List<Visit> where it.size <= 6
+
+test "every start says whether it began a firing, and nothing else says that it didn't" (
+  visits: Visits,
+) {
+  set_time_limit(120s)
+  with_laptop((edit kernel) => {
+    for index, visit in visits {
+      is_under_way = run_command("status").stdout.contains("Test tiles: under way")
+      kiln = launch(match visit.launch {
+        :start => "start tiles.kiln"
+        :resume => "resume"
+        :resume_by_hand => "resume --elapsed 2000h"
+        :abandon => "abandon"
+      })
+
+      if visit.then is :seconds { kernel.run_for(5) }
+      kiln.signal(:kill)
+      if visit.then is :week { kernel.sleep_for(24h * 7) }
+      if visit.then is :reboot { kernel = Kernel.boot("boot {index}", uptime: 1) }
+
+      output = kiln.stdout()
+      has_continued = visit.launch is :start and is_under_way
+      expect output.contains("Begun") == (visit.launch is :start and not is_under_way)
+      expect output.contains("  Resumed Test tiles.\n{note}") == has_continued
+      expect output.count("No new firing") == if has_continued { 1 } else { 0 }
+    }
+  })
+}
+
 test "a firing that's under way isn't replaced by another schedule" {
   with_laptop((edit _kernel) => {
     launch("start tiles.kiln").signal(:kill)
