@@ -1,8 +1,7 @@
 # Notes
 
 ## Open questions
-- **Should `start` continue a firing that's days old?** Here it does. One that was stopped last week
-  gives its shut-off and ends, and `start` has to be run again.
+None.
 
 ## Rules that must always hold
 1. Changing the clock never shortens or stretches a hold, and time asleep counts in full. (For a
@@ -28,6 +27,8 @@
 - A missed reminder runs no command. It's only printed, with no bell.
 - A firing keeps the schedule that it began with. While it's under way, `start` refuses a different
   one. Once it's over, `start` begins another. A `start` that's refused changes nothing.
+- `start` continues a firing however old it is. Whenever it does, the line after `Resumed` says that
+  no new firing has begun. `resume` never says that.
 - Only one copy of the program can run a firing, and `abandon` is refused while one does.
 - A firing doesn't begin if it can't be saved. If saving fails later, the reminders go on with a
   warning, and a restart may then repeat those that weren't saved.

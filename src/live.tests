@@ -131,6 +131,7 @@ test "after a kill, the same command continues the firing, wherever the clock is
     expect second.stdout().contains("""
        3s into the firing
         Resumed Test tiles.
+        Note    No new firing has begun. For that, stop this one, abandon it and start again.
         Away    It's been 3s since the last save.
         Clock   The clock was set forward 9h1s. No hold has changed.
         Now     Nothing needs doing.

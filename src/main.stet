@@ -132,7 +132,7 @@ fn start(file: cli.File, state: Path) -> u8 {
 
     var firing = saved
     firing.move_to(folder_of(file))
-    return continue_firing(laptop, firing)
+    return continue_firing(laptop, firing, [:began_nothing])
   }
 
   firing = Firing.begin(plan, folder_of(file), laptop.read_clocks())
@@ -149,7 +149,7 @@ fn resume(state: Path, true_elapsed: Duration?) -> u8 {
   if firing.is_over() { return conclude(firing) }
 
   var laptop = RealLaptop.open(state)
-  elapsed = true_elapsed else return continue_firing(laptop, firing)
+  elapsed = true_elapsed else return continue_firing(laptop, firing, [])
   changes = catch_up_by_hand(edit firing, laptop.read_clocks(), elapsed)
   take_over(laptop, firing, changes)
 }
@@ -179,9 +179,9 @@ fn catch_up_by_hand(edit firing: Firing, now: Reading, elapsed: Duration) -> Lis
   changes + [News.moved_on(correction)]
 }
 
-fn continue_firing(take laptop: RealLaptop, take firing: Firing) -> u8 {
+fn continue_firing(take laptop: RealLaptop, take firing: Firing, notes: [News]) -> u8 {
   changes = catch_up(edit firing, laptop.read_clocks())
-  take_over(laptop, firing, changes)
+  take_over(laptop, firing, notes + changes)
 }
 
 // Runs a firing that an earlier run saved, and that has been brought up to the present.

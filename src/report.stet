@@ -14,6 +14,7 @@ const on_time = 2s
 pub type News =
   | began
   | continued
+  | began_nothing
   | rehearsal_began
   | clocks(Change)
   | moved_on(by: Duration)
@@ -50,6 +51,10 @@ pub fn bulletin(firing: Firing, news: [News], local: Zone) -> Text {
     match item {
       :began => events += line("Begun", "{firing.title}.")
       :continued => events += line("Resumed", "{firing.title}.")
+      :began_nothing => events += line(
+        "Note",
+        "No new firing has begun. For that, stop this one, abandon it and start again.",
+      )
       :rehearsal_began => events += line("Begun", "{firing.title}, as a rehearsal.")
       :clocks(change) => {
         events += change_line(change)
