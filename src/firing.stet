@@ -237,8 +237,20 @@ pub fn Firing.until_next_step(self) -> Duration {
     result == forever
   }
 
-  next = @reminders.filter_map(one => if one.state is :waiting { one.step.at } else { none }).min()
-    else return forever
+  var earliest: Duration? = none
+  for index, one in @reminders {
+    invariant every seen in @reminders[..index] {
+      if seen.state is :waiting { earliest is some(at) and at <= seen.step.at }
+    }
+
+    invariant if earliest is some(at) {
+      any seen in @reminders { seen.state is :waiting and seen.step.at == at }
+    }
+
+    if one.state is :waiting { earliest = min(one.step.at, earliest else one.step.at) }
+  }
+
+  next = earliest else return forever
   max(next - @elapsed, 0s)
 }
 
