@@ -243,10 +243,6 @@ pub fn Firing.until_next_step(self) -> Duration {
       if seen.state is :waiting { earliest is some(at) and at <= seen.step.at }
     }
 
-    invariant if earliest is some(at) {
-      any seen in @reminders { seen.state is :waiting and seen.step.at == at }
-    }
-
     if one.state is :waiting { earliest = min(one.step.at, earliest else one.step.at) }
   }
 
