@@ -1,26 +1,46 @@
 # Notes
 
 ## Open questions
-None.
+- Should a finished firing be movable after a reboot? `done` and `delay` are refused until the firing
+  has run again, and `resume` doesn't run one that's over. So for now it can't be moved.
+- What should be said if the disk takes a move, and then can neither confirm it nor take it back?
+  Neither half of rule 11 can be promised then. For now the command exits with 1, says that the move
+  may have been made, and points to `kiln status`.
 
 ## Rules that must always hold
 1. Changing the clock never shortens or stretches a hold, and time asleep counts in full. (For a
    reboot, see the first of the other rules.)
 2. No reminder comes early.
 3. A stale or replaced reminder is never run, and I'm told that I missed it.
-4. An essential step always comes through, however late. A real firing never gives up on one.
+4. An essential step always comes through, however late, unless I've said that it's done. A real
+   firing never gives up on one.
 5. A command that hangs never delays the next reminder.
 6. A restart continues the same firing, and doesn't repeat an ordinary reminder.
 7. A sleep is never reported as a clock change, nor a clock change as a sleep.
 8. Trying a step again never makes another reminder early, repeated or lost.
 9. Continuing a firing, from whatever folder, keeps its steps and its time.
+10. After `done`, and until I move it again, each hold that follows is exactly as long as the
+    schedule says, through sleeps, clock changes and restarts.
+11. A `done` or `delay` that exits with 0 is saved, and takes effect once. One that's refused changes
+    nothing, then or later.
+12. Only someone who can write to the state folder can move a firing.
 
 ## Other rules
 - After a reboot only the wall clock can say how long the laptop was off. `resume` goes by it
   without asking, never counts less than the new uptime, and says that it went by the clock.
   `resume --elapsed` overrules it: either way on the first restart, and only forward after that.
-- A late reminder doesn't move later steps. Every step keeps its time from the start of the firing,
-  and a hold is the time between two steps in the schedule.
+- A late reminder doesn't move later steps. Only `done` and `delay` do, and a hold is the time
+  between two steps in the schedule.
+- A move counts from when I gave the command, even if the running firing hears of it later, as when
+  the lid closes first. Reminders that are due by then come first.
+- An essential step that's already being tried doesn't stand in the way of `done` for a step below
+  it. It isn't skipped, and goes on being tried.
+- A `delay` of under 1s and a negative `--ago` are a wrong command line.
+- A move that has been saved exits with 0 even if its bulletin can't be printed. One whose command is
+  interrupted or killed has been made by then, or never is.
+- After a move, an ordinary command that's still running makes room for the next step at its new time.
+- With `--run`, a command that starts at the very moment of a `--done` or `--delay` gets 200ms of real
+  time before the move can stop it.
 - A step is replaced even if its replacement was missed. Both are reported.
 - Only an essential reminder is repeated if the program died while giving it. Any other is reported
   and not run again.
@@ -35,7 +55,8 @@ None.
 - A save that stalls is given up after 5s, unless it hangs in its rename. Under the program's limits
   on files, which stay, that blocks the whole program, and the shut-off with it.
 - A reminder waits for its own save, and for that of one given just before it, but for no other.
-  A retry's save gives way to the next step. Progress is saved at each change, and every 30s.
+  A retry's or a move's save gives way to the next step. Progress is saved at each change, and
+  every 30s.
 - A saved firing that can't be read is left alone until it's abandoned, and is then renamed to
   `firing.unreadable-N` and not deleted.
 - Waking is noticed within a second. A sleep or a clock change of under 2s isn't mentioned, nor is a
