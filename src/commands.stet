@@ -2,6 +2,7 @@
 import children { Children }
 import exec
 import net { ConnId }
+import ./reminder { Reminder }
 import ./schedule { Step }
 
 // How long a command has between SIGTERM and SIGKILL.
@@ -47,14 +48,14 @@ pub fn time_allowed(step: Step, until_next: Duration) -> Duration {
 pub fn Commands.start(
   edit self,
   index: Int,
-  step: Step,
+  one: Reminder,
   folder: Str,
   elapsed: Duration,
   until_next: Duration,
 ) {
   // No command is left to run without its time limit.
   claim before Children<Int>.add(_, key, _, limit, stop) {
-    key == index and limit == time_allowed(step, until_next) and stop.grace == grace
+    key == index and limit == time_allowed(one.step, until_next) and stop.grace == grace
   }
 
   // No command shares a stream with this program, where it could be blocked or killed.
@@ -62,6 +63,7 @@ pub fn Commands.start(
     given.input is not :inherit and given.output is not :inherit and given.error is not :inherit
   }
 
+  step = one.step
   options = exec.Start {
     output: :conn(@output),
     error: :conn(@errors),
@@ -70,7 +72,7 @@ pub fn Commands.start(
     env: [
       exec.Variable { name: "KILN_STEP", value: step.name },
       exec.Variable { name: "KILN_MESSAGE", value: step.message },
-      exec.Variable { name: "KILN_LATE_SECONDS", value: "{(elapsed - step.at).seconds()}" },
+      exec.Variable { name: "KILN_LATE_SECONDS", value: "{(elapsed - one.at()).seconds()}" },
     ],
   }
 

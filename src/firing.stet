@@ -15,9 +15,9 @@ pub type Firing {
 }
   claim @elapsed >= 0s
   // No reminder is taken up before its time.
-  claim every one in @reminders { one.state is :waiting or one.step.at <= @elapsed }
+  claim every one in @reminders { one.state is :waiting or one.at() <= @elapsed }
   // No step is added, dropped or changed, and a reminder that has ended stays as it is.
-  claim every method { @has_steps_of(old self) }
+  claim every method { @has_steps_of(old self) and @has_times_of(old self) }
   claim every method {
     every index, was in old @reminders {
       if has_ended(was.state) { @reminders.get(index) == was }
@@ -46,6 +46,11 @@ pub spec fn Firing.has_steps_of(self, other: Firing) -> Bool {
     and every index, one in @reminders { one.step == other.reminders[index].step }
 }
 
+pub spec fn Firing.has_times_of(self, other: Firing) -> Bool {
+  @reminders.size == other.reminders.size
+    and every index, one in @reminders { one.at() == other.reminders[index].at() }
+}
+
 // Each essential step has worked or is still to be tried, unless it had been given up already.
 pub spec fn Firing.has_kept_trying_since(self, earlier: Firing) -> Bool {
   every index, one in @reminders {
@@ -58,7 +63,7 @@ pub spec fn Firing.has_kept_trying_since(self, earlier: Firing) -> Bool {
 pub fn Firing.begin(plan: Schedule, folder: Str, now: Reading) -> Firing {
   claim result.elapsed == 0s and result.last_reading == now and not result.has_rebooted
   claim result.reminders.map(one => one.step) == plan.steps
-  claim every one in result.reminders { one.state is :waiting }
+  claim every one in result.reminders { one.state is :waiting and one.moved_to is none }
 
   reminders = plan.steps.map(step => Reminder.new(step))
   Firing { title: plan.title, folder, reminders, elapsed: 0s, last_reading: now }
@@ -130,7 +135,7 @@ pub fn Firing.advance_by_hand(edit self, now: Reading, elapsed: Duration) {
 pub fn Firing.take_up_due(edit self) -> List<Int> {
   claim every index, one in old @reminders {
     match one.state {
-      :waiting => result.has(index) == (one.step.at <= @elapsed)
+      :waiting => result.has(index) == (one.at() <= @elapsed)
       :retrying(at, _) => result.has(index) == (at <= @elapsed)
       else => not result.has(index)
     }
@@ -156,12 +161,13 @@ pub fn Firing.take_up_due(edit self) -> List<Int> {
 // Returns whether to run the command of a reminder that was taken up. If not, it's now missed.
 pub fn Firing.judge(edit self, index: Int) -> Bool {
   require 0 <= index < @reminders.size and @reminders[index].state is :running(_)
-  claim result == still_matters(@reminders[index].step, @elapsed)
+  claim result == still_matters((old @reminders)[index], old @reminders, @elapsed)
   claim result == (@reminders[index].state is not :missed(_))
   claim if @reminders[index].step.is_essential { result }
 
-  @reminders[index].judge(@elapsed)
-  @reminders[index].state is :running(_)
+  reason = @reminders[index].reason_to_miss(@reminders, @elapsed) else return true
+  @reminders[index].miss(reason)
+  false
 }
 
 pub fn Firing.command_ended(edit self, index: Int, has_worked: Bool, last_attempt: Attempt?) {
@@ -178,7 +184,7 @@ pub fn Firing.recover(edit self) -> List<Int> {
     if was.state is not :running(_) {
       @reminders.get(index) == was and not result.has(index)
     } else if was.step.is_essential {
-      @reminders.get(index)?.due_at() == was.step.at and not result.has(index)
+      @reminders.get(index)?.due_at() == was.at() and not result.has(index)
     } else {
       @reminders.get(index)?.state == :interrupted and result.has(index)
     }
@@ -204,7 +210,7 @@ pub fn Firing.until_next(self) -> Duration {
 
   // Waiting that long never passes the time of a reminder or a retry.
   claim every one in @reminders {
-    if one.state is :waiting { result <= max(one.step.at - @elapsed, 0s) }
+    if one.state is :waiting { result <= max(one.at() - @elapsed, 0s) }
   }
 
   claim every one in @reminders {
@@ -227,7 +233,7 @@ pub fn Firing.until_next(self) -> Duration {
 pub fn Firing.until_next_step(self) -> Duration {
   claim result >= 0s
   claim every one in @reminders {
-    if one.state is :waiting { result <= max(one.step.at - @elapsed, 0s) }
+    if one.state is :waiting { result <= max(one.at() - @elapsed, 0s) }
   }
 
   // Nor is it too short, which would cut a command's time for nothing.
@@ -240,10 +246,10 @@ pub fn Firing.until_next_step(self) -> Duration {
   var earliest: Duration? = none
   for index, one in @reminders {
     invariant every seen in @reminders[..index] {
-      if seen.state is :waiting { earliest is some(at) and at <= seen.step.at }
+      if seen.state is :waiting { earliest is some(at) and at <= seen.at() }
     }
 
-    if one.state is :waiting { earliest = min(one.step.at, earliest else one.step.at) }
+    if one.state is :waiting { earliest = min(one.at(), earliest else one.at()) }
   }
 
   next = earliest else return forever

@@ -14,12 +14,16 @@ pub type State =
   | missed(Reason)
   | interrupted  // The program ended while the command was running, or just before it began.
 
-pub type Reminder { pub readonly step: Step, pub readonly state: State = :waiting }
+pub type Reminder {
+  pub readonly step: Step,  // This is as the schedule has it, so go by `at()` for its time.
+  pub readonly state: State = :waiting,
+  pub readonly moved_to: Duration? = none,
+}
   // An essential step is never passed over.
   claim if @step.is_essential { @state is not :missed(_) and @state is not :interrupted }
   // No other step is tried again.
   claim if @state is :retrying(_, _) { @step.is_essential }
-  claim every method { @step == old @step }
+  claim every method { @step == old @step and @moved_to == old @moved_to }
   // Only the end of its command settles an essential step.
   claim every method except [command_ended] {
     if @step.is_essential and has_ended(@state) { @state == old @state }
@@ -33,49 +37,49 @@ pub Reminder is Bytes
 
 pub fn Reminder.new(take step: Step) -> Reminder { Reminder { step } }
 
+// The step's time in this firing.
+pub fn Reminder.at(self) -> Duration { @moved_to else @step.at }
+
 // Nothing more will be done for a reminder in this state.
 pub spec fn has_ended(state: State) -> Bool { state is :done | :failed | :missed(_) | :interrupted }
 
-pub spec fn still_matters(step: Step, elapsed: Duration) -> Bool {
-  is_stale = step.stale_after is some(limit) and elapsed >= step.at + limit
-  is_replaced = any later in step.replaced_by { elapsed >= later.at }
-  step.is_essential or not (is_stale or is_replaced)
-}
-
-// `still_matters` reads the time that's copied into each replacement. This gives the same rule by
-// the times of the steps themselves.
-pub proof fn replaced_when_a_named_step_is_due(plan: Schedule, step: Step, elapsed: Duration) {
-  require plan.steps.has(step) and not step.is_essential
-  require step.stale_after is some(limit) and elapsed < step.at + limit
-
-  claim still_matters(step, elapsed) == every other in plan.steps {
-    if step.replaced_by.any(later => later.name == other.name) { elapsed < other.at }
+// `all` is the firing's reminders, since a replacement may have been moved too.
+pub spec fn still_matters(one: Reminder, all: [Reminder], elapsed: Duration) -> Bool {
+  is_stale = one.step.stale_after is some(limit) and elapsed >= one.at() + limit
+  is_replaced = any later in one.step.replaced_by {
+    any other in all { other.step.name == later.name and elapsed >= other.at() }
   }
+
+  one.step.is_essential or not (is_stale or is_replaced)
 }
 
-// No schedule has a step that's missed even when it comes on time. The second condition only leaves
+// No schedule has a step that's missed even when it comes on time. The last condition only leaves
 // out the last second that a Duration can hold.
-pub proof fn on_time_is_never_missed(plan: Schedule, step: Step) {
-  require plan.steps.has(step) and step.at + 1s - 1s == step.at
+pub proof fn on_time_is_never_missed(plan: Schedule, all: [Reminder], one: Reminder) {
+  require all.has(one)
+  require every other in all { plan.steps.has(other.step) and other.moved_to is none }
+  require one.at() + 1s - 1s == one.at()
 
-  claim still_matters(step, step.at)
+  claim still_matters(one, all, one.at())
 }
 
-fn reason_to_skip(step: Step, elapsed: Duration) -> Reason? {
-  claim (result is none) == still_matters(step, elapsed)
+pub fn Reminder.reason_to_miss(self, all: [Reminder], elapsed: Duration) -> Reason? {
+  claim (result is none) == still_matters(self, all, elapsed)
 
-  if step.is_essential { return none }
-  if step.replaced_by.first_where(later => later.at <= elapsed) is some(replacement) {
-    return :replaced(replacement.name)
+  if @step.is_essential { return none }
+  for later in @step.replaced_by {
+    if all.any(other => other.step.name == later.name and other.at() <= elapsed) {
+      return :replaced(later.name)
+    }
   }
 
-  if step.stale_after is some(limit) and step.at + limit <= elapsed { :stale } else { none }
+  if @step.stale_after is some(limit) and @at() + limit <= elapsed { :stale } else { none }
 }
 
 // Returns when this next has to be taken up, or none if it's running or settled.
 pub fn Reminder.due_at(self) -> Duration? {
   match @state {
-    :waiting => @step.at
+    :waiting => @at()
     :retrying(at, _) => at
     :running(_) | :done | :failed | :missed(_) | :interrupted => none
   }
@@ -88,7 +92,7 @@ pub fn Reminder.is_settled(self) -> Bool { @due_at() is none and @state is not :
 // If the reminder is due, marks it as running.
 pub fn Reminder.take_up(edit self, elapsed: Duration) {
   claim match old @state {
-    :waiting if @step.at <= elapsed => @state is :running(1)
+    :waiting if @at() <= elapsed => @state is :running(1)
     :retrying(at, next) if at <= elapsed => @state == :running(next)
     else => @state == old @state
   }
@@ -97,11 +101,10 @@ pub fn Reminder.take_up(edit self, elapsed: Duration) {
   @state = :running(if @state is :retrying(_, next) { next } else { 1 })
 }
 
-// Decides, just before its command would start, whether a reminder that was taken up is missed.
-pub fn Reminder.judge(edit self, elapsed: Duration) {
-  require @state is :running(_)
+pub fn Reminder.miss(edit self, take reason: Reason) {
+  require not @step.is_essential
 
-  if reason_to_skip(@step, elapsed) is some(reason) { @state = :missed(reason) }
+  @state = :missed(reason)
 }
 
 // An essential command is tried until it works, or until its `last_attempt` if it's given one.
@@ -145,7 +148,7 @@ fn retry_delay(failed: Attempt) -> Duration {
 pub fn Reminder.recover(edit self) {
   // An essential one has the same attempt again, so a restart doesn't bring back the quick retries.
   claim if @step.is_essential and old @state is :running(attempt) {
-    @state == if attempt == 1 { :waiting } else { :retrying(@step.at, attempt) }
+    @state == if attempt == 1 { :waiting } else { :retrying(@at(), attempt) }
   }
 
   claim if not @step.is_essential and old @state is :running(_) { @state is :interrupted }
@@ -157,6 +160,6 @@ pub fn Reminder.recover(edit self) {
   } else if attempt == 1 {
     :waiting
   } else {
-    :retrying(@step.at, attempt)
+    :retrying(@at(), attempt)
   }
 }

@@ -91,7 +91,7 @@ pub fn bulletin(firing: Firing, news: [News], local: Zone) -> Text {
 fn unfinished_essentials(firing: Firing, news: [News]) -> Text {
   var lines = ""
   for index, one in firing.reminders {
-    is_open = one.step.is_essential and one.step.at <= firing.elapsed and not one.is_settled()
+    is_open = one.step.is_essential and one.at() <= firing.elapsed and not one.is_settled()
     if is_open and not news.has(:due(index)) { lines += due_line(one, firing.elapsed) }
   }
 
@@ -136,17 +136,17 @@ fn trouble_line(one: Reminder, trouble: Str) -> Text {
 }
 
 fn due_line(one: Reminder, elapsed: Duration) -> Text {
-  late = elapsed - one.step.at
+  late = elapsed - one.at()
   step_line("DO NOW", one.step, if late > on_time { ", {spans.text(late)} late" } else { "" })
 }
 
 fn missed_line(one: Reminder, elapsed: Duration) -> Text {
   :missed(reason) = one.state else panic("a missed reminder stays missed")
-  step_line("Missed", one.step, ", due {spans.text(elapsed - one.step.at)} ago, {why(reason)}")
+  step_line("Missed", one.step, ", due {spans.text(elapsed - one.at())} ago, {why(reason)}")
 }
 
 fn unsure_line(one: Reminder, elapsed: Duration, cause: Str) -> Text {
-  step_line("Unsure", one.step, ", due {spans.text(elapsed - one.step.at)} ago, {cause}")
+  step_line("Unsure", one.step, ", due {spans.text(elapsed - one.at())} ago, {cause}")
 }
 
 fn why(reason: Reason) -> Text {
@@ -157,9 +157,9 @@ fn why(reason: Reason) -> Text {
 }
 
 fn next_line(firing: Firing, local: Zone) -> Text {
-  next = firing.reminders.first_where(one => one.state is :waiting and one.step.at > firing.elapsed)
+  next = firing.reminders.first_where(one => one.state is :waiting and one.at() > firing.elapsed)
     else return ""
-  left = next.step.at - firing.elapsed
+  left = next.at() - firing.elapsed
   time = local.format("%H:%M", firing.last_reading.wall + left)
   step_line("Next", next.step, ", in {spans.text(left)}, at {time}")
 }
@@ -173,7 +173,7 @@ fn step_line(label: Str, step: Step, details: Str) -> Text {
 pub fn summary(firing: Firing) -> Text {
   var rows = List<List<Text>>()
   for one in firing.reminders {
-    rows.push([spans.text(one.step.at), one.step.name, outcome(one, firing.elapsed)])
+    rows.push([spans.text(one.at()), one.step.name, outcome(one, firing.elapsed)])
   }
 
   standing = if firing.is_over() { "no reminders are left" } else { "under way" }

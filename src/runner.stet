@@ -7,9 +7,8 @@ import ./firing { Firing }
 import ./laptop { Laptop }
 import ./machine { RealLaptop }
 import ./relay { Relay }
-import ./reminder { Attempt, still_matters }
+import ./reminder { Attempt, Reminder, still_matters }
 import ./report { News }
-import ./schedule { Step }
 import ./screen
 
 // Even with no news, the clocks are saved this often, for a restart to count from.
@@ -89,10 +88,12 @@ fn Runner.give_reminders(edit self) {
   claim before Commands.start(_, index, _, _, _, _) { Firing.judge(_, index) returned true }
 
   // No command starts early, or for a reminder that's stale or replaced by then.
-  claim before Commands.start(_, index, step, _, elapsed, _) {
-    (old @firing).reminders.get(index)?.step == step
-      and step.at <= elapsed
-      and still_matters(step, elapsed)
+  claim before Commands.start(_, index, started, _, elapsed, _) {
+    (old @firing).reminders.get(index) is some(one)
+      and one.step == started.step
+      and one.at() == started.at()
+      and one.at() <= elapsed
+      and still_matters(one, (old @firing).reminders, elapsed)
   }
 
   // It never waits for a command, so one that hangs can't hold it up.
@@ -119,7 +120,7 @@ fn Runner.give_reminders(edit self) {
   claim every index, one in (old @firing).reminders {
     if @options.runs_commands
         and one.is_due((old @firing).elapsed)
-        and still_matters(one.step, @firing.elapsed) {
+        and still_matters(one, (old @firing).reminders, @firing.elapsed) {
       Commands.start(_, index) called
     }
   }
@@ -128,7 +129,7 @@ fn Runner.give_reminders(edit self) {
   claim every index, one in (old @firing).reminders {
     if one.is_due((old @firing).elapsed) {
       any report.bulletin(_, news, _) returned _ {
-        news.has(verdict(index, one.step, @firing.elapsed))
+        news.has(verdict(index, one, (old @firing).reminders, @firing.elapsed))
       }
     }
   }
@@ -147,19 +148,19 @@ fn Runner.give_reminders(edit self) {
   @start_commands(wanted)
 }
 
-spec fn verdict(index: Int, step: Step, elapsed: Duration) -> News {
-  if still_matters(step, elapsed) { :due(index) } else { :missed(index) }
+spec fn verdict(index: Int, one: Reminder, all: [Reminder], elapsed: Duration) -> News {
+  if still_matters(one, all, elapsed) { :due(index) } else { :missed(index) }
 }
 
 // Adds each reminder that was taken up to the news, and returns those that still matter.
 fn Runner.judge(edit self, taken: [Int]) -> List<Int> {
   claim @options == old @options and @firing.elapsed == (old @firing).elapsed
-  claim @firing.has_steps_of(old @firing)
+  claim @firing.has_steps_of(old @firing) and @firing.has_times_of(old @firing)
   claim every index in result { taken.has(index) and Firing.judge(_, index) returned true }
   claim every index in taken {
     (old @firing).reminders.get(index) is some(one)
-      and result.has(index) == still_matters(one.step, @firing.elapsed)
-      and @news.has(verdict(index, one.step, @firing.elapsed))
+      and result.has(index) == still_matters(one, (old @firing).reminders, @firing.elapsed)
+      and @news.has(verdict(index, one, (old @firing).reminders, @firing.elapsed))
   }
 
   var wanted = List<Int>()
@@ -177,9 +178,9 @@ fn Runner.judge(edit self, taken: [Int]) -> List<Int> {
 
 fn Runner.start_commands(edit self, wanted: [Int]) {
   claim @options == old @options and @firing.elapsed == (old @firing).elapsed
-  claim before Commands.start(_, index, step, _, elapsed, until_next) {
+  claim before Commands.start(_, index, started, _, elapsed, until_next) {
     wanted.has(index)
-      and (old @firing).reminders.get(index)?.step == step
+      and (old @firing).reminders.get(index) == started
       and elapsed == (old @firing).elapsed
       and until_next == (old @firing).until_next_step()
   }
@@ -191,8 +192,8 @@ fn Runner.start_commands(edit self, wanted: [Int]) {
   until_next = @firing.until_next_step()
   for index in wanted {
     if @options.runs_commands {
-      step = @firing.reminders[index].step
-      @commands.start(index, step, @firing.folder, @firing.elapsed, until_next)
+      one = @firing.reminders[index]
+      @commands.start(index, one, @firing.folder, @firing.elapsed, until_next)
     } else {
       @firing.command_ended(index, true, @options.last_attempt)
     }
