@@ -1,6 +1,7 @@
 // A firing in progress. Nothing here reads a clock or runs a command.
 import bytes { Bytes }
 import ./clocks { Reading }
+import ./moves { Kind, Move, Receipt, WrongMove }
 import ./reminder { Attempt, Reminder, has_ended, still_matters }
 import ./schedule { Schedule }
 
@@ -12,19 +13,24 @@ pub type Firing {
   pub readonly last_reading: Reading,
   // Whether a reboot has been counted. If so, `elapsed` may rest on a wall clock that was wrong.
   pub readonly has_rebooted: Bool = false,
+  pub readonly receipts: List<Receipt> = [],  // There's one for each move that has been made.
 }
   claim @elapsed >= 0s
   // No reminder is taken up before its time.
-  claim every one in @reminders { one.state is :waiting or one.at() <= @elapsed }
-  // No step is added, dropped or changed, and a reminder that has ended stays as it is.
-  claim every method { @has_steps_of(old self) and @has_times_of(old self) }
-  claim every method {
+  claim every one in @reminders {
+    one.state is :waiting | :missed(:skipped) or one.at() <= @elapsed
+  }
+  // No step is added, dropped or changed.
+  claim every method { @has_steps_of(old self) }
+  // If the potter says nothing, nothing moves, and a reminder that has ended stays as it is.
+  claim every method except [make_move] { @has_times_of(old self) and @receipts == old @receipts }
+  claim every method except [make_move] {
     every index, was in old @reminders {
       if has_ended(was.state) { @reminders.get(index) == was }
     }
   }
-  // Only the end of its command settles an essential step.
-  claim every method except [command_ended] {
+  // Only the end of its command, or the potter's word, settles an essential step.
+  claim every method except [command_ended, make_move] {
     every index, one in @reminders {
       if one.step.is_essential and has_ended(one.state) { (old @reminders).get(index) == one }
     }
@@ -51,10 +57,11 @@ pub spec fn Firing.has_times_of(self, other: Firing) -> Bool {
     and every index, one in @reminders { one.at() == other.reminders[index].at() }
 }
 
-// Each essential step has worked or is still to be tried, unless it had been given up already.
+// Each essential step has worked, is done or is still to be tried, unless it had been given up
+// already.
 pub spec fn Firing.has_kept_trying_since(self, earlier: Firing) -> Bool {
   every index, one in @reminders {
-    if one.step.is_essential and has_ended(one.state) and one.state is not :done {
+    if one.step.is_essential and has_ended(one.state) and one.state is not :done | :done_by_hand {
       earlier.reminders.get(index) == one
     }
   }
@@ -204,6 +211,180 @@ pub fn Firing.recover(edit self) -> List<Int> {
   interrupted
 }
 
+pub fn Firing.receipt_for(self, id: Int) -> Receipt? {
+  @receipts.first_where(made => made.id == id)
+}
+
+// Carries out a `done` or a `delay`, unless that very one has been carried out already.
+pub fn Firing.make_move(edit self, move: Move) -> Receipt {
+  spec was = old @reminders
+  spec said = old @elapsed - max((old @last_reading).uptime - move.said_at, 0s)
+  spec is_new = (old self).receipt_for(move.id) is none
+
+  // One that's refused changes nothing, and any other takes effect once.
+  claim if fails or not is_new { self == old self }
+  claim if succeeds { @receipt_for(move.id) == result }
+  claim if succeeds and is_new { @receipts == old @receipts + [result] }
+
+  // It's refused for just these reasons.
+  claim if is_new {
+    match was.find_where(one => one.step.name == move.step) {
+      none => fails
+      some(named) => fails == match move.kind {
+        :delay(_) => said < 0s
+        :done(ago) => ago > said
+          or any one in was[..named] { one.step.is_essential and one.state is :waiting }
+      }
+    }
+  }
+
+  // The step itself.
+  claim if succeeds and is_new {
+    before = was[result.index]
+    after = @reminders[result.index]
+    before.step.name == move.step and after.at() == result.at and match move.kind {
+      :done(ago) => after.state is :done_by_hand and after.at() == said - ago
+      :delay(length) => after.state is :waiting
+        and after.at()
+          == length
+            + if before.state is :waiting and before.at() > said { before.at() } else { said }
+    }
+  }
+
+  // The steps above keep their times. `done` skips those that are waiting, and names them.
+  claim if succeeds and is_new {
+    every above in 0..result.index {
+      if move.kind is :done(_) and was[above].state is :waiting {
+        @reminders[above].state is :missed(:skipped)
+          and @reminders[above].at() == was[above].at()
+          and result.skipped.has(above)
+      } else {
+        @reminders[above] == was[above] and not result.skipped.has(above)
+      }
+    }
+  }
+
+  // The steps below.
+  claim if succeeds and is_new {
+    every below in result.index + 1..was.size {
+      hold = was[below].step.at - was[result.index].step.at
+      has_followed(@reminders[below], was[below], result.at + hold, move.kind, said)
+    }
+  }
+
+  // No move settles an essential step, unless the potter says that that very step is done.
+  claim every index, one in @reminders {
+    if one.step.is_essential and has_ended(one.state) and one != was[index] {
+      one.state is :done_by_hand and move.kind is :done(_) and one.step.name == move.step
+    }
+  }
+
+  // No delay makes anything come sooner.
+  claim if move.kind is :delay(_) {
+    every index, one in was {
+      if one.state is :waiting {
+        @reminders[index].state is :waiting and @reminders[index].at() >= one.at()
+      }
+    }
+  }
+
+  if @receipt_for(move.id) is some(receipt) { return receipt }
+
+  index = @reminders.find_where(one => one.step.name == move.step)
+    else fail WrongMove.no_such_step(move.step)
+  now = @elapsed - max(@last_reading.uptime - move.said_at, 0s)
+  if now < 0s { fail WrongMove.before_start }
+
+  var skipped = List<Int>()
+  match move.kind {
+    :done(ago) => {
+      if ago > now { fail WrongMove.before_start }
+      skipped = skip_above(edit @reminders, index)
+      @reminders[index].mark_done(now - ago)
+    }
+    :delay(length) => {
+      edit one = @reminders[index]
+      one.wait_for(length + if one.state is :waiting { max(one.at(), now) } else { now })
+    }
+  }
+
+  move_below(edit @reminders, index, move.kind, now)
+  receipt = Receipt { id: move.id, kind: move.kind, index, at: @reminders[index].at(), skipped }
+  @receipts.push(receipt)
+  receipt
+}
+
+// `was` has become `one` because a step above it moved, which by the schedule puts it at `at`.
+spec fn has_followed(
+  one: Reminder,
+  was: Reminder,
+  at: Duration,
+  kind: Kind,
+  now: Duration,
+) -> Bool {
+  if was.state is not :waiting and at <= now { return one == was }
+  keeps_its_time = kind is :delay(_) and was.state is :waiting and was.at() > at
+  one.state is :waiting and one.at() == if keeps_its_time { was.at() } else { at }
+}
+
+// Skips the steps above `index` that are waiting, and returns their positions.
+fn skip_above(edit reminders: [Reminder], index: Int) -> List<Int> {
+  require 0 <= index < reminders.size
+  claim fails
+    == any one in (old reminders)[..index] { one.step.is_essential and one.state is :waiting }
+  claim if fails { reminders == old reminders }
+  claim if succeeds {
+    every at, was in old reminders {
+      one = reminders[at]
+      if at < index and was.state is :waiting {
+        one.state is :missed(:skipped)
+          and one.step == was.step
+          and one.at() == was.at()
+          and result.has(at)
+      } else {
+        one == was and not result.has(at)
+      }
+    }
+  }
+
+  var skipped = List<Int>()
+  for above in 0..index {
+    one = reminders[above]
+    if one.state is not :waiting { continue }
+    if one.step.is_essential { fail WrongMove.skips_essential(one.step.name) }
+    skipped.push(above)
+  }
+
+  for above in skipped { reminders[above].miss(:skipped) }
+  skipped
+}
+
+// Has the steps below `index` follow it to its new time.
+fn move_below(edit reminders: [Reminder], index: Int, kind: Kind, now: Duration) {
+  require 0 <= index < reminders.size
+  claim every at, was in old reminders {
+    moved = (old reminders)[index]
+    hold = was.step.at - moved.step.at
+    reminders[at].step == was.step
+      and if at <= index {
+        reminders[at] == was
+      } else {
+        has_followed(reminders[at], was, moved.at() + hold, kind, now)
+      }
+  }
+
+  (planned, actual) = (reminders[index].step.at, reminders[index].at())
+  for below in index + 1..reminders.size {
+    edit one = reminders[below]
+    at = actual + (one.step.at - planned)
+    if one.state is :waiting {
+      one.wait_for(if kind is :delay(_) { max(at, one.at()) } else { at })
+    } else if at > now {
+      one.wait_for(at)
+    }
+  }
+}
+
 // Returns the time until the next reminder or retry, which is `forever` if there are no more.
 pub fn Firing.until_next(self) -> Duration {
   claim result >= 0s
@@ -261,10 +442,10 @@ pub fn Firing.has_failed_command(self) -> Bool { @reminders.any(one => one.state
 pub fn Firing.is_over(self) -> Bool {
   claim result == every one in @reminders { has_ended(one.state) }
 
-  // It isn't over until the command of each essential step has worked or been given up.
+  // It isn't over until each essential step is done, or its command has worked or been given up.
   claim if result {
     every one in @reminders {
-      if one.step.is_essential { one.state is :done | :failed }
+      if one.step.is_essential { one.state is :done | :done_by_hand | :failed }
     }
   }
 

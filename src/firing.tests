@@ -1,4 +1,5 @@
 import ./parser
+import ./spans
 import ./reminder { State }
 
 const glaze = """
@@ -143,4 +144,96 @@ test "once the laptop has rebooted, the potter can always move the firing on, an
   } else {
     expect firing.advance_by_hand(now, truth) fails :not_rebooted
   }
+}
+
+fn Firing.say(edit self, step: Str, kind: Kind) -> Receipt {
+  @make_move(Move { id: @receipts.size, step, kind, said_at: @last_reading.uptime })
+}
+
+fn Firing.times(self) -> Text { @reminders.map(one => spans.text(one.at())).join(" ") }
+
+test "done skips what's waiting above, and brings the steps below forward" {
+  var firing = begun()
+  expect firing.wake_at(70m) == "gas-low"
+  expect firing.say("gas-high", :done(5m)).skipped == [1]
+  expect firing.times() == "1h 1h30m 1h5m 3h5m 4h5m"
+  expect firing.states() == [:running(1), :missed(:skipped), :done_by_hand, :waiting, :waiting]
+  expect firing.wake_at(185m - 1us) == "" and firing.wake_at(185m) == "off"
+}
+
+test "a step that has had its turn comes afresh only if its new time is still ahead" {
+  var firing = begun()
+  expect firing.wake_at(5h) == "off damper"
+  firing.command_ended(3, false, none)
+  _ = firing.say("gas-high", :done(2h))
+  expect firing.times() == "1h 1h30m 3h 4h 6h"
+  expect firing.states()[3..] == [:retrying(5h + 10s, 2), :waiting]
+
+  _ = firing.say("gas-high", :done(2h - 1us))
+  expect firing.states()[3..] == [:waiting, :waiting] and firing.until_next() == 1us
+}
+
+test "delay counts from a waiting step's own time if that's later, and otherwise from now" {
+  var firing = begun()
+  _ = firing.say("cones", :delay(10m))
+  expect firing.times() == "1h 1h40m 2h10m 4h10m 5h10m"
+  firing.advance(reading(2h))
+  _ = firing.say("cones", :delay(10m))
+  expect firing.times() == "1h 2h10m 2h40m 4h40m 5h40m"
+
+  // A step that was skipped isn't waiting, though its time is still ahead.
+  _ = firing.say("gas-high", :done(0s))
+  _ = firing.say("cones", :delay(1m))
+  expect firing.times() == "1h 2h1m 2h31m 4h31m 5h31m" and firing.wake_at(121m) == "cones"
+}
+
+test "delay never brings a waiting step forward, though done may" {
+  var firing = begun()
+  _ = firing.say("off", :delay(3h))
+  _ = firing.say("cones", :delay(10m))
+  expect firing.times() == "1h 1h40m 2h10m 7h 8h"
+  _ = firing.say("gas-low", :done(0s))
+  expect firing.times() == "0s 30m 1h 3h 4h"
+}
+
+test "stale and replaced go by the new times" {
+  for (uptime, expected) in [(3h - 1us, "gas-low"), (3h, "gas-high")] {
+    var firing = begun()
+    _ = firing.say("gas-high", :delay(1h))
+    expect firing.wake_at(uptime) == expected
+  }
+}
+
+test "a move that's refused changes nothing" {
+  var firing = begun()
+  firing.advance(reading(10m))
+  before = firing
+  expect firing.say("gas", :delay(1h)) fails :no_such_step("gas")
+  expect firing.say("cones", :done(10m + 1us)) fails :before_start
+  expect firing.say("damper", :done(0s)) fails :skips_essential("off")
+  expect firing == before and firing.say("cones", :done(10m)).at == 0s
+}
+
+test "an essential step that's being tried goes on being tried when a later one is done" {
+  var firing = begun()
+  expect firing.wake_at(4h) == "off"
+  firing.command_ended(3, false, none)
+  _ = firing.say("damper", :done(0s))
+  expect firing.wake_at(4h + 10s) == "off"
+}
+
+test "a move counts from when it was said, and only once" {
+  var firing = begun()
+  firing.advance(reading(3h))
+  move = Move { id: 7, step: "gas-high", kind: each(Kind.done(0s), :delay(10m)), said_at: 110m }
+  receipt = firing.make_move(move)
+  expect receipt.at == if move.kind is :done(_) { 110m } else { 130m }
+  moved = firing
+  expect firing.make_move(move) == receipt and firing == moved
+}
+
+test "a move that was said to the last firing doesn't reach the next" {
+  var firing = Firing.begin(parser.parse(glaze), "/", reading(1h))
+  move = Move { id: 7, step: "cones", kind: :delay(1h), said_at: 1h - 10ms }
+  expect firing.make_move(move) fails :before_start
 }

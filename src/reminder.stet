@@ -3,7 +3,7 @@ import bytes { Bytes }
 import ./schedule { Schedule, Step }
 
 pub type Attempt = Int where it >= 1
-pub type Reason = stale | replaced(by: Text)
+pub type Reason = stale | replaced(by: Text) | skipped
 
 pub type State =
   | waiting
@@ -12,7 +12,8 @@ pub type State =
   | done
   | failed
   | missed(Reason)
-  | interrupted  // The program ended while the command was running, or just before it began.
+  | interrupted   // The program ended while the command was running, or just before it began.
+  | done_by_hand  // The potter has said that she did it.
 
 pub type Reminder {
   pub readonly step: Step,  // This is as the schedule has it, so go by `at()` for its time.
@@ -23,13 +24,14 @@ pub type Reminder {
   claim if @step.is_essential { @state is not :missed(_) and @state is not :interrupted }
   // No other step is tried again.
   claim if @state is :retrying(_, _) { @step.is_essential }
-  claim every method { @step == old @step and @moved_to == old @moved_to }
-  // Only the end of its command settles an essential step.
-  claim every method except [command_ended] {
+  claim every method { @step == old @step }
+  claim every method except [mark_done, wait_for] { @moved_to == old @moved_to }
+  // Only the end of its command, or the potter's word, settles an essential step.
+  claim every method except [command_ended, mark_done] {
     if @step.is_essential and has_ended(@state) { @state == old @state }
   }
-  // Once an ordinary reminder has been taken up, it never waits for another turn.
-  claim every method {
+  // Once an ordinary reminder has been taken up, only a move gives it another turn.
+  claim every method except [wait_for] {
     if not @step.is_essential and old @state is not :waiting { @state is not :waiting }
   }
 
@@ -41,7 +43,9 @@ pub fn Reminder.new(take step: Step) -> Reminder { Reminder { step } }
 pub fn Reminder.at(self) -> Duration { @moved_to else @step.at }
 
 // Nothing more will be done for a reminder in this state.
-pub spec fn has_ended(state: State) -> Bool { state is :done | :failed | :missed(_) | :interrupted }
+pub spec fn has_ended(state: State) -> Bool {
+  state is :done | :done_by_hand | :failed | :missed(_) | :interrupted
+}
 
 // `all` is the firing's reminders, since a replacement may have been moved too.
 pub spec fn still_matters(one: Reminder, all: [Reminder], elapsed: Duration) -> Bool {
@@ -81,7 +85,7 @@ pub fn Reminder.due_at(self) -> Duration? {
   match @state {
     :waiting => @at()
     :retrying(at, _) => at
-    :running(_) | :done | :failed | :missed(_) | :interrupted => none
+    :running(_) | :done | :done_by_hand | :failed | :missed(_) | :interrupted => none
   }
 }
 
@@ -105,6 +109,17 @@ pub fn Reminder.miss(edit self, take reason: Reason) {
   require not @step.is_essential
 
   @state = :missed(reason)
+}
+
+pub fn Reminder.mark_done(edit self, at: Duration) {
+  @state = :done_by_hand
+  @moved_to = at
+}
+
+// Gives it a fresh turn, whatever has become of it so far.
+pub fn Reminder.wait_for(edit self, at: Duration) {
+  @state = :waiting
+  @moved_to = at
 }
 
 // An essential command is tried until it works, or until its `last_attempt` if it's given one.

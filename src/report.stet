@@ -153,6 +153,7 @@ fn why(reason: Reason) -> Text {
   match reason {
     :stale => "stale"
     :replaced(name) => "replaced by {name}"
+    :skipped => "skipped"
   }
 }
 
@@ -184,7 +185,7 @@ pub fn summary(firing: Firing) -> Text {
 pub fn farewell(firing: Firing) -> Text {
   var text = "{firing.title} is forgotten.\n"
   for one in firing.reminders {
-    if one.step.is_essential and one.state is not :done {
+    if one.step.is_essential and one.state is not :done | :done_by_hand {
       text += step_line("Left", one.step, ", no reminder will come")
     }
   }
@@ -198,6 +199,7 @@ fn outcome(one: Reminder, elapsed: Duration) -> Text {
     :running(_) => "its command was started"
     :retrying(_, _) => "its command failed, and will be tried again"
     :done => "given"
+    :done_by_hand => "done"
     :failed => "its command FAILED"
     :missed(reason) => "missed: {why(reason)}"
     :interrupted => "interrupted, so it may not have reached you"
