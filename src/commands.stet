@@ -19,18 +19,24 @@ const shortest_turn = 2s
 const launcher = `cd -- "$1"; exec /bin/sh -c "$2"`
 
 pub type Commands {
-  running: Children<Int>,
+  running: Children<Key>,
   output: ConnId,
   errors: ConnId,
-  // When each ordinary command has to stop, as a time in the firing.
-  deadlines: Map<Int, Duration> = Map(),
+  turns: Map<Key, Turn> = Map(),  // This leaves out the commands that a move has stopped.
+  started: Int = 0,
 }
+
+// A reminder may come afresh while its last command is still being stopped, so each has a number.
+data Key { index: Int, number: Int }
+
+// When a command began, and when an ordinary one has to stop, as times in the firing.
+data Turn { began: Duration, deadline: Duration? }
 
 // `trouble` completes the sentence "Its command ...", and is none if the command worked.
 pub data Ended { index: Int, trouble: Text? }
 
 pub fn Commands.new(output: ConnId, errors: ConnId) -> Commands {
-  Commands { running: Children<Int>.new(0), output, errors }
+  Commands { running: Children<Key>.new(0), output, errors }
 }
 
 // Returns how long a step's command may run, when the next step is due in `until_next`.
@@ -54,8 +60,8 @@ pub fn Commands.start(
   until_next: Duration,
 ) {
   // No command is left to run without its time limit.
-  claim before Children<Int>.add(_, key, _, limit, stop) {
-    key == index and limit == time_allowed(one.step, until_next) and stop.grace == grace
+  claim before Children<Key>.add(_, key, _, limit, stop) {
+    key.index == index and limit == time_allowed(one.step, until_next) and stop.grace == grace
   }
 
   // No command shares a stream with this program, where it could be blocked or killed.
@@ -78,17 +84,48 @@ pub fn Commands.start(
 
   command = exec.any_program("/bin/sh", ["-c", launcher, "kiln", folder, step.command])
   allowed = time_allowed(step, until_next)
-  if not @running.add(index, exec.start(command, options), allowed, exec.StopOptions { grace }) {
-    panic("a reminder's command is never started while it's running")
+  @started += 1
+  key = Key { index, number: @started }
+  if not @running.add(key, exec.start(command, options), allowed, exec.StopOptions { grace }) {
+    panic("each command has a number of its own")
   }
 
-  if not step.is_essential { @deadlines[index] = elapsed + allowed }
+  deadline: Duration? = if step.is_essential { none } else { elapsed + allowed }
+  @turns[key] = Turn { began: elapsed, deadline }
+}
+
+// After a move, stops each command whose reminder is no longer running, and never reports its end.
+// An ordinary one that has time left makes room for the next step at its new time.
+pub fn Commands.follow_move(
+  edit self,
+  reminders: [Reminder],
+  elapsed: Duration,
+  until_next: Duration,
+) {
+  for key, edit turn in @turns {
+    one = reminders[key.index]
+    if one.state is not :running(_) {
+      @running.stop(key)
+    } else if turn.deadline is some(planned) and planned > elapsed {
+      deadline = turn.began + time_allowed(one.step, elapsed - turn.began + until_next)
+      turn.deadline = deadline
+      @running.set_time_limit(key, max(deadline - elapsed, 0s))
+    }
+  }
+
+  @turns.retain((key, _) => reminders[key.index].state is :running(_))
 }
 
 // A time limit pauses while the laptop sleeps. This counts the sleep against ordinary commands, so
 // that one from hours ago doesn't carry on beside the new ones. An essential one keeps its time.
 pub fn Commands.count_sleep(edit self, elapsed: Duration) {
-  for index, deadline in @deadlines { @running.set_time_limit(index, max(deadline - elapsed, 0s)) }
+  for key, turn in @turns {
+    if turn.deadline is some(deadline) { @running.set_time_limit(key, max(deadline - elapsed, 0s)) }
+  }
+}
+
+pub fn Commands.has_one_from(self, elapsed: Duration) -> Bool {
+  @turns.any((_, turn) => turn.began == elapsed)
 }
 
 pub fn Commands.is_empty(self) -> Bool { @running.is_empty() }
@@ -98,9 +135,8 @@ pub fn Commands.wait(edit self) { @running.wait() }
 
 pub fn Commands.next_ended(edit self) -> Ended? {
   while @running.next() is some(event) {
-    if event is :exited(index, result) {
-      _ = @deadlines.swap_remove(index)
-      return Ended { index, trouble: trouble(result.status) }
+    if event is :exited(key, result) and @turns.swap_remove(key) is not none {
+      return Ended { index: key.index, trouble: trouble(result.status) }
     }
   }
 

@@ -2,13 +2,20 @@
 import io
 import ./clocks { Reading }
 import ./firing { Firing }
+import ./moves { Move }
 
 pub trait Laptop {
   read_clocks(edit self) -> Reading
 
   // Lets up to `limit` pass, plus however long the laptop sleeps meanwhile. It's canceled when a
-  // command ends.
+  // command ends, and returns early if the potter has a move to make.
   wait(edit self, limit: Duration, has_commands: Bool)
 
   save(self, firing: Firing) fails io.Error
+
+  // Returns the next move that the potter has asked for.
+  next_move(edit self, has_new_command: Bool) -> Move?
+
+  // Whether to wait for another, even if the firing is over.
+  has_moves_to_come(self) -> Bool
 }

@@ -7,6 +7,7 @@ import unix
 import ./clocks { Reading, Uptime }
 import ./firing { Firing }
 import ./laptop { Laptop }
+import ./moves { Move }
 import ./progress
 
 // A wait pauses while the laptop sleeps, so this is how soon waking is noticed.
@@ -63,6 +64,10 @@ pub RealLaptop is Laptop {
       fail io.error(@state_folder, :busy)
     }
   }
+
+  fn next_move(edit self, _has_new_command: Bool) -> Move? { none }
+
+  fn has_moves_to_come(self) -> Bool { false }
 }
 
 fn RealLaptop.read_once(edit self) -> Reading {

@@ -12,9 +12,10 @@ import ./clocks { Reading }
 import ./commands { Commands }
 import ./firing { Firing, WrongElapsed }
 import ./machine { RealLaptop }
+import ./moves { WrongMove }
 import ./parser
 import ./progress
-import ./rehearsal { Cue, PretendLaptop }
+import ./rehearsal { Cue, DelayCue, DoneCue, MoveCue, PretendLaptop }
 import ./relay
 import ./report { News }
 import ./runner
@@ -48,14 +49,30 @@ data Resumption {
 }
 
 data Rehearsal {
-  sleeps: List<Cue>,  // pretend that the laptop sleeps, as in 1h:3h
-  jumps: List<Cue>,   // pretend that the clock is set, as in 2h:+1h or 2h:-1h
-  run: Bool,          // run the commands too
-} where sleeps.all(cue => cue.length > 0s), "a sleep has to be longer than 0s"
+  sleeps: List<Cue>,       // pretend that the laptop sleeps, as in 1h:3h
+  jumps: List<Cue>,        // pretend that the clock is set, as in 2h:+1h or 2h:-1h
+  dones: List<DoneCue>,    // say that a step is done, as in 8h15m:soak, or 8h20m:soak:5m for 5m ago
+  delays: List<DelayCue>,  // put a step off, as in 8h:soak:20m
+  run: Bool,               // run the commands too
+}
+  where sleeps.all(cue => cue.length > 0s), "a sleep has to be longer than 0s",
+    are_apart(move_cues(dones, delays)), "no two of --done and --delay can have the same AT"
+
+fn move_cues(dones: [DoneCue], delays: [DelayCue]) -> List<MoveCue> {
+  dones.map(done => done.cue) + delays.map(delay => delay.cue)
+}
+
+fn are_apart(cues: [MoveCue]) -> Bool { Set.of(cues.map(cue => cue.at)).size == cues.size }
 
 Kiln is cli.Cli { state as "--state FOLDER", command as "COMMAND" }
 Resumption is cli.Cli { elapsed as "--elapsed TIME" }
-Rehearsal is cli.Cli { sleeps as "--sleep AT:LENGTH", jumps as "--jump AT:CHANGE" }
+
+Rehearsal is cli.Cli {
+  sleeps as "--sleep AT:LENGTH",
+  jumps as "--jump AT:CHANGE",
+  dones as "--done AT:STEP",
+  delays as "--delay AT:STEP:TIME"
+}
 
 // Why a command can't be carried out, in words for the potter.
 data Refusal { message: Text }
@@ -81,7 +98,8 @@ fn folder_of(file: cli.File) -> Text {
 }
 
 fn rehearse(file: cli.File, rehearsal: Rehearsal) -> u8 {
-  var laptop = PretendLaptop.new(Clock.now(), rehearsal.sleeps, rehearsal.jumps)
+  cues = move_cues(rehearsal.dones, rehearsal.delays)
+  var laptop = PretendLaptop.new(Clock.now(), rehearsal.sleeps, rehearsal.jumps, cues)
   firing = Firing.begin(read_schedule(file), folder_of(file), laptop.read_clocks())
   options = runner.Options {
     zone: local_zone(),
@@ -277,6 +295,9 @@ fn carry_out_or_explain(kiln: Kiln) -> u8 {
       WrongElapsed(:not_rebooted) => "the laptop hasn't restarted, so leave out --elapsed"
       WrongElapsed(:too_short(least)) => "the firing began at least {spans.text(least)} ago"
       WrongElapsed(:already_counted(counted)) => "the firing has already been resumed and has reached {spans.text(counted)}, so it can't go back"
+      WrongMove(:no_such_step(name)) => "this firing has no step named {name}"
+      WrongMove(:before_start) => "that would be before the firing began"
+      WrongMove(:skips_essential(name)) => "that would skip {name}, which is essential"
       progress.InUse(_) => "another kiln is running this firing"
       progress.Damaged(_) => "the saved firing can't be read. Abandon it to begin another"
       machine.BadUptime(_) => "/proc/uptime doesn't hold an uptime"

@@ -356,3 +356,181 @@ test "an essential step that a sleep interrupts is shown again, and its command 
       """)
   })
 }
+
+// Returns each command that was started, with how many seconds late it was.
+fn lateness() -> Text {
+  Exec.start_settings.map(settings => "{settings.env[0].value}+{settings.env[2].value}").join(" ")
+}
+
+test "the steps follow done and delay, through sleeps and clock changes" {
+  with_kiln(() => {
+    (cues, expected) = each(
+      (
+        "--sleep 7h:1h15m --sleep 8h40m:20m --jump 8h20m:+1h --done 8h16m:soak",
+        "gas-medium+0 cones-012+0 gas-high+0 soak+900 shut-off+840",
+      ),
+      ("--sleep 7h20m:40m --done 3h:gas-high", "gas-medium+0 soak+0 shut-off+1800"),
+      (
+        "--sleep 8h25m:35m --sleep 9h10m:50m --delay 8h5m:soak:40m --done 9h5m:soak",
+        "gas-medium+0 cones-012+0 gas-high+0 soak+0 soak+900 shut-off+1500",
+      ),
+      (
+        "--done 3h35m:gas-medium:1h35m --done 3h40m:gas-medium --done 9h50m:soak:45m",
+        "gas-medium+0 cones-012+0 cones-012+0 gas-high+0 soak+0 shut-off+900",
+      ),
+      (
+        "--sleep 4h5m:10m --sleep 9h55m:10m --sleep 10h40m:20m --delay 1h:soak:2h --delay 3h:gas-high:10m --delay 10h35m:shut-off:10m",
+        "gas-medium+0 cones-012+0 gas-high+300 soak+300 shut-off+0 shut-off+900",
+      ),
+      (
+        "--sleep 1h30m:3h --delay 1h:gas-high:1h --delay 1h10m:cones-012:30m",
+        "gas-medium+9000 gas-high+0 soak+0 shut-off+0",
+      ),
+    )
+    write_file("glaze.kiln", glaze)
+    expect run_command("rehearse glaze.kiln --run {cues}").exit_code == 0
+    expect lateness() == "light+0 {expected}"
+  })
+}
+
+const damper =
+  "step damper at 1h\nrun damper\nessential\nstep vent after 10m\nrun vent\nstale after 1h"
+
+test "an essential step that's done isn't tried again" {
+  with_kiln(() => {
+    write_file("damper.kiln", damper)
+    Exec.register("/bin/sh", Script { code: 1 }, ["damper"])
+    expect run_command("rehearse damper.kiln --run --sleep 1h5m:15m --done 1h2m:damper").exit_code
+      == 0
+    expect lateness() == "damper+0 damper+10 damper+20 damper+80 vent+480"
+  })
+}
+
+test "a move that's refused ends a rehearsal with 1" {
+  with_kiln(() => {
+    write_file("damper.kiln", damper)
+    for (cue, why) in [
+      ("--done 30m:vent", "that would skip damper, which is essential"),
+      ("--done 30m:damper:31m", "that would be before the firing began"),
+      ("--delay 30m:door:1m", "this firing has no step named door"),
+    ] {
+      result = run_command("rehearse damper.kiln --run {cue} --delay 2h:vent:1m")
+      expect result.exit_code == 1 and result.stderr == "kiln: {why}\n" and commands_run() == ""
+      expect not result.stdout.contains("Stopped")
+    }
+  })
+}
+
+test "a move is shown in a bulletin, and the table has the new times" {
+  with_kiln(() => {
+    expect rehearsed("--done 3h:gas-high --done 8h15m:soak --delay 8h20m:shut-off:15m")
+      .ends_with("""
+        Mon 17:15:00, 8h15m into the firing
+          Done    Check cone 10, and begin the soak (soak, at 8h15m)
+          Next    Shut off the kiln (shut-off, essential, in 30m, at 17:45)
+
+        Mon 17:20:00, 8h20m into the firing
+          Delayed Shut off the kiln (shut-off, essential, to 9h)
+          Next    Shut off the kiln (shut-off, essential, in 40m, at 18:00)
+
+        Mon 18:00:00, 9h into the firing
+          DO NOW  Shut off the kiln (shut-off, essential)
+
+        Cone 10 reduction: no reminders are left
+           0s  light       given
+           2h  gas-medium  given
+        3h30m  cones-012   missed: skipped
+           3h  gas-high    done
+        8h15m  soak        done
+           9h  shut-off    given
+
+        """)
+    expect rehearsed("--done 3h:gas-high").contains("""
+        Done    Turn the gas up to high (gas-high, at 3h)
+        Missed  Check cone 012 (cones-012, skipped)
+        Next    Check cone 10
+      """)
+  })
+}
+
+test "a move comes after the reminders that are due with it, and after a sleep that it falls in" {
+  with_kiln(() => {
+    (cues, expected, table_end) = each(
+      ("--done 10s:gas", "light+0 gas+0 off+0", "10s  gas    done\n20s  off    given\n"),
+      ("--sleep 0s:3s --done 0s:gas", "light+0 off+0", "3s  gas    done\n13s  off    given\n"),
+      (
+        "--sleep 5s:7s --done 5s:gas",
+        "light+0 gas+2 off+0",
+        "12s  gas    done\n22s  off    given\n",
+      ),
+      ("--sleep 1s:4s --delay 3s:off:2s --done 2s:gas", "light+0 off+0", "17s  off    given\n"),
+      ("--delay 1h:off:5s", "light+0 gas+0 off+0 off+0", "1h5s  off    given\n"),
+    )
+    result = run_command("rehearse tiles.kiln --run {cues}")
+    expect result.exit_code == 0 and lateness() == expected and result.stdout.ends_with(table_end)
+  })
+}
+
+test "a move that makes no sense is a wrong command line" {
+  with_kiln(() => {
+    for cue in [
+      "--done 1h",
+      "--done 1h:",
+      "--done=-1h:gas",
+      "--done 1h:gas:-1s",
+      "--done 1h:gas:high",
+      "--done 1h:gas:high:1m",
+      "--delay 1h:gas",
+      "--delay 1h:gas:999ms",
+      "--delay 1h:gas:high:1m",
+      "--done 1h:gas --done 60m:off",
+      "--done 1h:gas --delay 1h:off:1m",
+    ] {
+      expect run_command("rehearse tiles.kiln {cue}").exit_code == 2
+    }
+  })
+}
+
+test "a command is stopped if its step is done or comes afresh, and that's no failure" {
+  with_kiln(() => {
+    Exec.register_once("/bin/sh", hang, ["off"])
+    (cue, expected) = each(
+      ("--done 22s:off", "off+0"),
+      ("--delay 22s:off:1s", "off+0 off+0"),
+      ("--done 22s:gas", "off+0 off+0"),
+      ("--done 22s:gas:9990ms", "off+0 off+0"),  // It comes again before the first has gone.
+    )
+    result = run_command("rehearse tiles.kiln --run {cue}")
+    expect result.exit_code == 0 and not result.stdout.contains("Trouble")
+    expect lateness() == "light+0 gas+0 {expected}" and Exec.signals.has(:kill)
+  })
+}
+
+test "a command carries on if its step stays as it was" {
+  with_kiln(() => {
+    Exec.register("/bin/sh", Script { steps: [:sleep(5s)] }, ["off"])
+    result = run_command("rehearse tiles.kiln --run --done 22s:gas:10s")
+    expect result.stdout.ends_with("12s  gas    done\n20s  off    given\n")
+    expect commands_run() == "light gas off" and not Exec.signals.has(:term)
+  })
+}
+
+test "an ordinary command that hangs makes room for the next step at its new time" {
+  with_kiln(() => {
+    write_file("tiles.kiln", tiles.replace("gas at 10s", "gas at 20s"))
+    Exec.register("/bin/sh", Script { steps: [:sleep(24h)] }, ["light"])
+    (cue, stopped_at) =
+      each(("--done 3s:gas", "12s"), ("--delay 3s:gas:5s", "24s"), ("--delay 3s:gas:1h", "30s"))
+    expect run_command("rehearse tiles.kiln --run {cue}").stdout
+      .contains(" {stopped_at} into the firing\n  Trouble The command for light ran out")
+  })
+}
+
+test "a move that's said on waking gives no more time to a command that has run out of it" {
+  with_kiln(() => {
+    write_file("tiles.kiln", "timeout 1h\n{tiles}")
+    Exec.register("/bin/sh", Script { steps: [:sleep(24h)] }, ["light"])
+    expect run_command("rehearse tiles.kiln --run --sleep 1s:14s --delay 5s:off:1m").stdout
+      .contains(" 15s into the firing\n  Trouble The command for light ran out")
+  })
+}

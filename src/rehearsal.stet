@@ -1,10 +1,16 @@
-// A pretend laptop, whose clocks skip the waits and which sleeps and has its clock set on cue.
+// A pretend laptop, whose clocks skip the waits and which sleeps, has its clock set and hears
+// from the potter on cue.
 import clock
 import tasks
 import time
 import ./clocks { Reading }
 import ./firing { Firing }
 import ./laptop { Laptop }
+import ./moves { Ago, Delay, Kind, Move }
+
+// A reminder comes before a move at the same moment. Its command needs this much real time for that
+// to be so, since the move may stop it.
+const head_start = 200ms
 
 // Something that happens `at` that long into the firing. It's written as AT:LENGTH.
 pub data Cue { at: Duration, length: Duration }
@@ -21,20 +27,72 @@ pub Cue is Shown, FromText {
   }
 }
 
+// A move that the potter makes `at` that long into the firing.
+pub data MoveCue { at: Duration, step: Text, kind: Kind }
+
+// These are written as AT:STEP or AT:STEP:AGO, and as AT:STEP:TIME.
+pub data DoneCue { cue: MoveCue }
+pub data DelayCue { cue: MoveCue }
+
+pub DoneCue is Shown, FromText {
+  misfit = "must be AT:STEP or AT:STEP:AGO, as in 8h15m:soak or 8h20m:soak:5m"
+
+  fn text(self) -> Text { @cue.written() }
+
+  fn read(text: Str) -> DoneCue? {
+    (at, step, ago) = try split_move(text)
+    DoneCue { cue: MoveCue { at, step, kind: :done(try Ago.of(ago)) } }
+  }
+}
+
+pub DelayCue is Shown, FromText {
+  misfit = "must be AT:STEP:TIME with a TIME of at least 1s, as in 8h:soak:20m"
+
+  fn text(self) -> Text { @cue.written() }
+
+  fn read(text: Str) -> DelayCue? {
+    (at, step, length) = try split_move(text)
+    DelayCue { cue: MoveCue { at, step, kind: :delay(try Delay.of(length)) } }
+  }
+}
+
+fn MoveCue.written(self) -> Text {
+  match @kind {
+    :done(ago) => "{@at}:{@step}:{ago}"
+    :delay(length) => "{@at}:{@step}:{length}"
+  }
+}
+
+// Reads AT:STEP:LENGTH, where a length that's left out is 0s.
+fn split_move(text: Str) -> (Duration, Text, Duration)? {
+  (first, rest) = text.cut(':')
+  (step, length) = (try rest).cut(':')
+  at = try time.parse_duration(first)
+  if at < 0s or step.is_empty() { return none }
+  (at, step, try time.parse_duration(length else "0s"))
+}
+
 pub type PretendLaptop {
   began: Moment,
-  sleeps: List<Cue>,  // These are still to come, with the earliest last. So are the jumps.
+  sleeps: List<Cue>,  // These are still to come, with the earliest last. So are the next two.
   jumps: List<Cue>,
+  moves: List<MoveCue>,
   elapsed: Duration = 0s,
   asleep: Duration = 0s,
   clock_shift: Duration = 0s,
 }
 
-pub fn PretendLaptop.new(began: Moment, sleeps: [Cue], jumps: [Cue]) -> PretendLaptop {
+pub fn PretendLaptop.new(
+  began: Moment,
+  sleeps: [Cue],
+  jumps: [Cue],
+  moves: [MoveCue],
+) -> PretendLaptop {
   PretendLaptop {
     began,
     sleeps: sleeps.sorted_by(cue => -cue.at),
     jumps: jumps.sorted_by(cue => -cue.at),
+    moves: moves.sorted_by(cue => -cue.at),
   }
 }
 
@@ -56,6 +114,17 @@ pub PretendLaptop is Laptop {
 
   // A rehearsal leaves any real firing alone.
   fn save(self, _firing: Firing) {}
+
+  // One that falls in a sleep, or at its start, is said on waking.
+  fn next_move(edit self, has_new_command: Bool) -> Move? {
+    if @sleeps.last() is some(sleep) and sleep.at <= @elapsed { return none }
+    if (try @moves.last()).at > @elapsed { return none }
+    if has_new_command { _ = tasks.sleep(head_start) }
+    cue = try @moves.pop()
+    Move { id: @moves.size, step: cue.step, kind: cue.kind, said_at: @elapsed }
+  }
+
+  fn has_moves_to_come(self) -> Bool { not @moves.is_empty() }
 }
 
 // A real command needs real time. Returns how much of `length` has passed.
@@ -69,6 +138,7 @@ fn PretendLaptop.cut_at_next_cue(self, limit: Duration) -> Duration {
   var length = limit
   if @sleeps.last() is some(cue) { length = min(length, cue.at - @elapsed) }
   if @jumps.last() is some(cue) { length = min(length, cue.at - @elapsed) }
+  if @moves.last() is some(cue) { length = min(length, max(cue.at - @elapsed, 0s)) }
   length
 }
 

@@ -3,6 +3,7 @@ import unicode
 import zone { Zone }
 import ./clocks { Change }
 import ./firing { Firing }
+import ./moves { Receipt }
 import ./reminder { Reason, Reminder }
 import ./schedule { Schedule, Step }
 import ./spans
@@ -18,6 +19,7 @@ pub type News =
   | rehearsal_began
   | clocks(Change)
   | moved_on(by: Duration)
+  | moved(Receipt)
   | due(Int)
   | missed(Int)
   | interrupted(Int)
@@ -62,6 +64,7 @@ pub fn bulletin(firing: Firing, news: [News], local: Zone) -> Text {
       }
       :moved_on(length) =>
         events += line("Moved", "The firing is moved on by {spans.text(length)}, as you asked.")
+      :moved(receipt) => events += move_lines(firing, receipt)
       :command_failed(index, trouble) => events += trouble_line(firing.reminders[index], trouble)
       :save_failed(reason) =>
         events += line("Trouble", "The reminders go on, but progress can't be saved: {reason}")
@@ -128,6 +131,20 @@ fn change_line(change: Change) -> Text {
       line("Clock", "The clock was set {direction} {spans.text(shift.abs())}. No hold has changed.")
     }
   }
+}
+
+fn move_lines(firing: Firing, receipt: Receipt) -> Text {
+  (step, time) = (firing.reminders[receipt.index].step, spans.text(receipt.at))
+  var lines = match receipt.kind {
+    :done(_) => step_line("Done", step, ", at {time}")
+    :delay(_) => step_line("Delayed", step, ", to {time}")
+  }
+
+  for index in receipt.skipped {
+    lines += step_line("Missed", firing.reminders[index].step, ", {why(:skipped)}")
+  }
+
+  lines
 }
 
 fn trouble_line(one: Reminder, trouble: Str) -> Text {

@@ -6,6 +6,7 @@ import ./commands { Commands }
 import ./firing { Firing }
 import ./laptop { Laptop }
 import ./machine { RealLaptop }
+import ./moves { WrongMove }
 import ./relay { Relay }
 import ./reminder { Attempt, Reminder, still_matters }
 import ./report { News }
@@ -32,6 +33,7 @@ type Runner<L: Laptop> {
   news: List<News>,          // What has happened since the last bulletin.
   next_save: Duration = 0s,  // This is a time in the firing.
   is_save_failing: Bool = false,
+  refusal: WrongMove? = none,  // This ends a rehearsal.
 }
   claim every method {
     @options == old @options and @firing.folder == (old @firing).folder
@@ -41,6 +43,7 @@ type Runner<L: Laptop> {
   }
 
 // Gives the reminders until the firing is over or the task is canceled, and returns how it stands.
+// A rehearsal fails if one of its moves is refused.
 pub fn run<L: Laptop>(
   take laptop: L,
   take firing: Firing,
@@ -58,23 +61,25 @@ pub fn run<L: Laptop>(
     }))
   }
 
+  if runner.refusal is some(refusal) { fail refusal }
   runner.firing
 }
 
 fn Runner.run(edit self) {
   // Only a signal ends it while a reminder is left.
-  claim @firing.is_over() or is_signaled returned true
+  claim @firing.is_over() or is_signaled returned true or @refusal is not none
 
   while not is_signaled() {
     // A signal mustn't come between saving a reminder as taken up and showing it.
     tasks.uncanceled(forever, () => {
       @give_reminders()
+      @hear_move()
 
       // This save gives way to the next reminder, which has a save of its own.
       if @firing.elapsed >= @next_save { @save(min(@firing.until_next(), save_limit)) }
     })
 
-    if @firing.is_over() { break }
+    if @refusal is not none or (@firing.is_over() and not @laptop.has_moves_to_come()) { break }
     @wait()
   }
 
@@ -200,7 +205,21 @@ fn Runner.start_commands(edit self, wanted: [Int]) {
   }
 }
 
-// Waits for the next reminder, the next tick or the end of a command.
+// Makes the next move that the potter has asked for, unless a reminder is due first.
+fn Runner.hear_move(edit self) {
+  if @firing.until_next() == 0s { return }
+  move = @laptop.next_move(@commands.has_one_from(@firing.elapsed)) else return
+  receipt = @firing.make_move(move) catch wrong {
+    @refusal = wrong
+    return
+  }
+
+  @commands.follow_move(@firing.reminders, @firing.elapsed, @firing.until_next_step())
+  @news.push(:moved(receipt))
+  @print_bulletin()
+}
+
+// Waits for the next reminder, the next tick, the end of a command or a move.
 fn Runner.wait(edit self) {
   claim before RealLaptop.wait(_, limit, _) {
     limit <= (old @firing).until_next() and limit <= (old @options).tick
@@ -267,7 +286,7 @@ fn try_to_save<L: Laptop>(laptop: L, firing: Firing, limit: Duration) -> Text? {
 fn Runner.finish(edit self) {
   @commands.stop_all()
   @save(save_limit)
-  if not @firing.is_over() { @news.push(:stopped) }
+  if not @firing.is_over() and @refusal is none { @news.push(:stopped) }
   @print_bulletin()
   screen.close()
 }
