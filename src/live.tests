@@ -3,8 +3,8 @@ import codec
 import exec { Script }
 import unix
 import server/scenarios {
-  HostProcess, move_clock, power_loss, read_file, read_file_bytes, remove_file, run_command,
-  set_disk_fault, start_command, wait, write_file,
+  CommandResult, DiskFault, HostProcess, main_host, move_clock, power_loss, read_file,
+  read_file_bytes, remove_file, run_command, set_disk_fault, start_command, wait, write_file,
 }
 import ./main
 
@@ -818,6 +818,114 @@ test "commands that hang don't delay others that are due with them" {
     kernel.sleep_for(10m)
     wait(1s)
     expect commands_run() == "light gas off"
+  })
+}
+
+const stopped = "  Stopped Time runs on, with no reminders until you resume.\n"
+
+test "done moves a stopped firing and runs nothing, and the hold is kept after a restart" {
+  with_laptop((edit kernel) => {
+    write_file("tiles.kiln", tiles.replace("4s", "1m"))
+    launch("start tiles.kiln").signal(:kill)
+    kernel.sleep_for(3m)
+    move_clock(1h)
+    expect run_command("done gas --ago 50s") == CommandResult {
+      stdout: """
+        Mon 10:03:00, 3m into the firing
+          Clock   The clock was set forward 1h. No hold has changed.
+          Done    gas (gas, at 2m10s)
+        {stopped}  Next    off (off, essential, in 10s, at 10:03)
+
+        Test tiles: under way
+           0s  light  given
+        2m10s  gas    done
+        3m10s  off    to come
+
+        """,
+    }
+
+    expect commands_run() == "light"
+
+    kiln = launch(each("resume", "start tiles.kiln"))
+    kernel.run_for(9)
+    expect commands_run() == "light"
+    kernel.run_for(1)
+    expect commands_run() == "light off" and kiln.exit_code() == 0
+  })
+}
+
+test "a finished firing can be moved, and needs resuming only if a step comes afresh" {
+  with_laptop((edit kernel) => {
+    _ = launch("start tiles.kiln")
+    kernel.run_for(8)
+    expect not run_command("done off").stdout.contains("Stopped")
+    expect run_command("delay off 3s").stdout
+      .contains("Delayed off (off, essential, to 11s)\n{stopped}")
+    kiln = launch(each("resume", "start tiles.kiln"))
+    kernel.run_for(3)
+    expect commands_run() == "light gas off off" and kiln.exit_code() == 0
+  })
+}
+
+test "abandon doesn't name an essential step that's done" {
+  with_laptop((edit _kernel) => {
+    launch("start tiles.kiln").signal(:kill)
+    expect run_command("done off").stdout.contains("  Missed  gas (gas, skipped)\n")
+    expect run_command("abandon").stdout == "Test tiles is forgotten.\n"
+  })
+}
+
+fn state_files() -> List<Text> {
+  main_host().edit_disk(disk => disk.files.keys().filter(name => name.starts_with(state_folder)))
+}
+
+test "a move that's refused says why, and changes nothing" {
+  with_laptop((edit kernel) => {
+    expect run_command("done gas").stderr == "kiln: no firing has been started\n"
+    write_file("tiles.kiln", "{tiles}\nstep unload after 1d\nrun unload\nstale after 1h")
+    launch("start tiles.kiln").signal(:kill)
+    saved = read_file_bytes(saved_file) else panic("it was saved")
+    for (arguments, exit_code, why) in [
+      ("delay air 1m", 1, "no step named air"),
+      ("done gas --ago 1s", 1, "before the firing began"),
+      ("done unload", 1, "would skip off, which is essential"),
+      ("delay gas 999ms", 2, "at least 1s"),
+      ("done gas --ago=-1s", 2, "has to be a length of time"),
+    ] {
+      result = run_command(arguments)
+      expect result.exit_code == exit_code and result.stderr.contains(why) and result.stdout == ""
+    }
+
+    kernel = Kernel.boot("second", uptime: 1)
+    result = run_command("delay gas 1m")
+    expect result.exit_code == 1 and result.stderr.contains("the laptop has restarted")
+    expect read_file_bytes(saved_file) == saved and state_files() == [saved_file]
+
+    launch("resume").signal(:kill)
+    expect run_command("delay gas 1m").exit_code == 0
+  })
+}
+
+test "a move that can't be saved is refused, whichever sync fails" {
+  with_laptop((edit _kernel) => {
+    launch("start tiles.kiln").signal(:kill)
+    saved = read_file_bytes(saved_file) else panic("it was saved")
+    set_disk_fault(each(DiskFault.full, :error, :error_after(1), :error_after(2)))
+    result = run_command("delay gas 1m")
+    set_disk_fault(:ok)
+    expect result.exit_code == 1 and result.stderr.contains("the change can't be saved")
+    expect read_file_bytes(saved_file) == saved and state_files() == [saved_file]
+  })
+}
+
+test "a move that exits with 0 outlasts a power cut, even if it couldn't be shown" {
+  with_laptop((edit _kernel) => {
+    launch("start tiles.kiln").signal(:kill)
+    mover = start_command("delay gas 1h")
+    mover.close_output()
+    expect mover.wait_for_exit(1s) == 0
+    power_loss()
+    expect run_command("status").stdout.contains("1h8s  off")
   })
 }
 

@@ -7,12 +7,14 @@ import io
 import settings
 import sockets
 import system
+import tasks
 import zone { Zone }
 import ./clocks { Reading }
 import ./commands { Commands }
 import ./firing { Firing, WrongElapsed }
 import ./machine { RealLaptop }
-import ./moves { WrongMove }
+import ./mover { NotMoved }
+import ./moves { Ago, Delay, Kind, Move, WrongMove }
 import ./parser
 import ./progress
 import ./rehearsal { Cue, DelayCue, DoneCue, MoveCue, PretendLaptop }
@@ -37,15 +39,21 @@ data Kiln {
 }
 
 type Action =
-  | check(schedule: cli.File)                // read a schedule and show its timetable
-  | start(schedule: cli.File)                // begin a firing, or continue it if it's under way
-  | status                                   // show how the firing stands, and change nothing
-  | abandon                                  // forget the firing that's under way
-  | resume(Resumption)                       // continue the firing that's under way
+  | check(schedule: cli.File)  // read a schedule and show its timetable
+  | start(schedule: cli.File)  // begin a firing, or continue it if it's under way
+  | status  // show how the firing stands, and change nothing
+  | abandon  // forget the firing that's under way
+  | resume(Resumption)  // continue the firing that's under way
+  | done(step: Text, Done)  // say that you did a step, and have the later ones follow
+  | delay(step: Text, time: Delay)  // put a step off, and the later ones with it
   | rehearse(schedule: cli.File, Rehearsal)  // play a whole firing at once, on pretend clocks
 
 data Resumption {
   elapsed: Duration?,  // after a reboot with a wrong clock, how long ago the firing really began
+}
+
+data Done {
+  ago: Ago = 0s,  // how long ago you did it
 }
 
 data Rehearsal {
@@ -66,6 +74,7 @@ fn are_apart(cues: [MoveCue]) -> Bool { Set.of(cues.map(cue => cue.at)).size == 
 
 Kiln is cli.Cli { state as "--state FOLDER", command as "COMMAND" }
 Resumption is cli.Cli { elapsed as "--elapsed TIME" }
+Done is cli.Cli { ago as "--ago TIME" }
 
 Rehearsal is cli.Cli {
   sleeps as "--sleep AT:LENGTH",
@@ -256,6 +265,34 @@ fn status(state: Path) -> u8 {
   0
 }
 
+fn move_firing(state: Path, step: Str, kind: Kind) -> u8 {
+  claim never uses runner.run
+
+  var laptop = RealLaptop.open(state)
+  move = Move {
+    id: Random.below(Int.max_value()),
+    step,
+    kind,
+    said_at: laptop.read_clocks().uptime,
+  }
+
+  moved = mover.make(state, edit laptop, move)
+
+  // The move stands whatever happens now, and an exit code of 1 would say that it didn't.
+  tasks.uncanceled(forever, () => {
+    firing = moved.firing
+    receipt = firing.receipt_for(move.id) else panic("a move that's made leaves a receipt")
+    var news = moved.clock_changes.map(change => News.clocks(change))
+    news.push(:moved(receipt))
+    if moved.is_stopped and not firing.is_over() { news.push(:stopped) }
+    io.write_stdout(report.bulletin(firing, news, local_zone()) + report.summary(firing)) catch e {
+      Log.line("kiln: the move is saved, but can't be shown: {e}")
+    }
+  })
+
+  0
+}
+
 fn abandon(state: Path) -> u8 {
   // It only deletes what it has read as a firing, since anything else may be the potter's own file.
   claim before io.remove(_, _) { last progress.load(state) returned some(_) }
@@ -285,6 +322,8 @@ fn carry_out(kiln: Kiln) -> u8 {
     :status => status(state_folder(kiln.state))
     :abandon => abandon(state_folder(kiln.state))
     :resume(resumption) => resume(state_folder(kiln.state), resumption.elapsed)
+    :done(step, done) => move_firing(state_folder(kiln.state), step, :done(done.ago))
+    :delay(step, time) => move_firing(state_folder(kiln.state), step, :delay(time))
   }
 }
 
@@ -298,6 +337,11 @@ fn carry_out_or_explain(kiln: Kiln) -> u8 {
       WrongMove(:no_such_step(name)) => "this firing has no step named {name}"
       WrongMove(:before_start) => "that would be before the firing began"
       WrongMove(:skips_essential(name)) => "that would skip {name}, which is essential"
+      NotMoved(:no_firing) => "no firing has been started"
+      NotMoved(:rebooted) => "the laptop has restarted since the firing last ran, so it can't be moved until it has run again"
+      NotMoved(:unsaved(reason)) => "the change can't be saved, so nothing has moved: {reason}"
+      NotMoved(:unsure(reason)) =>
+        "the change may or may not have been saved, so look at `kiln status`: {reason}"
       progress.InUse(_) => "another kiln is running this firing"
       progress.Damaged(_) => "the saved firing can't be read. Abandon it to begin another"
       machine.BadUptime(_) => "/proc/uptime doesn't hold an uptime"

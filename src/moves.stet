@@ -1,7 +1,7 @@
 // What the potter can say to move a firing's timetable.
 import ./clocks { Uptime }
 
-pub type Ago = Duration where it >= 0s, "can't be negative"
+pub type Ago = Duration where it >= 0s
 pub type Delay = Duration where it >= 1s, "has to be at least 1s"
 pub type Kind = done(Ago) | delay(Delay)
 

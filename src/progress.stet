@@ -1,8 +1,10 @@
 // The folder where a firing is saved. The file holds the schedule too, so editing or removing the
 // schedule doesn't disturb a firing that has begun.
 import bytes
+import cores
 import crc
 import io
+import tasks
 import ./firing { Firing }
 
 // A file is this mark, a checksum of the rest and the firing's bytes.
@@ -43,6 +45,50 @@ pub fn save(folder: Path, firing: Firing) {
   }
 
   io.save("{folder}/firing", encode(firing))
+}
+
+// A move that fails mustn't be saved, so it takes two steps. This first one changes nothing. It
+// puts the firing on the disk both as it will be and as it was.
+pub fn draft_move(folder: Path, id: Int, before: Firing, after: Firing) {
+  drop_drafts(folder, id)
+  io.stage("{folder}/firing", encode(before), at: old_draft(folder, id))
+  io.stage("{folder}/firing", encode(after), at: new_draft(folder, id))
+}
+
+// If this fails, the saved firing is as it was. Otherwise it has the move, and the result is none,
+// or else says why a power cut might still lose it.
+pub fn commit_move(folder: Path, id: Int) -> io.Error? {
+  put_in_place(folder, new_draft(folder, id))
+  sync(folder) catch e {
+    // On a disk that has stalled, another rename would block the program.
+    if e.reason is :busy { return e }
+    put_in_place(folder, old_draft(folder, id)) catch _ { return e }
+    sync(folder) catch _ {}
+    fail e
+  }
+
+  none
+}
+
+// From then on, `commit_move` can neither make the move nor take it back.
+pub fn drop_drafts(folder: Path, id: Int) {
+  io.remove(new_draft(folder, id), durable: false)
+  io.remove(old_draft(folder, id), durable: false)
+}
+
+fn new_draft(folder: Path, id: Int) -> Path { "{folder}/firing.move-{id}.new" }
+fn old_draft(folder: Path, id: Int) -> Path { "{folder}/firing.move-{id}.old" }
+
+// This has no time limit, since a rename that was given up might still happen.
+fn put_in_place(folder: Path, draft: Path) {
+  tasks.uncanceled(forever, () => io.rename(draft, "{folder}/firing", durable: false))
+}
+
+// Makes sure that the firing that's in place would outlast a power cut.
+pub fn sync(folder: Path) {
+  cores.without_blocking(() => io.sync_parent("{folder}/firing")) catch cores.Interrupted(_) {
+    fail io.error(folder, :busy)
+  }
 }
 
 pub fn forget(folder: Path) { io.remove("{folder}/firing") }
