@@ -2,6 +2,7 @@
 import io
 import ./clocks { Reading }
 import ./firing { Firing }
+import ./mailbox { Answer }
 import ./moves { Move }
 
 pub trait Laptop {
@@ -13,8 +14,13 @@ pub trait Laptop {
 
   save(self, firing: Firing) fails io.Error
 
-  // Returns the next move that the potter has asked for.
+  // Returns the next move that the potter has asked for. It stays the next until it's answered.
   next_move(edit self, has_new_command: Bool) -> Move?
+
+  // See `progress.commit_move` for the result.
+  save_move(self, id: Int, before: Firing, after: Firing) -> io.Error? fails io.Error
+
+  answer_move(edit self, take answer: Answer)
 
   // Whether to wait for another, even if the firing is over.
   has_moves_to_come(self) -> Bool

@@ -929,6 +929,152 @@ test "a move that exits with 0 outlasts a power cut, even if it couldn't be show
   })
 }
 
+// Returns the table's row for a step, as `status` shows it.
+fn row_of(step: Str) -> Text {
+  status = run_command("status").stdout
+  row = status.lines()
+    .first_where(line => line.words().get(1) == step and line.words().first() != "Next")
+  (row else panic("no such row")).words().list().join(" ")
+}
+
+test "a running firing follows within a second, and shows the same bulletin" {
+  with_laptop((edit kernel) => {
+    kiln = launch("start tiles.kiln")
+    kernel.run_for(2)
+    wait(each(0..10) * 100ms)
+    mover = start_command("done gas")
+    expect mover.wait_for_exit(1s) == 0
+    (bulletin, some(steps)) = mover.stdout().cut_text("\n\n") else panic("it has two parts")
+    expect bulletin.contains("  Done    gas (gas, at 2s)\n  Next    off (off, essential, in 4s")
+    expect kiln.stdout().ends_with("{bulletin}\n\n")
+    expect steps == "Test tiles: under way\n0s  light  given\n2s  gas    done\n6s  off    to come\n"
+    expect state_files() == [saved_file]
+
+    kernel.run_for(3)
+    expect commands_run() == "light"
+    kernel.run_for(1)
+    expect commands_run() == "light off" and kiln.exit_code() == 0
+  })
+}
+
+test "a running firing refuses a wrong move, and goes on" {
+  with_laptop((edit kernel) => {
+    kiln = launch("start tiles.kiln")
+    expect run_command("done air")
+      == CommandResult { exit_code: 1, stderr: "kiln: this firing has no step named air\n" }
+    kernel.run_for(8)
+    expect commands_run() == "light gas off" and kiln.exit_code() == 0
+  })
+}
+
+test "done stops a shut-off that hangs, and ends the firing with no failure" {
+  with_laptop((edit kernel) => {
+    Exec.register("/bin/sh", Script { steps: [:sleep(1h)] }, ["off"])
+    kiln = launch("start tiles.kiln")
+    kernel.run_for(9)
+    result = run_command("done off")
+    expect result.stdout.ends_with("9s  off    done\n") and not result.stdout.contains("Stopped")
+    expect kiln.wait_for_exit(1s) == 0 and not kiln.stdout().contains("Trouble")
+    expect Exec.signals.has(:term)
+  })
+}
+
+test "a move that a frozen program doesn't answer is never made" {
+  with_laptop((edit kernel) => {
+    kiln = launch("start tiles.kiln")
+    kiln.signal(:stop)
+    mover = start_command("done off")
+    expect mover.wait_for_exit(9900ms) is none
+    ending: unix.SignalKind? = each(none, some(unix.SignalKind.int), some(unix.SignalKind.kill))
+    if ending is some(signal) { mover.signal(signal) }
+    expect mover.wait_for_exit(200ms) is some(code) and code != 0
+    if ending is none {
+      expect mover.exit_code() == 1 and mover.stderr().contains("within 10s")
+    }
+
+    kiln.signal(:cont)
+    kernel.run_for(8)
+    expect commands_run() == "light gas off" and state_files() == [saved_file]
+  })
+}
+
+test "whenever the running program is frozen or killed, a move is made just if it exits with 0" {
+  set_time_limit(120s)
+  with_laptop((edit _kernel) => {
+    kiln = launch("start tiles.kiln")
+    set_disk_fault(:slow(100ms), optional: true)
+    mover = start_command("delay gas 1h")
+    wait(each(0..12) * 50ms)
+    signal: unix.SignalKind = each(:stop, :kill, :term)
+    kiln.signal(signal)
+    exit_code = mover.wait_for_exit(11s)
+    expect exit_code == 0 or (exit_code == 1 and signal == :stop)
+
+    kiln.signal(:cont)
+    wait(2s)
+    set_disk_fault(:ok)
+    expect row_of("off") == if exit_code == 0 { "1h8s off to come" } else { "8s off to come" }
+  })
+}
+
+test "a running firing that can't save a move doesn't follow it, then or later" {
+  with_laptop((edit kernel) => {
+    write_file("tiles.kiln", tiles.replace("4s", "10s"))
+    kiln = launch("start tiles.kiln")
+    set_disk_fault(each(DiskFault.full, :error, :error_after(1), :error_after(2), :slow(3s)))
+    result = run_command("done off")
+    set_disk_fault(:ok)
+    expect result.exit_code == 1 and result.stderr.contains("the change can't be saved")
+    expect row_of("off") == "20s off to come"
+    kernel.run_for(20)
+    expect commands_run() == "light gas off" and not kiln.stdout().contains("Done")
+  })
+}
+
+test "several moves at once each take effect once, whoever is running the firing" {
+  with_laptop((edit _kernel) => {
+    kiln = launch("start tiles.kiln")
+    (is_stopped, is_resumed) = each((false, false), (true, false), (true, true))
+    if is_stopped { kiln.signal(:kill) }
+    set_disk_fault(:slow(20ms))
+    movers = ["1h", "2h", "4h"].map(time => start_command("delay gas {time}"))
+    if is_resumed { _ = start_command("resume") }
+    for mover in movers {
+      expect mover.wait_for_exit(5s) == 0
+      if not is_resumed { expect mover.stdout().contains(stopped) == is_stopped }
+    }
+
+    set_disk_fault(:ok)
+    expect row_of("off") == "7h8s off to come" and state_files() == [saved_file]
+  })
+}
+
+test "a hold counts from when done was said, though the lid closes before it's heard" {
+  with_laptop((edit kernel) => {
+    write_file("tiles.kiln", tiles.replace("4s", "1h"))
+    kiln = launch("start tiles.kiln")
+    kernel.run_for(5)
+    kiln.signal(:stop)
+    mover = launch("done gas")
+    kernel.sleep_for(20m)
+    kiln.signal(:cont)
+    expect mover.wait_for_exit(2s) == 0 and row_of("off") == "1h5s off to come"
+  })
+}
+
+test "a move's save gives way to a reminder, and is made after it" {
+  with_laptop((edit kernel) => {
+    kiln = launch("start tiles.kiln")
+    kernel.run_for(3)
+    set_disk_fault(:slow(600ms))
+    mover = start_command("delay off 1h")
+    kernel.run_for(3)
+    set_disk_fault(:ok)
+    expect mover.wait_for_exit(5s) == 0 and row_of("off") == "1h8s off to come"
+    expect kiln.stdout().cut_text("Delayed off").0.contains("DO NOW  gas")
+  })
+}
+
 type Minutes = Int where 1 <= it <= 8
 type Hold = Int where 0 <= it <= 4
 type Distance = Int where 1 <= it <= 3

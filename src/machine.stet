@@ -7,6 +7,7 @@ import unix
 import ./clocks { Reading, Uptime }
 import ./firing { Firing }
 import ./laptop { Laptop }
+import ./mailbox { Answer }
 import ./moves { Move }
 import ./progress
 
@@ -22,10 +23,11 @@ const max_readings = 10
 pub data BadUptime {}
 
 pub type RealLaptop {
-  state_folder: Path,
+  pub readonly state_folder: Path,
   boot: Text,
   uptime: Uptime = 0s,  // The latest that was read.
   offset: Duration,     // The uptime less the kernel's own clock for the same thing.
+  asked: Move? = none,  // This has come from the mailbox, and has no answer yet.
 }
 
 pub fn RealLaptop.open(state_folder: Path) -> RealLaptop {
@@ -55,7 +57,11 @@ pub RealLaptop is Laptop {
   }
 
   fn wait(edit self, limit: Duration, _has_commands: Bool) {
-    _ = tasks.sleep(max(limit, uptime_step))
+    if @asked is none {
+      @asked = mailbox.wait_for_move(max(limit, uptime_step))
+    } else {
+      _ = tasks.sleep(uptime_step)  // It has given way to a reminder.
+    }
   }
 
   // A call on a disk that has hung would block the whole program, whatever its time limit.
@@ -65,7 +71,29 @@ pub RealLaptop is Laptop {
     }
   }
 
-  fn next_move(edit self, _has_new_command: Bool) -> Move? { none }
+  fn next_move(edit self, _has_new_command: Bool) -> Move? { @asked }
+
+  fn save_move(self, id: Int, before: Firing, after: Firing) -> io.Error? {
+    claim before progress.commit_move(_, committed) {
+      last mailbox.is_wanted(_, committed) returned true
+    }
+
+    claim before mailbox.is_wanted(_, asked) { progress.draft_move(_, asked, _, _) returned _ }
+
+    cores.without_blocking(() => {
+      progress.draft_move(@state_folder, id, before, after)
+      if not mailbox.is_wanted(@state_folder, id) { fail io.error(@state_folder, :canceled) }
+    }) catch cores.Interrupted(_) {
+      fail io.error(@state_folder, :busy)
+    }
+
+    progress.commit_move(@state_folder, id)
+  }
+
+  fn answer_move(edit self, take answer: Answer) {
+    @asked = none
+    mailbox.reply(answer)
+  }
 
   fn has_moves_to_come(self) -> Bool { false }
 }

@@ -4,6 +4,7 @@
 import cli
 import exec
 import io
+import queue { Queue }
 import settings
 import sockets
 import system
@@ -13,6 +14,7 @@ import ./clocks { Reading }
 import ./commands { Commands }
 import ./firing { Firing, WrongElapsed }
 import ./machine { RealLaptop }
+import ./mailbox { Answer }
 import ./mover { NotMoved }
 import ./moves { Ago, Delay, Kind, Move, WrongMove }
 import ./parser
@@ -115,6 +117,7 @@ fn rehearse(file: cli.File, rehearsal: Rehearsal) -> u8 {
     runs_commands: rehearsal.run,
     tick: forever,
     last_attempt: rehearsed_attempts,
+    ends_at_refusal: true,
   }
 
   conclude(runner.run(laptop, firing, options, [:rehearsal_began]))
@@ -232,15 +235,25 @@ fn take_over(take laptop: RealLaptop, take firing: Firing, changes: [News]) -> u
 fn see_through(take laptop: RealLaptop, take firing: Firing, news: [News]) -> u8 {
   // A real firing never gives up on an essential step.
   claim before conclude(ended) { ended.has_kept_trying_since(firing) }
+  claim before runner.run(_, _, given, _) { not given.ends_at_refusal }
 
   options = runner.Options {
     zone: local_zone(),
     runs_commands: true,
     tick: machine.tick,
     last_attempt: none,
+    ends_at_refusal: false,
   }
 
-  conclude(runner.run(laptop, firing, options, news))
+  state = copy laptop.state_folder
+  with mailbox.Moves = Queue<Move>.new(1), mailbox.Answers = Queue<Answer>.new(1) {
+    conclude(
+      tasks.cancel_when(
+        () => runner.run(laptop, firing, options, news),
+        () => mailbox.listen(state),
+      )
+    )
+  }
 }
 
 // Prints how a firing went, and returns the exit code.
@@ -339,6 +352,8 @@ fn carry_out_or_explain(kiln: Kiln) -> u8 {
       WrongMove(:skips_essential(name)) => "that would skip {name}, which is essential"
       NotMoved(:no_firing) => "no firing has been started"
       NotMoved(:rebooted) => "the laptop has restarted since the firing last ran, so it can't be moved until it has run again"
+      NotMoved(:no_answer) => "the running program didn't answer within 10s, so nothing has moved"
+      NotMoved(:interrupted) => "it was interrupted, so nothing has moved"
       NotMoved(:unsaved(reason)) => "the change can't be saved, so nothing has moved: {reason}"
       NotMoved(:unsure(reason)) =>
         "the change may or may not have been saved, so look at `kiln status`: {reason}"

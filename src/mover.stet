@@ -4,25 +4,83 @@ import tasks
 import ./clocks { Change }
 import ./firing { Firing }
 import ./machine { RealLaptop }
+import ./mailbox { Answer }
 import ./moves { Move }
 import ./progress
 
+// How long the running program has to answer.
+const patience = 10s
+const answer_interval = 20ms
+
 // Only `unsure` may have changed anything.
-pub type NotMoved = no_firing | rebooted | unsaved(reason: Text) | unsure(reason: Text)
+pub type NotMoved =
+  | no_firing
+  | rebooted
+  | no_answer
+  | interrupted
+  | unsaved(reason: Text)
+  | unsure(reason: Text)
 
 // The firing with the move in it, and whether anything is giving its reminders.
 pub data Moved { firing: Firing, is_stopped: Bool, clock_changes: List<Change> = [] }
 
 pub fn make(folder: Path, edit laptop: RealLaptop, move: Move) -> Moved {
   if progress.load(folder) is none { fail NotMoved.no_firing }
-  deliver(folder, edit laptop, move) catch io.Error(e) {
-    tasks.uncanceled(forever, () => settle(folder, move, :unsaved(e.unquoted())))
+  deliver(folder, edit laptop, move) catch e {
+    otherwise: NotMoved = match e {
+      io.Error(failure) => :unsaved(failure.unquoted())
+      NotMoved(:unsaved(reason)) => :unsaved(reason)
+      NotMoved(:no_answer) => if tasks.is_canceled() { :interrupted } else { :no_answer }
+      else => fail e
+    }
+
+    tasks.uncanceled(forever, () => settle(folder, move, otherwise))
   }
 }
 
+// Whichever program holds the lock makes the move, and that may change while this one waits.
 fn deliver(folder: Path, edit laptop: RealLaptop, move: Move) -> Moved {
-  _lock = progress.lock(folder)
-  tasks.uncanceled(forever, () => move_stopped(folder, edit laptop, move))
+  deadline = Clock.monotonic() + patience
+  while Clock.monotonic() < deadline and not tasks.is_canceled() {
+    if progress.try_lock(folder) is some(_lock) {
+      return tasks.uncanceled(forever, () => move_stopped(folder, edit laptop, move))
+    }
+
+    match ask(folder, move, deadline) {
+      some(:moved(firing)) => return Moved { firing, is_stopped: is_stopped(folder) }
+      some(:wrong(why)) => fail why
+      some(:trouble(reason)) => fail NotMoved.unsaved(reason)
+      none => {}
+    }
+  }
+
+  fail NotMoved.no_answer
+}
+
+// Returns the running program's answer, if it gives one. The request doesn't outlast this call.
+fn ask(folder: Path, move: Move, deadline: MonotonicTime) -> Answer? {
+  request = mailbox.send(folder, move)
+  answer = wait_for_answer(folder, request, deadline) catch _ { none }
+  request.withdraw() catch e {
+    if answer is none { fail NotMoved.unsure(e.unquoted()) }
+  }
+
+  answer
+}
+
+fn wait_for_answer(folder: Path, request: mailbox.Request, deadline: MonotonicTime) -> Answer? {
+  while tasks.sleep(answer_interval) is :woke {
+    is_last_look = Clock.monotonic() >= deadline or not progress.is_locked(folder)
+    answer = request.answer()
+    if answer is not none or is_last_look { return answer }
+  }
+
+  none
+}
+
+// If that can't be told, it's safer to have the potter resume.
+fn is_stopped(folder: Path) -> Bool {
+  not (progress.is_locked(folder) catch _ { false })
 }
 
 // The caller holds the lock. What an earlier run left running is left for `resume` to settle.
@@ -64,7 +122,7 @@ fn settle(folder: Path, move: Move, take otherwise: NotMoved) -> Moved {
     saved = progress.load(folder) else fail otherwise
     if saved.receipt_for(move.id) is none { fail otherwise }
     progress.sync(folder)
-    Moved { firing: saved, is_stopped: not progress.is_locked(folder) }
+    Moved { firing: saved, is_stopped: is_stopped(folder) }
   } catch io.Error(e) {
     fail NotMoved.unsure(e.unquoted())
   }

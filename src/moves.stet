@@ -1,4 +1,5 @@
 // What the potter can say to move a firing's timetable.
+import bytes { Bytes }
 import ./clocks { Uptime }
 
 pub type Ago = Duration where it >= 0s
@@ -7,6 +8,8 @@ pub type Kind = done(Ago) | delay(Delay)
 
 // One `done` or `delay`. It counts from `said_at`, however long it takes to reach the firing.
 pub data Move { id: Int, step: Text, kind: Kind, said_at: Uptime }
+
+pub Move is Bytes
 
 // What a move did. `index` and `skipped` are positions of reminders, and `at` is the step's new
 // time.

@@ -22,6 +22,10 @@ pub fn lock(folder: Path) -> io.Lock {
   io.lock("{folder}/", 1s) catch io.Error { reason: :busy, .. } { fail InUse {} }
 }
 
+pub fn try_lock(folder: Path) -> io.Lock? {
+  io.lock("{folder}/", 0s) catch io.Error { reason: :busy, .. } { return none }
+}
+
 pub fn is_locked(folder: Path) -> Bool {
   _lock = io.lock("{folder}/", 0s, shared: true) catch io.Error { reason: :busy, .. } {
     return true
@@ -30,11 +34,13 @@ pub fn is_locked(folder: Path) -> Bool {
   false
 }
 
+pub fn saved_file(folder: Path) -> Path { "{folder}/firing" }
+
 pub fn load(folder: Path) -> Firing? {
   // Only a missing file counts as no firing, so `start` never replaces one that it couldn't read.
   claim if succeeds and result is none { io.read failed io.Error { reason: :missing, .. } }
 
-  saved = io.read("{folder}/firing") catch io.Error { reason: :missing, .. } { return none }
+  saved = io.read(saved_file(folder)) catch io.Error { reason: :missing, .. } { return none }
   some(decode(saved) else fail Damaged {})
 }
 
@@ -44,20 +50,22 @@ pub fn save(folder: Path, firing: Firing) {
     any io.save(_, contents, durable) returned _ { contents == encode(firing) and durable }
   }
 
-  io.save("{folder}/firing", encode(firing))
+  io.save(saved_file(folder), encode(firing))
 }
 
 // A move that fails mustn't be saved, so it takes two steps. This first one changes nothing. It
 // puts the firing on the disk both as it will be and as it was.
 pub fn draft_move(folder: Path, id: Int, before: Firing, after: Firing) {
   drop_drafts(folder, id)
-  io.stage("{folder}/firing", encode(before), at: old_draft(folder, id))
-  io.stage("{folder}/firing", encode(after), at: new_draft(folder, id))
+  io.stage(saved_file(folder), encode(before), at: old_draft(folder, id))
+  io.stage(saved_file(folder), encode(after), at: new_draft(folder, id))
 }
 
 // If this fails, the saved firing is as it was. Otherwise it has the move, and the result is none,
 // or else says why a power cut might still lose it.
 pub fn commit_move(folder: Path, id: Int) -> io.Error? {
+  claim if succeeds and result is none { io.rename returned _ and io.sync_parent returned _ }
+
   put_in_place(folder, new_draft(folder, id))
   sync(folder) catch e {
     // On a disk that has stalled, another rename would block the program.
@@ -81,17 +89,17 @@ fn old_draft(folder: Path, id: Int) -> Path { "{folder}/firing.move-{id}.old" }
 
 // This has no time limit, since a rename that was given up might still happen.
 fn put_in_place(folder: Path, draft: Path) {
-  tasks.uncanceled(forever, () => io.rename(draft, "{folder}/firing", durable: false))
+  tasks.uncanceled(forever, () => io.rename(draft, saved_file(folder), durable: false))
 }
 
 // Makes sure that the firing that's in place would outlast a power cut.
 pub fn sync(folder: Path) {
-  cores.without_blocking(() => io.sync_parent("{folder}/firing")) catch cores.Interrupted(_) {
+  cores.without_blocking(() => io.sync_parent(saved_file(folder))) catch cores.Interrupted(_) {
     fail io.error(folder, :busy)
   }
 }
 
-pub fn forget(folder: Path) { io.remove("{folder}/firing") }
+pub fn forget(folder: Path) { io.remove(saved_file(folder)) }
 
 // Moves a file that can't be read out of the way, without replacing another, and returns its name.
 pub fn set_aside(folder: Path) -> Text {
@@ -99,7 +107,7 @@ pub fn set_aside(folder: Path) -> Text {
   loop {
     number += 1
     name = "firing.unreadable-{number}"
-    io.rename_new("{folder}/firing", "{folder}/{name}") catch io.Error { reason: :exists, .. } {
+    io.rename_new(saved_file(folder), "{folder}/{name}") catch io.Error { reason: :exists, .. } {
       continue
     }
 

@@ -1,11 +1,13 @@
 // A pretend laptop, whose clocks skip the waits and which sleeps, has its clock set and hears
 // from the potter on cue.
 import clock
+import io
 import tasks
 import time
 import ./clocks { Reading }
 import ./firing { Firing }
 import ./laptop { Laptop }
+import ./mailbox { Answer }
 import ./moves { Ago, Delay, Kind, Move }
 
 // A reminder comes before a move at the same moment. Its command needs this much real time for that
@@ -118,11 +120,15 @@ pub PretendLaptop is Laptop {
   // One that falls in a sleep, or at its start, is said on waking.
   fn next_move(edit self, has_new_command: Bool) -> Move? {
     if @sleeps.last() is some(sleep) and sleep.at <= @elapsed { return none }
-    if (try @moves.last()).at > @elapsed { return none }
+    cue = try @moves.last()
+    if cue.at > @elapsed { return none }
     if has_new_command { _ = tasks.sleep(head_start) }
-    cue = try @moves.pop()
     Move { id: @moves.size, step: cue.step, kind: cue.kind, said_at: @elapsed }
   }
+
+  fn save_move(self, _id: Int, _before: Firing, _after: Firing) -> io.Error? { none }
+
+  fn answer_move(edit self, take _answer: Answer) { _ = @moves.pop() }
 
   fn has_moves_to_come(self) -> Bool { not @moves.is_empty() }
 }

@@ -23,6 +23,7 @@ pub data Options {
   runs_commands: Bool,
   tick: Duration,          // The longest wait between two looks at the clocks.
   last_attempt: Attempt?,  // When to give up on an essential command, if ever.
+  ends_at_refusal: Bool,   // Whether a move that's refused ends the run.
 }
 
 type Runner<L: Laptop> {
@@ -33,17 +34,18 @@ type Runner<L: Laptop> {
   news: List<News>,          // What has happened since the last bulletin.
   next_save: Duration = 0s,  // This is a time in the firing.
   is_save_failing: Bool = false,
-  refusal: WrongMove? = none,  // This ends a rehearsal.
+  refusal: WrongMove? = none,
 }
   claim every method {
     @options == old @options and @firing.folder == (old @firing).folder
   }
+  claim if @refusal is not none { @options.ends_at_refusal }
   claim every method {
     if @options.last_attempt is none { @firing.has_kept_trying_since(old @firing) }
   }
 
 // Gives the reminders until the firing is over or the task is canceled, and returns how it stands.
-// A rehearsal fails if one of its moves is refused.
+// It fails if it ends at a refusal.
 pub fn run<L: Laptop>(
   take laptop: L,
   take firing: Firing,
@@ -66,7 +68,7 @@ pub fn run<L: Laptop>(
 }
 
 fn Runner.run(edit self) {
-  // Only a signal ends it while a reminder is left.
+  // Only a signal or a rehearsal's refusal ends it while a reminder is left.
   claim @firing.is_over() or is_signaled returned true or @refusal is not none
 
   while not is_signaled() {
@@ -207,16 +209,54 @@ fn Runner.start_commands(edit self, wanted: [Int]) {
 
 // Makes the next move that the potter has asked for, unless a reminder is due first.
 fn Runner.hear_move(edit self) {
-  if @firing.until_next() == 0s { return }
+  // The firing only follows a move that has been saved.
+  claim @firing.reminders == (old @firing).reminders
+    or any save_move(_, _, _, after, _) returned true { after.reminders == @firing.reminders }
+
+  // That save never asks for longer than the next reminder can wait.
+  claim before save_move(_, _, _, _, limit) { 0s < limit <= (old @firing).until_next() }
+
+  until_next = @firing.until_next()
+  if until_next == 0s { return }
   move = @laptop.next_move(@commands.has_one_from(@firing.elapsed)) else return
-  receipt = @firing.make_move(move) catch wrong {
-    @refusal = wrong
+
+  var moved = copy @firing
+  receipt = moved.make_move(move) catch wrong {
+    if @options.ends_at_refusal { @refusal = wrong }
+    @laptop.answer_move(:wrong(wrong))
     return
   }
 
-  @commands.follow_move(@firing.reminders, @firing.elapsed, @firing.until_next_step())
-  @news.push(:moved(receipt))
-  @print_bulletin()
+  is_new = @firing.receipt_for(move.id) is none
+  is_made = save_move(edit @laptop, move.id, @firing, moved, min(until_next, save_limit))
+  if is_made { @firing = moved }
+  if is_made and is_new {
+    @news.push(:moved(receipt))
+    @print_bulletin()
+  }
+
+  @look_at_clocks(save_limit)
+  if is_made {
+    @commands.follow_move(@firing.reminders, @firing.elapsed, @firing.until_next_step())
+  }
+}
+
+// Returns whether `after` has taken the saved firing's place, and tells the potter.
+fn save_move<L: Laptop>(
+  edit laptop: L,
+  id: Int,
+  before: Firing,
+  after: Firing,
+  limit: Duration,
+) -> Bool {
+  doubt = tasks.limit_waits(limit, () => laptop.save_move(id, before, after)) catch e {
+    // If it only gave way to a reminder, it's tried again after that.
+    if e.reason is not :busy or limit == save_limit { laptop.answer_move(:trouble(e.unquoted())) }
+    return false
+  }
+
+  laptop.answer_move(if doubt is some(e) { :trouble(e.unquoted()) } else { :moved(after) })
+  true
 }
 
 // Waits for the next reminder, the next tick, the end of a command or a move.
