@@ -7,6 +7,7 @@ import server/scenarios {
   read_file_bytes, remove_file, run_command, set_disk_fault, start_command, wait, write_file,
 }
 import ./main
+import ./spans
 
 with scenarios
 
@@ -1075,6 +1076,28 @@ test "a move's save gives way to a reminder, and is made after it" {
   })
 }
 
+test "whatever fails, a move that exits with 0 is made once, and one that's refused never is" {
+  set_time_limit(120s)
+  with_laptop((edit kernel) => {
+    write_file("tiles.kiln", tiles.replace("4s", "4h"))
+    kiln = launch("start tiles.kiln")
+    if each(false, true) { kiln.signal(:kill) }
+    result = simulate(() => run_command("delay gas 1h"))
+
+    kernel.run_for(2)
+    kiln.signal(:term)
+    _ = kiln.wait_for_exit(20s)
+    (is_made, is_unmade) = (row_of("off") == "9h off to come", row_of("off") == "8h off to come")
+    if result.exit_code == 0 {
+      expect is_made
+    } else if result.exit_code == 1 and not result.stderr.contains("may or may not") {
+      expect is_unmade
+    } else {
+      expect is_made or is_unmade  // It was killed, or it says that the disk has left it in doubt.
+    }
+  })
+}
+
 type Minutes = Int where 1 <= it <= 8
 type Hold = Int where 0 <= it <= 4
 type Distance = Int where 1 <= it <= 3
@@ -1083,11 +1106,29 @@ type Distance = Int where 1 <= it <= 3
 data DrawnStep { hold: Hold, stale_after: Minutes, replaced_by: Distance?, is_essential: Bool }
 type DrawnSteps = List<DrawnStep> where it.size <= 6
 
-type Event = sleep(Minutes) | set_clock(hours: i8) | kill(Minutes) | power_cut(Minutes)
+type Position = Int where 0 <= it <= 5
+
+// `done` was this many minutes and a half ago. If `is_stopped`, the program is killed first.
+data DrawnMove { step: Position, is_done: Bool, minutes: Hold, is_stopped: Bool }
+
+type Event =
+  | sleep(Minutes)
+  | set_clock(hours: i8)
+  | kill(Minutes)
+  | power_cut(Minutes)
+  | move(DrawnMove)
+
 type Events = List<Event> where it.size <= 6
 
 // Its times are in minutes from the start.
-data ModelStep { name: Text, at: Int, too_late_at: Int? }
+data ModelStep {
+  name: Text,
+  drawn: DrawnStep,
+  planned: Int,
+  at: Int,
+  replacement: Int?,
+  is_waiting: Bool = true,
+}
 
 // Writes the schedule, which ends with a step that keeps the program running.
 fn write_schedule(drawn: [DrawnStep]) -> List<ModelStep> {
@@ -1095,19 +1136,17 @@ fn write_schedule(drawn: [DrawnStep]) -> List<ModelStep> {
   var source = "", steps = List<ModelStep>()
   for index, step in drawn {
     source.add("step s{index} after {step.hold}m\nrun s{index}\nstale after {step.stale_after}m\n")
-    var too_late_at: Int? = times[index] + step.stale_after
     later = min(index + (step.replaced_by else 0), drawn.size - 1)
-    if times[later] > times[index] {
-      source.add("replaced by s{later}\n")
-      too_late_at = min(times[index] + step.stale_after, times[later])
-    }
-
-    if step.is_essential {
-      source.add("essential\n")
-      too_late_at = none
-    }
-
-    steps.push(ModelStep { name: "s{index}", at: times[index], too_late_at })
+    replacement: Int? = if times[later] > times[index] { later } else { none }
+    if replacement is not none { source.add("replaced by s{later}\n") }
+    if step.is_essential { source.add("essential\n") }
+    steps.push(ModelStep {
+      name: "s{index}",
+      drawn: step,
+      planned: times[index],
+      at: times[index],
+      replacement,
+    })
   }
 
   write_file("drawn.kiln", "{source}step end after 1d\nrun end\nessential")
@@ -1115,24 +1154,64 @@ fn write_schedule(drawn: [DrawnStep]) -> List<ModelStep> {
 }
 
 // What the potter should have been given and told so far.
-data Model {
-  to_come: List<ModelStep>,
-  now: Int = 0,
-  given: List<Text> = [],
-  missed: List<Text> = [],
-}
+data Model { steps: List<ModelStep>, now: Int = 0, given: List<Text> = [], missed: List<Text> = [] }
 
 // The program next looks at the clocks after this long.
 fn Model.look_after(edit self, minutes: Int) {
   @now += minutes
-  while @to_come.size > 0 and @to_come[0].at <= @now {
-    step = @to_come.remove(0)
-    if step.too_late_at is some(at) and @now >= at {
+  for index in 0..@steps.size {
+    step = @steps[index]
+    if not step.is_waiting or step.at > @now { continue }
+    is_stale = @now >= step.at + step.drawn.stale_after
+    is_replaced = step.replacement is some(later) and @now >= @steps[later].at
+    if (is_stale or is_replaced) and not step.drawn.is_essential {
       @missed.push(step.name)
     } else {
       @given.push(step.name)
     }
+
+    @steps[index].is_waiting = false
   }
+}
+
+// Returns the command line for a move. It's said half a minute after `now`, and puts each step on a
+// whole minute.
+fn Model.command_for(self, move: DrawnMove) -> Text {
+  if move.is_done { return "done s{move.step} --ago {move.minutes}m30s" }
+  is_waiting = @steps.get(move.step) is some(step) and step.is_waiting
+  "delay s{move.step} {if is_waiting { "{move.minutes + 1}m" } else { "{move.minutes}m30s" }}"
+}
+
+// Returns false if the move is refused.
+fn Model.follow(edit self, move: DrawnMove) -> Bool {
+  if move.step >= @steps.size { return false }
+  moved = copy @steps[move.step]
+  if move.is_done {
+    if move.minutes > @now { return false }
+    if @steps[..move.step].any(step => step.is_waiting and step.drawn.is_essential) { return false }
+    for edit step in @steps[..move.step] {
+      if step.is_waiting { @missed.push(step.name) }
+      step.is_waiting = false
+    }
+  }
+
+  at = if move.is_done {
+    @now - move.minutes
+  } else {
+    move.minutes + 1 + if moved.is_waiting { moved.at } else { @now }
+  }
+
+  @steps[move.step] = ModelStep { ..moved, at, is_waiting: not move.is_done }
+  for edit step in @steps[move.step + 1..] {
+    new_time = at + step.planned - moved.planned
+    if step.is_waiting and not move.is_done and new_time < step.at { continue }
+    if step.is_waiting or new_time > @now {
+      step.at = new_time
+      step.is_waiting = true
+    }
+  }
+
+  true
 }
 
 // Returns the word after `label` in each line of the output that begins with it.
@@ -1142,13 +1221,13 @@ fn words_after(label: Str, output: Str) -> List<Text> {
 
 // Each event comes half a minute from any step, since this kernel's uptime is only in whole
 // seconds.
-test "any schedule gives what a model says, through sleeps, clock changes and restarts" (
+test "any schedule gives what a model says, through sleeps, clock changes, restarts and moves" (
   drawn: DrawnSteps,
   events: Events,
 ) {
   set_time_limit(120s)
   with_laptop((edit kernel) => {
-    var model = Model { to_come: write_schedule(drawn) }, earlier_output = ""
+    var model = Model { steps: write_schedule(drawn) }, earlier_output = ""
     var kiln = launch("start drawn.kiln")
     model.look_after(0)
     kernel.run_for(30)
@@ -1156,6 +1235,16 @@ test "any schedule gives what a model says, through sleeps, clock changes and re
     for index, event in events {
       match event {
         :set_clock(hours) => move_clock(hours * 1h)
+        :move(move) => {
+          if move.is_stopped { kiln.signal(:kill) }
+          result = run_command(model.command_for(move))
+          expect result.exit_code == if model.follow(move) { 0 } else { 1 }
+          model.look_after(0)
+          if move.is_stopped {
+            earlier_output += kiln.stdout() + result.stdout
+            kiln = launch("resume")
+          }
+        }
         :sleep(minutes) | :kill(minutes) | :power_cut(minutes) => {
           if event is :kill(_) { kiln.signal(:kill) }
           if event is :power_cut(_) { power_loss() }
@@ -1177,6 +1266,11 @@ test "any schedule gives what a model says, through sleeps, clock changes and re
       expect commands_run() == model.given.join(" ")
       expect words_after("DO NOW", output) == model.given
       expect words_after("Missed", output) == model.missed
+      if event is :move(_) {
+        for step in model.steps {
+          expect row_of(step.name).starts_with("{spans.text(step.at * 1m)} ")
+        }
+      }
 
       so_far = events[..=index]
       expect output.count("The laptop slept") == so_far.count(past => past is :sleep(_))
