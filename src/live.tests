@@ -1,6 +1,8 @@
 // These tests run real firings through the real main, on a simulated laptop.
 import codec
 import exec { Script }
+import file_details
+import io
 import unix
 import server/scenarios {
   CommandResult, DiskFault, HostProcess, main_host, move_clock, power_loss, read_file,
@@ -1029,6 +1031,25 @@ test "a running firing that can't save a move doesn't follow it, then or later" 
     expect row_of("off") == "20s off to come"
     kernel.run_for(20)
     expect commands_run() == "light gas off" and not kiln.stdout().contains("Done")
+  })
+}
+
+fn set_folder_mode(mode: Int) {
+  main_host().run_function(() => {
+    file_details.set_metadata(io.Folder.open_to_edit("/home/ann/.local/state"), "kiln", mode: mode)
+  })
+}
+
+test "someone who can only read the state folder can't move a firing" {
+  with_laptop((edit kernel) => {
+    kiln = launch("start tiles.kiln")
+    if each(false, true) { kiln.signal(:kill) }
+    set_folder_mode(0o500)
+    result = run_command("done off")
+    expect result.exit_code == 1 and result.stderr.contains("the change can't be saved")
+    set_folder_mode(0o700)
+    kernel.run_for(1)
+    expect row_of("off") == "8s off to come"
   })
 }
 
