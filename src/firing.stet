@@ -405,7 +405,16 @@ pub fn Firing.until_next(self) -> Duration {
     result == forever
   }
 
-  next = @reminders.filter_map(one => one.due_at()).min() else return forever
+  var earliest: Duration? = none
+  for index, one in @reminders {
+    invariant every seen in @reminders[..index] {
+      if seen.due_at() is some(due) { earliest is some(at) and at <= due }
+    }
+
+    if one.due_at() is some(due) { earliest = min(due, earliest else due) }
+  }
+
+  next = earliest else return forever
   max(next - @elapsed, 0s)
 }
 

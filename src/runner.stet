@@ -216,9 +216,9 @@ fn Runner.hear_move(edit self) {
   // That save never asks for longer than the next reminder can wait.
   claim before save_move(_, _, _, _, limit) { 0s < limit <= (old @firing).until_next() }
 
+  move = @laptop.next_move(@commands.has_one_from(@firing.elapsed)) else return
   until_next = @firing.until_next()
   if until_next == 0s { return }
-  move = @laptop.next_move(@commands.has_one_from(@firing.elapsed)) else return
 
   var moved = copy @firing
   receipt = moved.make_move(move) catch wrong {
