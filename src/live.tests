@@ -1071,6 +1071,22 @@ test "several moves at once each take effect once, whoever is running the firing
   })
 }
 
+test "moves that have had to wait are made in the order that they were said" {
+  with_laptop((edit kernel) => {
+    write_file("tiles.kiln", tiles.replace("4s", "1h"))
+    kiln = launch("start tiles.kiln")
+    kiln.signal(:stop)
+    movers = List.filled_by(5, _ => {
+      kernel.run_for(1)
+      launch("done gas")
+    })
+
+    kiln.signal(:cont)
+    for mover in movers { expect mover.wait_for_exit(1s) == 0 }
+    expect words_after("Done    gas (gas, at", kiln.stdout()) == ["1s)", "2s)", "3s)", "4s)", "5s)"]
+  })
+}
+
 test "a hold counts from when done was said, though the lid closes before it's heard" {
   with_laptop((edit kernel) => {
     write_file("tiles.kiln", tiles.replace("4s", "1h"))

@@ -97,24 +97,23 @@ pub fn reply(take answer: Answer) {
 // that has hung holds up no reminder. If a file can't be read or written, the sender gives up.
 pub fn listen(folder: Path) {
   while tasks.sleep(interval) is :woke {
-    for id in cores.without_blocking(() => list_ids(folder)) catch _ { List<Int>() } {
-      found = cores.without_blocking(() => read_request(folder, id)) catch _ { continue }
-      move = found else continue
+    waiting = cores.without_blocking(() => read_requests(folder)) catch _ { continue }
+    for move in waiting {
       if not queue.put(moves, move) { return }
       :ok(answer) = queue.pop(answers) else return
       tasks.uncanceled(answer_limit, () => {
-        cores.without_blocking(() => write_answer(folder, id, answer)) catch _ {}
+        cores.without_blocking(() => write_answer(folder, move.id, answer)) catch _ {}
       })
     }
   }
 }
 
-// Returns the id of each move that has any file in the folder.
-fn list_ids(folder: Path) -> List<Int> {
+// Returns the moves that are waiting for an answer, in the order that they were said.
+fn read_requests(folder: Path) -> List<Move> {
   var ids =
     io.list_names(folder).filter_map(name => (try name.strip_prefix(prefix)).cut('.').0.to_int())
-  ids.dedup()
-  ids
+  ids.dedup()  // A move may have several files.
+  ids.filter_map(id => read_request(folder, id) catch _ { none }).sorted_by(move => move.said_at)
 }
 
 // Returns the move if it's waiting for an answer, and tidies up after a sender that has gone.
