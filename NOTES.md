@@ -1,11 +1,11 @@
 # Notes
 
 ## Open questions
-- Should a finished firing be movable after a reboot? `done` and `delay` are refused until the firing
-  has run again, and `resume` doesn't run one that's over. So for now it can't be moved.
+- Should a finished firing be movable after a reboot? `done` and `delay` are refused until the
+  firing has run again, and `resume` doesn't run one that's over. So for now it can't be moved.
 - What should be said if the disk takes a move, and then can neither confirm it nor take it back?
-  Neither half of rule 11 can be promised then. For now the command exits with 1, says that the move
-  may have been made, and points to `kiln status`.
+  Neither half of rule 11 can be promised then. For now the command exits with 1, says that the
+  change may or may not have been saved, and points to `kiln status`.
 
 ## Rules that must always hold
 1. Changing the clock never shortens or stretches a hold, and time asleep counts in full. (For a
@@ -21,8 +21,8 @@
 9. Continuing a firing, from whatever folder, keeps its steps and its time.
 10. After `done`, and until I move it again, each hold that follows is exactly as long as the
     schedule says, through sleeps, clock changes and restarts.
-11. A `done` or `delay` that exits with 0 is saved, and takes effect once. One that's refused changes
-    nothing, then or later.
+11. A `done` or `delay` that exits with 0 is saved, and takes effect once. One that's refused
+    changes nothing, then or later.
 12. Only someone who can write to the state folder can move a firing.
 
 ## Other rules
@@ -32,15 +32,17 @@
 - A late reminder doesn't move later steps. Only `done` and `delay` do, and a hold is the time
   between two steps in the schedule.
 - A move counts from when I gave the command, even if the running firing hears of it later, as when
-  the lid closes first. Reminders that are due by then come first.
+  the lid closes first. Reminders that are due by then come first. Moves that have had to wait are
+  made in the order that they were said.
 - An essential step that's already being tried doesn't stand in the way of `done` for a step below
   it. It isn't skipped, and goes on being tried.
 - A `delay` of under 1s and a negative `--ago` are a wrong command line.
-- A move that has been saved exits with 0 even if its bulletin can't be printed. One whose command is
-  interrupted or killed has been made by then, or never is.
-- After a move, an ordinary command that's still running makes room for the next step at its new time.
-- With `--run`, a command that starts at the very moment of a `--done` or `--delay` gets 200ms of real
-  time before the move can stop it.
+- A move that has been saved exits with 0 even if its bulletin can't be printed. If its command is
+  interrupted or killed, it's only made if its save was already under way.
+- After a move, an ordinary command that's still running makes room for the next step at its new
+  time.
+- With `--run`, a command that starts at the very moment of a `--done` or `--delay` gets 200ms of
+  real time before the move can stop it.
 - A step is replaced even if its replacement was missed. Both are reported.
 - Only an essential reminder is repeated if the program died while giving it. Any other is reported
   and not run again.
