@@ -74,6 +74,9 @@ pub RealLaptop is Laptop {
   fn next_move(edit self, _has_new_command: Bool) -> Move? { @asked }
 
   fn save_move(self, id: Int, before: Firing, after: Firing) -> io.Error? {
+    claim if succeeds { progress.commit_move(_, id) returned _ }
+
+    // The mailbox relies on this order.
     claim before progress.commit_move(_, committed) {
       last mailbox.is_wanted(_, committed) returned true
     }

@@ -64,7 +64,8 @@ pub fn draft_move(folder: Path, id: Int, before: Firing, after: Firing) {
 // If this fails, the saved firing is as it was. Otherwise it has the move, and the result is none,
 // or else says why a power cut might still lose it.
 pub fn commit_move(folder: Path, id: Int) -> io.Error? {
-  claim if succeeds and result is none { io.rename returned _ and io.sync_parent returned _ }
+  claim if succeeds { io.rename returned _ }
+  claim if succeeds and result is none { io.sync_parent returned _ }
 
   put_in_place(folder, new_draft(folder, id))
   sync(folder) catch e {

@@ -7,6 +7,7 @@ import ./firing { Firing }
 import ./laptop { Laptop }
 import ./machine { RealLaptop }
 import ./moves { WrongMove }
+import ./rehearsal { PretendLaptop }
 import ./relay { Relay }
 import ./reminder { Attempt, Reminder, still_matters }
 import ./report { News }
@@ -249,6 +250,9 @@ fn save_move<L: Laptop>(
   after: Firing,
   limit: Duration,
 ) -> Bool {
+  claim result
+    == (RealLaptop.save_move(_, id, _, after) returned _ or PretendLaptop.save_move returned _)
+
   doubt = tasks.limit_waits(limit, () => laptop.save_move(id, before, after)) catch e {
     // If it only gave way to a reminder, it's tried again after that.
     if e.reason is not :busy or limit == save_limit { laptop.answer_move(:trouble(e.unquoted())) }
