@@ -3,13 +3,13 @@ import codec
 import exec { Script }
 import file_details
 import io
+import time
 import unix
 import server/scenarios {
   CommandResult, DiskFault, HostProcess, main_host, move_clock, power_loss, read_file,
   read_file_bytes, remove_file, run_command, set_disk_fault, start_command, wait, write_file,
 }
 import ./main
-import ./spans
 
 with scenarios
 
@@ -1304,8 +1304,11 @@ test "any schedule gives what a model says, through sleeps, clock changes, resta
       expect words_after("DO NOW", output) == model.given
       expect words_after("Missed", output) == model.missed
       if event is :move(_) {
+        // A reboot goes by the wall clock, which each `run_for` puts 600ms ahead of the uptime.
+        power_cuts = events[..index].count(past => past is :power_cut(_))
         for step in model.steps {
-          expect row_of(step.name).starts_with("{spans.text(step.at * 1m)} ")
+          shown = time.parse_duration(row_of(step.name).cut(' ').0) else panic("it's a time")
+          expect step.at * 1m <= shown <= step.at * 1m + power_cuts * 2s
         }
       }
 
