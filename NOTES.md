@@ -1,11 +1,10 @@
 # Notes
 
 ## Open questions
-- Should a finished firing be movable after a reboot? `done` and `delay` are refused until the
-  firing has run again, and `resume` doesn't run one that's over. So for now it can't be moved.
-- What should be said if the disk takes a move, and then can neither confirm it nor take it back?
-  Neither half of rule 11 can be promised then. For now the command exits with 1, says that the
-  change may or may not have been saved, and points to `kiln status`.
+- Should a repeat come once its step is stale or replaced? The ticket doesn't say, and rule 3 says
+  no. So for now it's reported as missed when its time comes, and the step has no more repeats.
+- Should a repeat be given if it can't be saved? For now it is, with the usual warning, like any
+  reminder. A restart before saving works again may then give one more than rule 13 allows.
 
 ## Rules that must always hold
 1. Changing the clock never shortens or stretches a hold, and time asleep counts in full. (For a
@@ -15,15 +14,17 @@
 4. An essential step always comes through, however late, unless I've said that it's done. A real
    firing never gives up on one.
 5. A command that hangs never delays the next reminder.
-6. A restart continues the same firing, and doesn't repeat an ordinary reminder.
+6. A restart continues the same firing, and doesn't give an ordinary reminder, or any repeat, again.
 7. A sleep is never reported as a clock change, nor a clock change as a sleep.
 8. Trying a step again never makes another reminder early, repeated or lost.
 9. Continuing a firing, from whatever folder, keeps its steps and its time.
 10. After `done`, and until I move it again, each hold that follows is exactly as long as the
     schedule says, through sleeps, clock changes and restarts.
 11. A `done` or `delay` that exits with 0 is saved, and takes effect once. One that's refused
-    changes nothing, then or later.
+    changes nothing, then or later. (For a disk that leaves it in doubt, see the other rules.)
 12. Only someone who can write to the state folder can move a firing.
+13. Unless I move it, a step never gets more repeats than it asks for, through sleeps and restarts.
+14. A repeat never moves another step.
 
 ## Other rules
 - After a reboot only the wall clock can say how long the laptop was off. `resume` goes by it
@@ -31,6 +32,10 @@
   `resume --elapsed` overrules it: either way on the first restart, and only forward after that.
 - A late reminder doesn't move later steps. Only `done` and `delay` do, and a hold is the time
   between two steps in the schedule.
+- A finished firing can't be moved after a reboot. `done` and `delay` are refused until the firing
+  has run again, and `resume` doesn't run one that's over.
+- If the disk takes a move, and then can neither confirm it nor take it back, the command exits with
+  1, says that the change may or may not have been saved, and points to `kiln status`.
 - A move counts from when I gave the command, even if the running firing hears of it later, as when
   the lid closes first. Reminders that are due by then come first. Moves that have had to wait are
   made in the order that they were said.
@@ -43,8 +48,17 @@
   time.
 - With `--run`, a command that starts at the very moment of a `--done` or `--delay` gets 200ms of
   real time before the move can stop it.
+- A step that was missed has no repeats. One that was interrupted, or that a rehearsal gave up, has
+  those that are left.
+- An essential step is being retried from its first failure until an attempt works. That drops only
+  its own repeats. One that falls during the first attempt is given.
+- No command is stopped to make room for a repeat, even its own step's. They run side by side.
+- A repeat's command is stopped, and timed, like any other of its step's. So it carries on after
+  `done` for a step below, and the program waits for it before it ends.
+- A repeat that's cut off by the program's end is used up, even if its step is essential, and isn't
+  reported.
 - A step is replaced even if its replacement was missed. Both are reported.
-- Only an essential reminder is repeated if the program died while giving it. Any other is reported
+- Only an essential step is given again if the program died while giving it. Any other is reported
   and not run again.
 - A missed reminder runs no command. It's only printed, with no bell.
 - A firing keeps the schedule that it began with. While it's under way, `start` refuses a different
@@ -53,12 +67,12 @@
   no new firing has begun. `resume` never says that.
 - Only one copy of the program can run a firing, and `abandon` is refused while one does.
 - A firing doesn't begin if it can't be saved. If saving fails later, the reminders go on with a
-  warning, and a restart may then repeat those that weren't saved.
+  warning, and a restart may then give again those that weren't saved.
 - A save that stalls is given up after 5s, unless it hangs in its rename. Under the program's limits
   on files, which stay, that blocks the whole program, and the shut-off with it.
 - A reminder waits for its own save, and for that of one given just before it, but for no other.
-  A retry's or a move's save gives way to the next step. Progress is saved at each change, and
-  every 30s.
+  A retry's, a repeat's or a move's save gives way to the next step, and the repeat is then saved
+  and given with that step. Progress is saved at each change, and every 30s.
 - A saved firing that can't be read is left alone until it's abandoned, and is then renamed to
   `firing.unreadable-N` and not deleted.
 - Waking is noticed within a second. A sleep or a clock change of under 2s isn't mentioned, nor is a
