@@ -44,6 +44,41 @@ test "check shows the timetable" {
   })
 }
 
+test "check ends a step's row with its repeats, or gives the line of one that's wrong" {
+  with_kiln(() => {
+    source = """
+      firing Cone 10
+      run true
+      step gas-medium at 2h
+        say Turn the gas up
+        repeat 1 times every 90s
+        stale after 3h
+        replaced by soak
+      step soak at 8h
+        say Begin the soak
+        stale after 20m
+      step shut-off after 30m
+        say Shut off the kiln
+        essential
+        repeat 99 times every 2m
+      """
+    write_file("s.kiln", source)
+    expect run_command("check s.kiln").stdout == """
+      Cone 10
+         2h  gas-medium  Turn the gas up    stale after 3h, replaced by soak, repeat 1 times every 1m30s
+         8h  soak        Begin the soak     stale after 20m
+      8h30m  shut-off    Shut off the kiln  essential, repeat 99 times every 2m
+
+      """
+
+    write_file("s.kiln", source.replace("99", "100"))
+    expect run_command("check s.kiln") == CommandResult {
+      exit_code: 1,
+      stderr: "kiln: s.kiln:14: the count has to be from 1 to 99\n",
+    }
+  })
+}
+
 test "a schedule that's wrong or missing is refused" {
   with_kiln(() => {
     write_file("bad.kiln", "\nstep off at 1h\nessential")

@@ -1,6 +1,6 @@
 // Reads the text of a schedule. README.md describes the format.
 import time
-import ./schedule { Replacement, Schedule, Step, is_workable }
+import ./schedule { Repeat, Replacement, Schedule, Step, Times, is_workable }
 
 const default_timeout = 30s
 
@@ -23,6 +23,7 @@ data Details {
   stale_after: Limit? = none,
   replaced_by: List<Text> = [],
   is_essential: Bool = false,
+  repeat: Repeat? = none,
 }
 
 // A mistake whose line the caller knows.
@@ -144,10 +145,25 @@ fn Details.read_step_line(edit self, keyword: Str, rest: Str) {
       @replaced_by.push(some_text(name.trim(), "replaced by"))
     }
     ("essential", ("", _)) => @is_essential = true
+    ("repeat", _) => set_once(edit @repeat, parse_repeat(rest), keyword)
     else => fail Problem {
-      text: "expected `say`, `run`, `timeout`, `stale after`, `replaced by`, `essential` or `step`",
+      text: "expected `say`, `run`, `timeout`, `stale after`, `replaced by`, `essential`, `repeat` or `step`",
     }
   }
+}
+
+// Reads "COUNT times every GAP".
+fn parse_repeat(text: Str) -> Repeat {
+  (count, after_count) = first_word(text)
+  (unit, rest) = first_word(after_count)
+  ("times", ("every", gap)) = (unit, first_word(rest))
+    else fail Problem { text: "expected `repeat COUNT times every TIME`" }
+
+  if count.parse_digits(10) is some(number) and Times.of(number) is some(times) {
+    return Repeat { times, gap: parse_length(gap, shortest_limit) }
+  }
+
+  fail Problem { text: "the count has to be from 1 to 99" }
 }
 
 fn Draft.finish(self, heading: Details, times: Map<Text, Duration>) -> Step {
@@ -176,6 +192,7 @@ fn Draft.finish(self, heading: Details, times: Map<Text, Duration>) -> Step {
     stale_after: @details.stale_after,
     replaced_by,
     is_essential: @details.is_essential,
+    repeat: @details.repeat,
   }
 }
 

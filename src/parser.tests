@@ -80,6 +80,34 @@ test "a line that makes no sense is refused with its number" {
   expect mistake_in("step a at 1h\nesential").starts_with("2: expected `say`")
 }
 
+test "a step can repeat from 1 to 99 times, at least 1s apart" {
+  (line, times, gap) =
+    each(("repeat 1 times every 1s", 1, 1s), ("repeat\t99  times\tevery  1h30m", 99, 90m))
+  steps = parse("run x\nstep a at 1h\n{line}\nessential\nstep b at 2h\nessential").steps
+  expect steps[0].repeat == Repeat { times, gap } and steps[1].repeat is none
+}
+
+test "any other repeat is refused with its line's number" {
+  step = "step a at 1h\nrepeat"
+  for count in ["0", "100", "-1", "+3", "1.5", "1_0", "three", "99999999999999999999"] {
+    expect mistake_in("{step} {count} times every 2m") == "2: the count has to be from 1 to 99"
+  }
+
+  for rest in ["", "3", "3 times", "1 time every 2m", "3 every 2m", "every 2m", "3 times each 2m"] {
+    expect mistake_in("{step} {rest}") == "2: expected `repeat COUNT times every TIME`"
+  }
+
+  for gap in ["", "2", "2m please"] {
+    expect mistake_in("{step} 3 times every {gap}").starts_with("2: expected a length of time")
+  }
+
+  expect mistake_in("{step} 3 times every 999ms") == "2: the time has to be at least 1s"
+  expect mistake_in("{step} 3 times every 2m\nrepeat 3 times every 2m")
+    == "3: `repeat` is given twice"
+  expect mistake_in("run x\nrepeat 3 times every 2m\nstep a at 1h\nessential")
+    == "2: expected `firing`, `run`, `timeout` or `step`"
+}
+
 test "steps that don't fit together are refused" {
   first = "run x\nstep a at 1h\nstale after 1m\n"
   expect mistake_in(first) == "none"
@@ -109,4 +137,5 @@ test "holds add up" (first: u16, rest: List<u16>) {
 test "no text makes the parser panic" (start: Text, name: Text, rest: Text) {
   _ = mistake_in(start)
   _ = mistake_in("run x\nstep {name} at 1h\n{rest}")
+  _ = mistake_in("run x\nstep a at 1h\nrepeat {name} times every {rest}")
 }

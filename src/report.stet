@@ -31,7 +31,7 @@ pub type News =
 pub fn timetable(plan: Schedule) -> Text {
   var rows = List<List<Text>>()
   for step in plan.steps {
-    rows.push([spans.text(step.at), step.name, step.message, when_skipped(step)])
+    rows.push([spans.text(step.at), step.name, step.message, when_skipped(step) + repeats(step)])
   }
 
   "{plan.title}\n{unicode.format_table(rows, [:right])}"
@@ -44,6 +44,11 @@ fn when_skipped(step: Step) -> Text {
   if step.stale_after is some(limit) { reasons.push("stale after {spans.text(limit)}") }
   for later in step.replaced_by { reasons.push("replaced by {later.name}") }
   reasons.join(", ")
+}
+
+fn repeats(step: Step) -> Text {
+  repeat = step.repeat else return ""
+  ", repeat {repeat.times} times every {spans.text(repeat.gap)}"
 }
 
 // Says what has happened, then what needs doing now, what was missed and what comes next.

@@ -3,6 +3,12 @@
 // A later step that makes an earlier one pointless once it's due.
 pub data Replacement { name: Text, at: Duration }
 
+pub type Times = Int where 1 <= it <= 99
+pub type Gap = Duration where it >= 1s
+
+// A step comes up to `times` more times, `gap` apart.
+pub data Repeat { times: Times, gap: Gap }
+
 pub data Step {
   name: Text,
   at: Duration,
@@ -12,6 +18,7 @@ pub data Step {
   stale_after: Duration? = none,
   replaced_by: List<Replacement> = [],
   is_essential: Bool = false,
+  repeat: Repeat? = none,
 }
 
 // A firing copies these steps and never changes them, so what's claimed here holds of it too.
