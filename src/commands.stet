@@ -26,14 +26,14 @@ pub type Commands {
   started: Int = 0,
 }
 
-// A reminder may come afresh while its last command is still being stopped, so each has a number.
-data Key { index: Int, number: Int }
+// A reminder may repeat or come afresh before its last command has gone, so each has a number.
+data Key { index: Int, number: Int, is_repeat: Bool }
 
 // When a command began, and when an ordinary one has to stop, as times in the firing.
 data Turn { began: Duration, deadline: Duration? }
 
 // `trouble` completes the sentence "Its command ...", and is none if the command worked.
-pub data Ended { index: Int, trouble: Text? }
+pub data Ended { index: Int, is_repeat: Bool, trouble: Text? }
 
 pub fn Commands.new(output: ConnId, errors: ConnId) -> Commands {
   Commands { running: Children<Key>.new(0), output, errors }
@@ -58,6 +58,7 @@ pub fn Commands.start(
   folder: Str,
   elapsed: Duration,
   until_next: Duration,
+  is_repeat: Bool,
 ) {
   // No command is left to run without its time limit.
   claim before Children<Key>.add(_, key, _, limit, stop) {
@@ -85,7 +86,7 @@ pub fn Commands.start(
   command = exec.any_program("/bin/sh", ["-c", launcher, "kiln", folder, step.command])
   allowed = time_allowed(step, until_next)
   @started += 1
-  key = Key { index, number: @started }
+  key = Key { index, number: @started, is_repeat }
   if not @running.add(key, exec.start(command, options), allowed, exec.StopOptions { grace }) {
     panic("each command has a number of its own")
   }
@@ -128,6 +129,8 @@ pub fn Commands.has_one_from(self, elapsed: Duration) -> Bool {
   @turns.any((_, turn) => turn.began == elapsed)
 }
 
+pub fn Commands.has_repeat(self) -> Bool { @turns.any((key, _) => key.is_repeat) }
+
 pub fn Commands.is_empty(self) -> Bool { @running.is_empty() }
 
 // Waits until a command ends or the task is canceled.
@@ -136,7 +139,7 @@ pub fn Commands.wait(edit self) { @running.wait() }
 pub fn Commands.next_ended(edit self) -> Ended? {
   while @running.next() is some(event) {
     if event is :exited(key, result) and @turns.swap_remove(key) is not none {
-      return Ended { index: key.index, trouble: trouble(result.status) }
+      return Ended { index: key.index, is_repeat: key.is_repeat, trouble: trouble(result.status) }
     }
   }
 

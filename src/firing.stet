@@ -2,7 +2,7 @@
 import bytes { Bytes }
 import ./clocks { Reading }
 import ./moves { Kind, Move, Receipt, WrongMove }
-import ./reminder { Attempt, Reminder, has_ended, still_matters }
+import ./reminder { Attempt, Reason, Reminder, has_ended, still_matters }
 import ./schedule { Schedule }
 
 pub type Firing {
@@ -172,9 +172,29 @@ pub fn Firing.judge(edit self, index: Int) -> Bool {
   claim result == (@reminders[index].state is not :missed(_))
   claim if @reminders[index].step.is_essential { result }
 
+  @reminders[index].use_repeats(@elapsed)  // The laptop may have slept since it was taken up.
   reason = @reminders[index].reason_to_miss(@reminders, @elapsed) else return true
   @reminders[index].miss(reason)
   false
+}
+
+// Uses up each repeat that's due, and returns the positions of their reminders in order.
+pub fn Firing.take_up_repeats(edit self) -> List<Int> {
+  var taken = List<Int>()
+  for index, one in @reminders {
+    if one.is_repeat_due(@elapsed) { taken.push(index) }
+  }
+
+  for index in taken { @reminders[index].use_repeats(@elapsed) }
+  taken
+}
+
+// Returns why a repeat that was taken up isn't to be given, if it isn't. Then no more come.
+pub fn Firing.judge_repeat(edit self, index: Int) -> Reason? {
+  @reminders[index].use_repeats(@elapsed)  // The laptop may have slept since it was taken up.
+  reason = try @reminders[index].reason_to_miss(@reminders, @elapsed)
+  @reminders[index].end_repeats()
+  reason
 }
 
 pub fn Firing.command_ended(edit self, index: Int, has_worked: Bool, last_attempt: Attempt?) {
@@ -385,7 +405,7 @@ fn move_below(edit reminders: [Reminder], index: Int, kind: Kind, now: Duration)
   }
 }
 
-// Returns the time until the next reminder or retry, which is `forever` if there are no more.
+// Returns the time until the next step, retry or repeat, which is `forever` if there are no more.
 pub fn Firing.until_next(self) -> Duration {
   claim result >= 0s
 
@@ -412,14 +432,15 @@ pub fn Firing.until_next(self) -> Duration {
     }
 
     if one.due_at() is some(due) { earliest = min(due, earliest else due) }
+    if one.repeat_at() is some(due) { earliest = min(due, earliest else due) }
   }
 
   next = earliest else return forever
   max(next - @elapsed, 0s)
 }
 
-// Returns the time until the next step's first turn. A retry doesn't count, since no other reminder
-// should have to make room for one.
+// Returns the time until the next step's first turn. A retry or a repeat doesn't count, since no
+// other reminder should have to make room for one.
 pub fn Firing.until_next_step(self) -> Duration {
   claim result >= 0s
   claim every one in @reminders {
@@ -458,7 +479,7 @@ pub fn Firing.is_over(self) -> Bool {
     }
   }
 
-  @reminders.all(one => one.is_settled())
+  @reminders.all(one => one.is_settled() and one.repeat_at() is none)
 }
 
 // Returns the reminders that a restart would take up, if it loaded `saved` and the clocks read

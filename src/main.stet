@@ -140,7 +140,7 @@ fn start(file: cli.File, state: Path) -> u8 {
   claim before progress.load(_) { progress.lock(state) returned _ }
 
   // Whether it begins a firing or continues one, the commands run in the folder of this schedule.
-  claim before Commands.start(_, _, _, folder, _, _) { folder_of(file) returned folder }
+  claim before Commands.start(_, _, _, folder, _, _, _) { folder_of(file) returned folder }
 
   // Wherever that is, a firing that it continues keeps its steps, and its time goes by the clocks.
   claim before take_over(_, continued, _) {

@@ -569,3 +569,125 @@ test "a move that's said on waking gives no more time to a command that has run 
       .contains(" 15s into the firing\n  Trouble The command for light ran out")
   })
 }
+
+const repeating = """
+  step soak at 8h
+    run soak
+    stale after 20m
+    repeat 3 times every 2m
+  step shut-off at 8h30m
+    run shut-off
+    essential
+    repeat 3 times every 2m
+  """
+
+const all_soaks = "soak+0 soak+120 soak+240 soak+360"
+const all_shut_offs = "shut-off+0 shut-off+120 shut-off+240 shut-off+360"
+
+fn rehearse_source(source: Str, cues: Str = "") -> CommandResult {
+  write_file("s.kiln", source)
+  run_command("rehearse s.kiln {cues}")
+}
+
+test "a repeat is shown as usual, and changes neither Next nor the table" {
+  with_kiln(() => {
+    result = rehearse_source(repeating, each("", "--run"))
+    expect result.exit_code == 0 and result.stdout.count("DO NOW") == 8
+    expect result.stdout.contains("""
+      Mon 17:02:00, 8h2m into the firing
+        DO NOW  soak (soak, 2m late)
+        Next    shut-off (shut-off, essential, in 28m, at 17:30)
+      """)
+    expect result.stdout.ends_with("""
+      Mon 17:36:00, 8h36m into the firing
+        DO NOW  shut-off (shut-off, essential, 6m late)
+
+      Firing: no reminders are left
+         8h  soak      given
+      8h30m  shut-off  given
+
+      """)
+  })
+}
+
+test "repeats keep their times around another step, wherever the clock is set" {
+  with_kiln(() => {
+    source =
+      repeating.replace("step shut", "step peep at 8h3m\nrun peep\nstale after 5m\nstep shut")
+    expect rehearse_source(source, "--run --jump 8h1m:-1h").exit_code == 0
+    expect lateness() == "soak+0 soak+120 peep+0 soak+240 soak+360 {all_shut_offs}"
+  })
+}
+
+test "the turns that pass during a sleep make one reminder, and later ones keep their times" {
+  with_kiln(() => {
+    (cues, expected) = each(
+      ("--sleep 8h1m:4m --sleep 8h20m:1h", "soak+0 soak+300 soak+360 shut-off+3000"),
+      ("--sleep 7h:1h2m --sleep 8h31m:7d", "soak+120 soak+240 soak+360 shut-off+0 shut-off+604860"),
+      ("--sleep 7h:1h20m", all_shut_offs),  // A step that's missed has no repeats.
+    )
+    result = rehearse_source(repeating, "--run {cues}")
+    expect result.exit_code == 0 and lateness() == expected
+    expect result.stdout.count("DO NOW") == Exec.calls.size
+  })
+}
+
+test "a repeat that's stale or replaced is reported and not run, and is the last" {
+  with_kiln(() => {
+    (lines, cues, soaks, why) = each(
+      ("stale after 4m", "", "soak+0 soak+120", "stale"),
+      ("stale after 20m", "--sleep 8h1m:19m", "soak+0", "stale"),
+      (
+        "stale after 1h\nreplaced by shut-off",
+        "--sleep 8h1m:29m",
+        "soak+0",
+        "replaced by shut-off",
+      ),
+    )
+    result = rehearse_source(repeating.replace("stale after 20m", lines), "--run {cues}")
+    expect result.exit_code == 0 and lateness() == "{soaks} {all_shut_offs}"
+    expect result.stdout.contains("  Missed  soak (soak, a repeat, {why})\n")
+    expect result.stdout.count("Missed") == 1 and result.stdout.contains("soak      given")
+  })
+}
+
+test "a repeat's failure is reported, but isn't retried and doesn't change the exit code" {
+  with_kiln(() => {
+    does_soak_work = each(true, false)
+    Exec.register("/bin/sh", Script { code: 7 })
+    Exec.register_once("/bin/sh", Script {}, ["shut-off"])
+    if does_soak_work { Exec.register_once("/bin/sh", Script {}, ["soak"]) }
+
+    result = rehearse_source(repeating, "--run")
+    expect lateness() == "{all_soaks} {all_shut_offs}"
+    expect result.exit_code == if does_soak_work { 0 } else { 3 }
+    expect result.stdout.count("The command for shut-off exited with code 7.\n") == 3
+    expect result.stdout.ends_with("shut-off  given\n")
+  })
+}
+
+test "a repeat neither waits for a command nor cuts one short, and the last one gets its time" {
+  with_kiln(() => {
+    Exec.register("/bin/sh", Script { steps: [:sleep(20s)] })
+    result = rehearse_source(repeating.replace("every 2m", "every 3s"), "--run")
+    expect lateness() == "soak+0 soak+3 soak+6 soak+9 shut-off+0 shut-off+3 shut-off+6 shut-off+9"
+    expect result.exit_code == 0 and not result.stdout.contains("Trouble")
+    expect not Exec.signals.has(:term)
+  })
+}
+
+test "a repeat's command that hangs is stopped before the next step" {
+  with_kiln(() => {
+    Exec.register("/bin/sh", Script { steps: [:sleep(24h)] }, ["soak"])
+    Exec.register_once("/bin/sh", Script {}, ["soak"])
+    result = rehearse_source(repeating.replace("8h30m", "8h6m10s"), "--run")
+    expect result.stdout.contains(" 8h6m9s into the firing\n  Trouble The command for soak ran out")
+    expect result.exit_code == 0 and lateness() == "{all_soaks} {all_shut_offs}"
+  })
+}
+
+test "a rehearsal ends though its repeats go past the last time that the clocks can hold" {
+  with_kiln(() => {
+    expect rehearse_source("{shut_off}repeat 99 times every 9000y").stdout.ends_with("off  given\n")
+  })
+}

@@ -19,6 +19,9 @@ pub type Reminder {
   pub readonly step: Step,  // This is as the schedule has it, so go by `at()` for its time.
   pub readonly state: State = :waiting,
   pub readonly moved_to: Duration? = none,
+  // How many of its repeats are behind it, whether or not they were given. They never change
+  // `state`.
+  pub readonly repeats_used: Int = 0,
 }
   // An essential step is never passed over.
   claim if @step.is_essential { @state is not :missed(_) and @state is not :interrupted }
@@ -42,7 +45,7 @@ pub fn Reminder.new(take step: Step) -> Reminder { Reminder { step } }
 // The step's time in this firing.
 pub fn Reminder.at(self) -> Duration { @moved_to else @step.at }
 
-// Nothing more will be done for a reminder in this state.
+// Only its repeats are left for a reminder in this state.
 pub spec fn has_ended(state: State) -> Bool {
   state is :done | :done_by_hand | :failed | :missed(_) | :interrupted
 }
@@ -93,6 +96,33 @@ pub fn Reminder.is_due(self, elapsed: Duration) -> Bool { @due_at() is some(at) 
 
 pub fn Reminder.is_settled(self) -> Bool { @due_at() is none and @state is not :running(_) }
 
+pub fn Reminder.repeats_asked(self) -> Int { @step.repeat?.times else 0 }
+
+// Returns when its next repeat comes, or none if it has none to come as things stand.
+pub fn Reminder.repeat_at(self) -> Duration? {
+  repeat = try @step.repeat
+  if @repeats_used >= repeat.times { return none }
+  match @state {
+    :running(_) | :retrying(_, _) | :done | :failed | :interrupted =>
+      @at() + repeat.gap * (@repeats_used + 1)
+    :waiting | :missed(_) | :done_by_hand => none
+  }
+}
+
+pub fn Reminder.is_repeat_due(self, elapsed: Duration) -> Bool {
+  @repeat_at() is some(at) and at <= elapsed
+}
+
+// Uses up every repeat whose time has come, so that turns which have piled up make one reminder.
+pub fn Reminder.use_repeats(edit self, elapsed: Duration) {
+  repeat = @step.repeat else return
+  while @repeats_used < repeat.times and @at() + repeat.gap * (@repeats_used + 1) <= elapsed {
+    @repeats_used += 1
+  }
+}
+
+pub fn Reminder.end_repeats(edit self) { @repeats_used = @repeats_asked() }
+
 // If the reminder is due, marks it as running.
 pub fn Reminder.take_up(edit self, elapsed: Duration) {
   claim match old @state {
@@ -103,6 +133,7 @@ pub fn Reminder.take_up(edit self, elapsed: Duration) {
 
   if not @is_due(elapsed) { return }
   @state = :running(if @state is :retrying(_, next) { next } else { 1 })
+  @use_repeats(elapsed)
 }
 
 pub fn Reminder.miss(edit self, take reason: Reason) {

@@ -22,8 +22,10 @@ pub type News =
   | moved(Receipt)
   | due(Int)
   | missed(Int)
+  | repeat_missed(Int, Reason)
   | interrupted(Int)
   | command_failed(Int, trouble: Text)
+  | repeat_failed(Int, trouble: Text)
   | save_failed(Text)
   | saving_again
   | stopped
@@ -70,7 +72,12 @@ pub fn bulletin(firing: Firing, news: [News], local: Zone) -> Text {
       :moved_on(length) =>
         events += line("Moved", "The firing is moved on by {spans.text(length)}, as you asked.")
       :moved(receipt) => events += move_lines(firing, receipt)
-      :command_failed(index, trouble) => events += trouble_line(firing.reminders[index], trouble)
+      :command_failed(index, trouble) => {
+        one = firing.reminders[index]
+        events += trouble_line(one.step, trouble, will_retry: not one.is_settled())
+      }
+      :repeat_failed(index, trouble) =>
+        events += trouble_line(firing.reminders[index].step, trouble, will_retry: false)
       :save_failed(reason) =>
         events += line("Trouble", "The reminders go on, but progress can't be saved: {reason}")
       :saving_again => events += line("Saved", "Progress is being saved again.")
@@ -79,6 +86,8 @@ pub fn bulletin(firing: Firing, news: [News], local: Zone) -> Text {
         unsure += unsure_line(firing.reminders[index], firing.elapsed, "interrupted")
       :due(index) => due += due_line(firing.reminders[index], firing.elapsed)
       :missed(index) => missed += missed_line(firing.reminders[index], firing.elapsed)
+      :repeat_missed(index, reason) =>
+        missed += step_line("Missed", firing.reminders[index].step, ", a repeat, {why(reason)}")
     }
   }
 
@@ -152,9 +161,9 @@ fn move_lines(firing: Firing, receipt: Receipt) -> Text {
   lines
 }
 
-fn trouble_line(one: Reminder, trouble: Str) -> Text {
-  retry = if one.is_settled() { "" } else { " It will be tried again." }
-  line("Trouble", "The command for {one.step.name} {trouble}.{retry}")
+fn trouble_line(step: Step, trouble: Str, will_retry: Bool) -> Text {
+  retry = if will_retry { " It will be tried again." } else { "" }
+  line("Trouble", "The command for {step.name} {trouble}.{retry}")
 }
 
 fn due_line(one: Reminder, elapsed: Duration) -> Text {

@@ -75,14 +75,16 @@ fn Runner.run(edit self) {
   while not is_signaled() {
     // A signal mustn't come between saving a reminder as taken up and showing it.
     tasks.uncanceled(forever, () => {
-      @give_reminders()
+      repeats = @take_up_repeats()
+      @give_reminders(repeats)
       @hear_move()
 
       // This save gives way to the next reminder, which has a save of its own.
       if @firing.elapsed >= @next_save { @save(min(@firing.until_next(), save_limit)) }
     })
 
-    if @refusal is not none or (@firing.is_over() and not @laptop.has_moves_to_come()) { break }
+    is_finished = @firing.is_over() and not @commands.has_repeat()
+    if @refusal is not none or (is_finished and not @laptop.has_moves_to_come()) { break }
     @wait()
   }
 
@@ -92,11 +94,30 @@ fn Runner.run(edit self) {
 // A claim can't name `tasks.is_canceled`, so it names this.
 fn is_signaled() -> Bool { tasks.is_canceled() }
 
-fn Runner.give_reminders(edit self) {
-  claim before Commands.start(_, index, _, _, _, _) { Firing.judge(_, index) returned true }
+// Uses up the repeats that are due, and saves that so that a restart doesn't give them again. The
+// save gives way to the next step, whose own save then comes before they're given.
+fn Runner.take_up_repeats(edit self) -> List<Int> {
+  repeats = @firing.take_up_repeats()
+  if repeats.is_empty() { return repeats }
+
+  until_step = @firing.until_next_step()
+  if until_step > 0s { @save(min(until_step, save_limit)) }
+  @save_soon()
+  repeats
+}
+
+// Gives the steps and retries that are due, and the repeats that have been taken up.
+fn Runner.give_reminders(edit self, repeats: [Int]) {
+  claim before Commands.start(_, index, _, _, _, _, is_repeat) {
+    if is_repeat {
+      Firing.judge_repeat(_, index) returned none
+    } else {
+      Firing.judge(_, index) returned true
+    }
+  }
 
   // No command starts early, or for a reminder that's stale or replaced by then.
-  claim before Commands.start(_, index, started, _, elapsed, _) {
+  claim before Commands.start(_, index, started, _, elapsed, _, _) {
     (old @firing).reminders.get(index) is some(one)
       and one.step == started.step
       and one.at() == started.at()
@@ -110,9 +131,9 @@ fn Runner.give_reminders(edit self) {
 
   // No command starts until there has been an attempt to save its reminder as running, so that a
   // restart knows which commands may have been started.
-  claim before Commands.start(_, index, _, _, _, _) {
+  claim before Commands.start(_, index, _, _, _, _, is_repeat) {
     is_retry = (old @firing).reminders.get(index)?.state is some(:retrying(_, _))
-    any try_to_save(_, saved, limit) returned _ {
+    is_repeat or any try_to_save(_, saved, limit) returned _ {
       saved.reminders.get(index)?.state is some(:running(_))
         and (limit == 5s or (is_retry and 0s < limit and limit == (old @firing).until_next_step()))
     }
@@ -150,10 +171,12 @@ fn Runner.give_reminders(edit self) {
     @save_soon()
   }
 
+  wanted_repeats = @judge_repeats(repeats)
   wanted = @judge(taken)
   @print_bulletin()
-  if not wanted.is_empty() { screen.ring_bell() }
-  @start_commands(wanted)
+  if not (wanted.is_empty() and wanted_repeats.is_empty()) { screen.ring_bell() }
+  @start_commands(wanted_repeats, are_repeats: true)
+  @start_commands(wanted, are_repeats: false)
 }
 
 spec fn verdict(index: Int, one: Reminder, all: [Reminder], elapsed: Duration) -> News {
@@ -184,9 +207,24 @@ fn Runner.judge(edit self, taken: [Int]) -> List<Int> {
   wanted
 }
 
-fn Runner.start_commands(edit self, wanted: [Int]) {
+// Does the same for repeats.
+fn Runner.judge_repeats(edit self, repeats: [Int]) -> List<Int> {
+  var wanted = List<Int>()
+  for index in repeats {
+    if @firing.judge_repeat(index) is some(reason) {
+      @news.push(:repeat_missed(index, reason))
+    } else {
+      @news.push(:due(index))
+      wanted.push(index)
+    }
+  }
+
+  wanted
+}
+
+fn Runner.start_commands(edit self, wanted: [Int], are_repeats: Bool) {
   claim @options == old @options and @firing.elapsed == (old @firing).elapsed
-  claim before Commands.start(_, index, started, _, elapsed, until_next) {
+  claim before Commands.start(_, index, started, _, elapsed, until_next, _) {
     wanted.has(index)
       and (old @firing).reminders.get(index) == started
       and elapsed == (old @firing).elapsed
@@ -197,12 +235,13 @@ fn Runner.start_commands(edit self, wanted: [Int]) {
     every index in wanted { Commands.start(_, index) called }
   }
 
+  if wanted.is_empty() { return }
   until_next = @firing.until_next_step()
   for index in wanted {
     if @options.runs_commands {
       one = @firing.reminders[index]
-      @commands.start(index, one, @firing.folder, @firing.elapsed, until_next)
-    } else {
+      @commands.start(index, one, @firing.folder, @firing.elapsed, until_next, are_repeats)
+    } else if not are_repeats {
       @firing.command_ended(index, true, @options.last_attempt)
     }
   }
@@ -279,6 +318,11 @@ fn Runner.wait(edit self) {
 
   @look_at_clocks(limit)
   while @commands.next_ended() is some(ended) {
+    if ended.is_repeat {
+      if ended.trouble is some(trouble) { @news.push(:repeat_failed(ended.index, trouble)) }
+      continue
+    }
+
     @firing.command_ended(ended.index, ended.trouble is none, @options.last_attempt)
     @save_soon()
     if ended.trouble is some(trouble) { @news.push(:command_failed(ended.index, trouble)) }
