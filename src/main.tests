@@ -691,3 +691,31 @@ test "a rehearsal ends though its repeats go past the last time that the clocks 
     expect rehearse_source("{shut_off}repeat 99 times every 9000y").stdout.ends_with("off  given\n")
   })
 }
+
+test "the repeats that fall while an essential step is being retried are dropped" {
+  with_kiln(() => {
+    (failures, seconds, repeat, expected) = each(
+      (3, 0s, "4 times every 30s", "0 10 20 80 90 120"),
+      (1, 0s, "2 times every 10s", "0 10 20"),  // The first falls at the retry's very moment.
+      (3, 0s, "2 times every 30s", "0 10 20 80"),
+      (1, 8s, "5 times every 7s", "0 7 18 28 35"),  // The first attempt isn't a retry.
+      (10, 0s, "2 times every 5m", "0 10 20 80 140 200 260 320 380 440 600"),
+    )
+    Exec.register("/bin/sh", Script { steps: [:sleep(seconds)] })
+    for _ in 0..failures {
+      Exec.register_once("/bin/sh", Script { steps: [:sleep(seconds)], code: 7 }, ["off"])
+    }
+
+    result = rehearse_source("{shut_off}repeat {repeat}", "--run")
+    expect seconds_late() == expected and result.exit_code == if failures == 10 { 3 } else { 0 }
+  })
+}
+
+test "another step's repeats aren't dropped meanwhile" {
+  with_kiln(() => {
+    for _ in 0..3 { Exec.register_once("/bin/sh", Script { code: 7 }, ["off"]) }
+    vent = "step vent after 5s\nrun vent\nstale after 1h\nrepeat 2 times every 30s"
+    expect rehearse_source("{shut_off}{vent}", "--run").exit_code == 0
+    expect lateness() == "off+0 vent+0 off+10 off+20 vent+30 vent+60 off+80"
+  })
+}

@@ -103,8 +103,8 @@ pub fn Reminder.repeat_at(self) -> Duration? {
   repeat = try @step.repeat
   if @repeats_used >= repeat.times { return none }
   match @state {
-    :running(_) | :retrying(_, _) | :done | :failed | :interrupted =>
-      @at() + repeat.gap * (@repeats_used + 1)
+    :running(1) | :done | :failed | :interrupted => @at() + repeat.gap * (@repeats_used + 1)
+    :running(_) | :retrying(_, _) => none  // The retries take their place.
     :waiting | :missed(_) | :done_by_hand => none
   }
 }
@@ -175,6 +175,7 @@ pub fn Reminder.command_ended(
   }
 
   :running(attempt) = @state else panic("only a running reminder has a command")
+  if attempt > 1 { @use_repeats(elapsed) }  // These fell while it was being retried.
   @state = if has_worked {
     :done
   } else if not @step.is_essential or (last_attempt is some(last) and attempt >= last) {
