@@ -95,7 +95,7 @@ pub fn Commands.start(
   @turns[key] = Turn { began: elapsed, deadline }
 }
 
-// After a move, stops each command whose reminder is no longer running, and never reports its end.
+// After a move, stops each command whose step is done or comes afresh, and never reports its end.
 // An ordinary one that has time left makes room for the next step at its new time.
 pub fn Commands.follow_move(
   edit self,
@@ -105,7 +105,7 @@ pub fn Commands.follow_move(
 ) {
   for key, edit turn in @turns {
     one = reminders[key.index]
-    if one.state is not :running(_) {
+    if is_overtaken(one) {
       @running.stop(key)
     } else if turn.deadline is some(planned) and planned > elapsed {
       deadline = turn.began + time_allowed(one.step, elapsed - turn.began + until_next)
@@ -114,8 +114,11 @@ pub fn Commands.follow_move(
     }
   }
 
-  @turns.retain((key, _) => reminders[key.index].state is :running(_))
+  @turns.retain((key, _) => not is_overtaken(reminders[key.index]))
 }
+
+// While a step has a command, only a move can put it in one of these states.
+fn is_overtaken(one: Reminder) -> Bool { one.state is :waiting | :done_by_hand }
 
 // A time limit pauses while the laptop sleeps. This counts the sleep against ordinary commands, so
 // that one from hours ago doesn't carry on beside the new ones. An essential one keeps its time.

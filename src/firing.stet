@@ -321,6 +321,7 @@ pub fn Firing.make_move(edit self, move: Move) -> Receipt {
       if ago > now { fail WrongMove.before_start }
       skipped = skip_above(edit @reminders, index)
       @reminders[index].mark_done(now - ago)
+      for edit one in @reminders[..index] { one.end_repeats() }
     }
     :delay(length) => {
       edit one = @reminders[index]

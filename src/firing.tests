@@ -232,6 +232,17 @@ test "a move counts from when it was said, and only once" {
   expect firing.make_move(move) == receipt and firing == moved
 }
 
+test "an essential step that's tried again gets back no repeats that done has ended" {
+  source = "run x\nstep off at 0s\nessential\nrepeat 3 times every 1h\nstep vent at 1h\nessential"
+  var firing = Firing.begin(parser.parse(source), "/", reading(0s))
+  expect firing.wake_at(0s) == "off"
+  _ = firing.say("vent", :done(0s))
+  if each(true, false) { _ = firing.recover() } else { firing.command_ended(0, false, none) }
+  expect firing.wake_at(10s) == "off"
+  firing.command_ended(0, true, none)
+  expect firing.is_over()
+}
+
 test "a move that was said to the last firing doesn't reach the next" {
   var firing = Firing.begin(parser.parse(glaze), "/", reading(1h))
   move = Move { id: 7, step: "cones", kind: :delay(1h), said_at: 1h - 10ms }

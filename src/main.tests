@@ -719,3 +719,35 @@ test "another step's repeats aren't dropped meanwhile" {
     expect lateness() == "off+0 vent+0 off+10 off+20 vent+30 vent+60 off+80"
   })
 }
+
+test "done ends the repeats of its step and those above, and a step that comes afresh has them all" {
+  with_kiln(() => {
+    (cues, expected) = each(
+      ("--done 4h15m:soak --done 4h48m:shut-off", "shut-off+0 shut-off+120"),
+      ("--done 4h15m:gas --done 8h18m:soak", "soak+0 soak+120 {all_shut_offs}"),
+      ("--done 4h15m:gas:15m --delay 8h3m:soak:20m", "soak+0 soak+120 {all_soaks} {all_shut_offs}"),
+      ("--delay 4h15m:soak:1h", "gas+1200 gas+1800 gas+2400 gas+3000 {all_soaks} {all_shut_offs}"),
+      // The shut-off comes afresh if its new time is still ahead, and otherwise stays as it was.
+      ("--done 4h15m:soak --done 4h48m:soak:29m", "shut-off+0 shut-off+120 {all_shut_offs}"),
+      ("--done 4h15m:soak --done 4h48m:soak:31m", all_shut_offs),
+    )
+    gas = "step gas at 4h\nrun gas\nstale after 2h\nrepeat 5 times every 10m\n"
+    expect rehearse_source("{gas}{repeating}", "--run {cues}").exit_code == 0
+    expect lateness() == "gas+0 gas+600 {expected}"
+  })
+}
+
+test "a repeat's command is stopped just if its step is done or comes afresh" {
+  with_kiln(() => {
+    Exec.register("/bin/sh", Script { steps: [:sleep(10s)] })
+    (cue, is_stopped) = each(
+      ("--done 8h2m5s:soak", true),
+      ("--delay 8h2m5s:soak:1m", true),
+      ("--delay 8h2m5s:shut-off:1m", false),
+      ("--done 8h2m5s:shut-off", false),
+    )
+    result = rehearse_source(repeating, "--run {cue}")
+    expect result.exit_code == 0 and not result.stdout.contains("Trouble")
+    expect Exec.signals.has(:term) == is_stopped
+  })
+}

@@ -147,10 +147,11 @@ pub fn Reminder.mark_done(edit self, at: Duration) {
   @moved_to = at
 }
 
-// Gives it a fresh turn, whatever has become of it so far.
+// Gives it a fresh turn and all of its repeats, whatever has become of it so far.
 pub fn Reminder.wait_for(edit self, at: Duration) {
   @state = :waiting
   @moved_to = at
+  @repeats_used = 0
 }
 
 // An essential command is tried until it works, or until its `last_attempt` if it's given one.
