@@ -1135,6 +1135,123 @@ test "whatever fails, a move that exits with 0 is made once, and one that's refu
   })
 }
 
+// The last build without repeats saved this for tiles.kiln, after `delay gas 2s`.
+const saved_before_repeats = """
+  4b494c4ee1e90370876c2db36cba78aa8dc1958dd62df04a546573742074696c6573462f68657265
+  2fa105503bad42d85da1a099cbc109bf1a80841e1a808d5b1fef4eae5f1c54107101401a40420f00
+  a303c74a53654bddc082a6e0887e14162cdf30ad42828bebd9edd97af61b80c3c901456c69676874
+  456c696768740060456c696768741ac0c62d00c072e81a808d5b887e14162cdf30ad42828bebd9ed
+  d97af61b80c3c90143676173436761731a00093da102df30ad42436f66661a00127a436761731b00
+  a493d600c072e81a809698887e14162cdf30ad42828bebd9edd97af61b80c3c901436f6666436f66
+  661a00127a60436f6666e001841c004171338acce31c4034152a014566697273741eb699273ea168
+  061a08921f
+  """
+
+test "a firing that was saved before there were repeats continues, and doesn't gain any" {
+  with_laptop((edit kernel) => {
+    write_file(
+      saved_file,
+      codec.from_hex(saved_before_repeats.replace("\n", "")) else panic("it's hex"),
+    )
+    write_file("more.kiln", "{tiles}\nrepeat 3 times every 1s")
+    kernel.run_for(1)
+    expect run_command("start more.kiln").stderr.contains("on a different schedule")
+    kiln = launch(each("resume", "start tiles.kiln"))
+    kernel.run_for(8)
+    expect commands_run() == "gas"
+    kernel.run_for(1)
+    expect commands_run() == "gas off" and kiln.exit_code() == 0
+  })
+}
+
+fn seconds_late() -> Text {
+  Exec.start_settings.map(settings => settings.env[2].value).join(" ")
+}
+
+test "a restart gives no repeat again, even one whose command it cut off" {
+  with_laptop((edit kernel) => {
+    kind = each("essential", "stale after 1h")
+    write_file("off.kiln", "step off at 0s\nrun off\n{kind}\nrepeat 4 times every 3s")
+    Exec.register("/bin/sh", Script { steps: [:sleep(1h)] })
+    Exec.register_once("/bin/sh", Script {})
+    first = launch("start off.kiln")
+    kernel.run_for(3)
+    first.signal(each(unix.SignalKind.kill, :int))
+    expect first.wait_for_exit(2s) is not none
+    expect run_command("status").stdout.ends_with("Firing: under way\n0s  off  given\n")
+
+    launch("resume").signal(:kill)
+    expect seconds_late() == "0 3"
+    Exec.register("/bin/sh", Script {})
+    kernel.run_for(7)
+    second = launch(each("resume", "start off.kiln"))
+    kernel.run_for(2)
+    expect seconds_late() == "0 3 10 12" and second.exit_code() == 0
+  })
+}
+
+test "a step that was interrupted still has its repeats, and each rings the bell" {
+  with_laptop((edit kernel) => {
+    write_file("gas.kiln", "step gas at 0s\nrun gas\nstale after 1h\nrepeat 2 times every 2s")
+    Exec.register_once("/bin/sh", Script { steps: [:sleep(1h)] })
+    launch("start gas.kiln").signal(:kill)
+    kiln = start_command("resume", has_terminal: true)
+    kernel.run_for(4)
+    expect seconds_late() == "0 2 4" and kiln.exit_code() == 0
+    expect kiln.terminal_output().count("\u{7}") == 2
+    expect kiln.terminal_output().contains("gas  interrupted")
+  })
+}
+
+test "a sleep during the save of a step or a repeat makes one reminder, or none if it's stale" {
+  with_laptop((edit kernel) => {
+    (saved_at, asleep, expected) = each((4, 1m, 1), (8, 1m, 2), (4, 1h, 0), (8, 1h, 1))
+    write_file("gas.kiln", "step gas at 4s\nrun gas\nstale after 1h\nrepeat 5 times every 4s")
+    kiln = launch("start gas.kiln")
+    kernel.run_for(saved_at - 1)
+    set_disk_fault(:slow(1s))
+    kernel.run_for(1)
+    expect Exec.calls.size == saved_at / 4 - 1
+    kernel.sleep_for(asleep)
+    set_disk_fault(:ok)
+    expect kiln.wait_for_exit(20s) == 0 and Exec.calls.size == expected
+  })
+}
+
+test "on a disk that has stalled, a repeat's save doesn't hold the next step up" {
+  with_laptop((edit _kernel) => {
+    write_file(
+      "off.kiln",
+      "step off at 0s\nrun off\nessential\nrepeat 1 times every 10s\nstep gas at 11s\nrun gas\nstale after 7s",
+    )
+    kiln = launch("start off.kiln")
+    remove_file("/proc/uptime")
+    set_disk_fault(:stalled(state_folder))
+    expect kiln.wait_for_exit(1m) == 0
+    set_disk_fault(:ok)
+
+    // Both waited for the step's own save.
+    expect commands_run() == "off off gas" and seconds_late() == "0 16 5"
+  })
+}
+
+test "whatever fails, a step gets no more repeats than it asks for, unless it says that it can't save" {
+  set_time_limit(120s)
+  with_laptop((edit kernel) => {
+    write_file("gas.kiln", "step gas at 0s\nrun gas\nstale after 1d\nrepeat 1 times every 1s")
+    first = simulate(() => {
+      kiln = launch("start gas.kiln")
+      kernel.run_for(1)
+      kiln.signal(:kill)
+      kiln
+    })
+
+    kernel = Kernel.boot("second")
+    _ = run_command("resume")
+    expect Exec.calls.size <= 2 or first.stdout().contains("progress can't be saved")
+  })
+}
+
 type Minutes = Int where 1 <= it <= 8
 type Hold = Int where 0 <= it <= 4
 type Distance = Int where 1 <= it <= 3

@@ -10,3 +10,12 @@ awk 'BEGIN {
 "$PROGRAM" rehearse week.kiln --sleep 1d:3h --jump 2d:-1h > out
 test "$(grep -c '  missed: stale$' out)" = 176
 test "$(grep -c '  given$' out)" = 9905
+
+# Each of a day's steps has all the repeats that it can, and the last ones overlap the next step's.
+awk 'BEGIN {
+  print "run true"
+  for (i = 1; i <= 288; i++) print "step s" i " after 5m\n stale after 1h\n repeat 99 times every 7s"
+}' > day.kiln
+"$PROGRAM" rehearse day.kiln > out
+test "$(grep -c '^  DO NOW' out)" = 28800
+test "$(grep -c '  given$' out)" = 288

@@ -70,3 +70,24 @@ kiln=
 grep -q 'off  *done' out2
 if grep -q Trouble out out2 || test -e log; then exit 1; fi
 test "$(ls -A state/kiln)" = firing
+
+echo "A step repeats through a kill until it's done."
+cat > repeat.kiln <<'END'
+step off at 0s
+  run echo $KILN_LATE_SECONDS >> log
+  essential
+  repeat 99 times every 2s
+END
+has_rung() { test -e log && test "$(wc -l < log)" -ge "$1"; }
+"$PROGRAM" start repeat.kiln > out & kiln=$!
+wait_for has_rung 2
+kill -KILL $kiln
+wait $kiln || true
+"$PROGRAM" resume > out & kiln=$!
+wait_for has_rung 3
+"$PROGRAM" done off > said
+grep -q 'no reminders are left' said
+wait $kiln
+kiln=
+# No turn came twice.
+test -z "$(awk '{ print int($1 / 2) }' log | uniq -d)"
