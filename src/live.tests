@@ -1257,7 +1257,15 @@ type Hold = Int where 0 <= it <= 4
 type Distance = Int where 1 <= it <= 3
 
 // `replaced_by` says how far down the schedule the replacement is.
-data DrawnStep { hold: Hold, stale_after: Minutes, replaced_by: Distance?, is_essential: Bool }
+data DrawnStep {
+  hold: Hold,
+  stale_after: Minutes,
+  replaced_by: Distance?,
+  is_essential: Bool,
+  repeat: DrawnRepeat?,
+}
+
+data DrawnRepeat { times: Minutes, gap: Distance }
 type DrawnSteps = List<DrawnStep> where it.size <= 6
 
 type Position = Int where 0 <= it <= 5
@@ -1282,6 +1290,7 @@ data ModelStep {
   at: Int,
   replacement: Int?,
   is_waiting: Bool = true,
+  repeats: List<Int> = [],  // The times of those that are still to come.
 }
 
 // Writes the schedule, which ends with a step that keeps the program running.
@@ -1294,6 +1303,10 @@ fn write_schedule(drawn: [DrawnStep]) -> List<ModelStep> {
     replacement: Int? = if times[later] > times[index] { later } else { none }
     if replacement is not none { source.add("replaced by s{later}\n") }
     if step.is_essential { source.add("essential\n") }
+    if step.repeat is some(repeat) {
+      source.add("repeat {repeat.times} times every {repeat.gap}m\n")
+    }
+
     steps.push(ModelStep {
       name: "s{index}",
       drawn: step,
@@ -1314,17 +1327,32 @@ data Model { steps: List<ModelStep>, now: Int = 0, given: List<Text> = [], misse
 fn Model.look_after(edit self, minutes: Int) {
   @now += minutes
   for index in 0..@steps.size {
+    if @steps[index].repeats.any(at => at <= @now) { @remind(index) }
+  }
+
+  for index in 0..@steps.size {
     step = @steps[index]
     if not step.is_waiting or step.at > @now { continue }
-    is_stale = @now >= step.at + step.drawn.stale_after
-    is_replaced = step.replacement is some(later) and @now >= @steps[later].at
-    if (is_stale or is_replaced) and not step.drawn.is_essential {
-      @missed.push(step.name)
-    } else {
-      @given.push(step.name)
+    if step.drawn.repeat is some(repeat) {
+      @steps[index].repeats =
+        List.filled_by(repeat.times, turn => step.at + (turn + 1) * repeat.gap)
     }
 
     @steps[index].is_waiting = false
+    @remind(index)
+  }
+}
+
+fn Model.remind(edit self, index: Int) {
+  step = @steps[index]
+  is_stale = @now >= step.at + step.drawn.stale_after
+  is_replaced = step.replacement is some(later) and @now >= @steps[later].at
+  if (is_stale or is_replaced) and not step.drawn.is_essential {
+    @missed.push(step.name)
+    @steps[index].repeats = []
+  } else {
+    @given.push(step.name)
+    @steps[index].repeats = step.repeats.filter(at => at > @now)
   }
 }
 
@@ -1346,6 +1374,7 @@ fn Model.follow(edit self, move: DrawnMove) -> Bool {
     for edit step in @steps[..move.step] {
       if step.is_waiting { @missed.push(step.name) }
       step.is_waiting = false
+      step.repeats = []
     }
   }
 
@@ -1355,13 +1384,14 @@ fn Model.follow(edit self, move: DrawnMove) -> Bool {
     move.minutes + 1 + if moved.is_waiting { moved.at } else { @now }
   }
 
-  @steps[move.step] = ModelStep { ..moved, at, is_waiting: not move.is_done }
+  @steps[move.step] = ModelStep { ..moved, at, is_waiting: not move.is_done, repeats: [] }
   for edit step in @steps[move.step + 1..] {
     new_time = at + step.planned - moved.planned
     if step.is_waiting and not move.is_done and new_time < step.at { continue }
     if step.is_waiting or new_time > @now {
       step.at = new_time
       step.is_waiting = true
+      step.repeats = []
     }
   }
 
