@@ -161,7 +161,7 @@ pub fn Firing.take_up_due(edit self) -> List<Int> {
     if one.is_due(@elapsed) { taken.push(index) }
   }
 
-  for edit one in @reminders { one.take_up(@elapsed) }
+  for index in taken { @reminders[index].take_up(@elapsed) }
   taken
 }
 
@@ -432,8 +432,7 @@ pub fn Firing.until_next(self) -> Duration {
       if seen.due_at() is some(due) { earliest is some(at) and at <= due }
     }
 
-    if one.due_at() is some(due) { earliest = min(due, earliest else due) }
-    if one.repeat_at() is some(due) { earliest = min(due, earliest else due) }
+    if (one.due_at() else one.repeat_at()) is some(due) { earliest = min(due, earliest else due) }
   }
 
   next = earliest else return forever
