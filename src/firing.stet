@@ -2,7 +2,7 @@
 import bytes { Bytes }
 import ./clocks { Reading }
 import ./moves { Kind, Move, Receipt, WrongMove }
-import ./reminder { Attempt, Reason, Reminder, has_ended, still_matters }
+import ./reminder { Attempt, Reason, Reminder, has_ended, is_repeating, owes_repeat, still_matters }
 import ./schedule { Schedule }
 
 pub type Firing {
@@ -22,17 +22,21 @@ pub type Firing {
   }
   // No step is added, dropped or changed.
   claim every method { @has_steps_of(old self) }
-  // If the potter says nothing, nothing moves, and a reminder that has ended stays as it is.
+  // If the potter says nothing, nothing moves, and a reminder that has ended keeps its state.
   claim every method except [make_move] { @has_times_of(old self) and @receipts == old @receipts }
   claim every method except [make_move] {
     every index, was in old @reminders {
-      if has_ended(was.state) { @reminders.get(index) == was }
+      if has_ended(was.state) { @reminders.get(index)?.state == was.state }
     }
   }
+  // Nor does a step get back a repeat that it has used.
+  claim every method except [make_move] { @has_used_repeats_of(old self) }
   // Only the end of its command, or the potter's word, settles an essential step.
   claim every method except [command_ended, make_move] {
     every index, one in @reminders {
-      if one.step.is_essential and has_ended(one.state) { (old @reminders).get(index) == one }
+      if one.step.is_essential and has_ended(one.state) {
+        (old @reminders).get(index)?.state == one.state
+      }
     }
   }
   // Nothing else moves the firing's time.
@@ -57,12 +61,23 @@ pub spec fn Firing.has_times_of(self, other: Firing) -> Bool {
     and every index, one in @reminders { one.at() == other.reminders[index].at() }
 }
 
+pub spec fn Firing.has_states_of(self, other: Firing) -> Bool {
+  @reminders.size == other.reminders.size
+    and every index, one in @reminders { one.state == other.reminders[index].state }
+}
+
+// Each step has used at least the repeats that it had in `earlier`.
+pub spec fn Firing.has_used_repeats_of(self, earlier: Firing) -> Bool {
+  @reminders.size == earlier.reminders.size
+    and every index, one in @reminders { one.repeats_used >= earlier.reminders[index].repeats_used }
+}
+
 // Each essential step has worked, is done or is still to be tried, unless it had been given up
 // already.
 pub spec fn Firing.has_kept_trying_since(self, earlier: Firing) -> Bool {
   every index, one in @reminders {
     if one.step.is_essential and has_ended(one.state) and one.state is not :done | :done_by_hand {
-      earlier.reminders.get(index) == one
+      earlier.reminders.get(index)?.state == one.state
     }
   }
 }
@@ -70,7 +85,9 @@ pub spec fn Firing.has_kept_trying_since(self, earlier: Firing) -> Bool {
 pub fn Firing.begin(plan: Schedule, folder: Str, now: Reading) -> Firing {
   claim result.elapsed == 0s and result.last_reading == now and not result.has_rebooted
   claim result.reminders.map(one => one.step) == plan.steps
-  claim every one in result.reminders { one.state is :waiting and one.moved_to is none }
+  claim every one in result.reminders {
+    one.state is :waiting and one.moved_to is none and one.repeats_used == 0
+  }
 
   reminders = plan.steps.map(step => Reminder.new(step))
   Firing { title: plan.title, folder, reminders, elapsed: 0s, last_reading: now }
@@ -161,7 +178,14 @@ pub fn Firing.take_up_due(edit self) -> List<Int> {
     if one.is_due(@elapsed) { taken.push(index) }
   }
 
-  for index in taken { @reminders[index].take_up(@elapsed) }
+  for position, index in taken {
+    invariant every at, one in @reminders {
+      if taken[..position].has(at) { one.state is :running(_) } else { one == (old @reminders)[at] }
+    }
+
+    @reminders[index].take_up(@elapsed)
+  }
+
   taken
 }
 
@@ -180,6 +204,24 @@ pub fn Firing.judge(edit self, index: Int) -> Bool {
 
 // Uses up each repeat that's due, and returns the positions of their reminders in order.
 pub fn Firing.take_up_repeats(edit self) -> List<Int> {
+  claim every index, was in old @reminders { result.has(index) == owes_repeat(was, @elapsed) }
+  claim every index in result { 0 <= index < @reminders.size }
+  claim every one in @reminders { not owes_repeat(one, @elapsed) }
+  claim @has_states_of(old self)
+
+  // Each costs its step at least one of those that it asks for, and none is listed twice.
+  claim every index, was in old @reminders {
+    if result.has(index) {
+      @reminders[index].repeats_used > was.repeats_used
+    } else {
+      @reminders[index] == was
+    }
+  }
+
+  claim every later in 0..result.size {
+    every earlier in 0..later { result[earlier] < result[later] }
+  }
+
   var taken = List<Int>()
   for index, one in @reminders {
     if one.is_repeat_due(@elapsed) { taken.push(index) }
@@ -191,6 +233,11 @@ pub fn Firing.take_up_repeats(edit self) -> List<Int> {
 
 // Returns why a repeat that was taken up isn't to be given, if it isn't. Then no more come.
 pub fn Firing.judge_repeat(edit self, index: Int) -> Reason? {
+  require 0 <= index < @reminders.size
+  claim (result is none) == still_matters((old @reminders)[index], old @reminders, @elapsed)
+  claim @has_states_of(old self)
+  claim every other, one in @reminders { other == index or one == (old @reminders)[other] }
+
   @reminders[index].use_repeats(@elapsed)  // The laptop may have slept since it was taken up.
   reason = try @reminders[index].reason_to_miss(@reminders, @elapsed)
   @reminders[index].end_repeats()
@@ -265,13 +312,15 @@ pub fn Firing.make_move(edit self, move: Move) -> Receipt {
     before.step.name == move.step and after.at() == result.at and match move.kind {
       :done(ago) => after.state is :done_by_hand and after.at() == said - ago
       :delay(length) => after.state is :waiting
+        and after.repeats_used == 0
         and after.at()
           == length
             + if before.state is :waiting and before.at() > said { before.at() } else { said }
     }
   }
 
-  // The steps above keep their times. `done` skips those that are waiting, and names them.
+  // The steps above keep their times. `done` skips those that are waiting, names them and ends the
+  // repeats of all.
   claim if succeeds and is_new {
     every above in 0..result.index {
       if move.kind is :done(_) and was[above].state is :waiting {
@@ -279,7 +328,18 @@ pub fn Firing.make_move(edit self, move: Move) -> Receipt {
           and @reminders[above].at() == was[above].at()
           and result.skipped.has(above)
       } else {
-        @reminders[above] == was[above] and not result.skipped.has(above)
+        @reminders[above].state == was[above].state
+          and @reminders[above].at() == was[above].at()
+          and not result.skipped.has(above)
+      }
+    }
+  }
+
+  claim if succeeds and is_new {
+    every above in 0..result.index {
+      match move.kind {
+        :done(_) => @reminders[above].repeats_used == @reminders[above].repeats_asked()
+        :delay(_) => @reminders[above] == was[above]
       }
     }
   }
@@ -294,7 +354,7 @@ pub fn Firing.make_move(edit self, move: Move) -> Receipt {
 
   // No move settles an essential step, unless the potter says that that very step is done.
   claim every index, one in @reminders {
-    if one.step.is_essential and has_ended(one.state) and one != was[index] {
+    if one.step.is_essential and has_ended(one.state) and one.state != was[index].state {
       one.state is :done_by_hand and move.kind is :done(_) and one.step.name == move.step
     }
   }
@@ -345,7 +405,9 @@ spec fn has_followed(
 ) -> Bool {
   if was.state is not :waiting and at <= now { return one == was }
   keeps_its_time = kind is :delay(_) and was.state is :waiting and was.at() > at
-  one.state is :waiting and one.at() == if keeps_its_time { was.at() } else { at }
+  one.state is :waiting
+    and one.repeats_used == 0
+    and one.at() == if keeps_its_time { was.at() } else { at }
 }
 
 // Skips the steps above `index` that are waiting, and returns their positions.
@@ -410,7 +472,7 @@ fn move_below(edit reminders: [Reminder], index: Int, kind: Kind, now: Duration)
 pub fn Firing.until_next(self) -> Duration {
   claim result >= 0s
 
-  // Waiting that long never passes the time of a reminder or a retry.
+  // Waiting that long never passes the time of a step, a retry or a repeat.
   claim every one in @reminders {
     if one.state is :waiting { result <= max(one.at() - @elapsed, 0s) }
   }
@@ -419,9 +481,17 @@ pub fn Firing.until_next(self) -> Duration {
     if one.state is :retrying(at, _) { result <= max(at - @elapsed, 0s) }
   }
 
+  claim every one in @reminders {
+    if one.repeat_at() is some(at) { result <= max(at - @elapsed, 0s) }
+  }
+
   // Nor is it too short, which would cut a save's time for nothing.
-  claim if @reminders.any(one => one.state is :waiting | :retrying(_, _)) {
-    any one in @reminders { one.is_due(@elapsed + result) }
+  claim if @reminders.any(
+    one => one.state is :waiting | :retrying(_, _) or one.repeat_at() is not none
+  ) {
+    any one in @reminders {
+      one.is_due(@elapsed + result) or one.is_repeat_due(@elapsed + result)
+    }
   } else {
     result == forever
   }
@@ -429,7 +499,7 @@ pub fn Firing.until_next(self) -> Duration {
   var earliest: Duration? = none
   for index, one in @reminders {
     invariant every seen in @reminders[..index] {
-      if seen.due_at() is some(due) { earliest is some(at) and at <= due }
+      if (seen.due_at() else seen.repeat_at()) is some(due) { earliest is some(at) and at <= due }
     }
 
     if (one.due_at() else one.repeat_at()) is some(due) { earliest = min(due, earliest else due) }
@@ -470,7 +540,10 @@ pub fn Firing.until_next_step(self) -> Duration {
 pub fn Firing.has_failed_command(self) -> Bool { @reminders.any(one => one.state is :failed) }
 
 pub fn Firing.is_over(self) -> Bool {
-  claim result == every one in @reminders { has_ended(one.state) }
+  claim result == every one in @reminders {
+    has_ended(one.state)
+      and not (is_repeating(one.state) and one.repeats_used < one.repeats_asked())
+  }
 
   // It isn't over until each essential step is done, or its command has worked or been given up.
   claim if result {

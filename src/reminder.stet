@@ -27,6 +27,9 @@ pub type Reminder {
   claim if @step.is_essential { @state is not :missed(_) and @state is not :interrupted }
   // No other step is tried again.
   claim if @state is :retrying(_, _) { @step.is_essential }
+  // It has only so many repeats, and only a move gives any back.
+  claim 0 <= @repeats_used <= (@step.repeat?.times else 0)
+  claim every method except [wait_for] { @repeats_used >= old @repeats_used }
   claim every method { @step == old @step }
   claim every method except [mark_done, wait_for] { @moved_to == old @moved_to }
   // Only the end of its command, or the potter's word, settles an essential step.
@@ -98,8 +101,27 @@ pub fn Reminder.is_settled(self) -> Bool { @due_at() is none and @state is not :
 
 pub fn Reminder.repeats_asked(self) -> Int { @step.repeat?.times else 0 }
 
+// Whether the step asks for a repeat with this number, counting from 1, and its time has come.
+pub spec fn has_fallen(one: Reminder, number: Int, elapsed: Duration) -> Bool {
+  one.step.repeat is some(repeat)
+    and 1 <= number <= repeat.times
+    and elapsed >= one.at() + repeat.gap * number
+}
+
+// The step has been given, and the potter hasn't said that it's done, and it isn't being retried.
+pub spec fn is_repeating(state: State) -> Bool {
+  is_retried = state is :retrying(_, _) or (state is :running(attempt) and attempt > 1)
+  state is not :waiting | :missed(_) | :done_by_hand and not is_retried
+}
+
+pub spec fn owes_repeat(one: Reminder, elapsed: Duration) -> Bool {
+  is_repeating(one.state) and has_fallen(one, one.repeats_used + 1, elapsed)
+}
+
 // Returns when its next repeat comes, or none if it has none to come as things stand.
 pub fn Reminder.repeat_at(self) -> Duration? {
+  claim (result is not none) == (is_repeating(@state) and @repeats_used < @repeats_asked())
+
   repeat = try @step.repeat
   if @repeats_used >= repeat.times { return none }
   match @state {
@@ -110,11 +132,19 @@ pub fn Reminder.repeat_at(self) -> Duration? {
 }
 
 pub fn Reminder.is_repeat_due(self, elapsed: Duration) -> Bool {
+  claim result == owes_repeat(self, elapsed)
+
   @repeat_at() is some(at) and at <= elapsed
 }
 
 // Uses up every repeat whose time has come, so that turns which have piled up make one reminder.
 pub fn Reminder.use_repeats(edit self, elapsed: Duration) {
+  claim @state == old @state
+
+  // None that has fallen is left, and none that's still ahead is lost.
+  claim not has_fallen(self, @repeats_used + 1, elapsed)
+  claim @repeats_used == old @repeats_used or has_fallen(self, @repeats_used, elapsed)
+
   repeat = @step.repeat else return
   while @repeats_used < repeat.times and @at() + repeat.gap * (@repeats_used + 1) <= elapsed {
     @repeats_used += 1
@@ -128,8 +158,11 @@ pub fn Reminder.take_up(edit self, elapsed: Duration) {
   claim match old @state {
     :waiting if @at() <= elapsed => @state is :running(1)
     :retrying(at, next) if at <= elapsed => @state == :running(next)
-    else => @state == old @state
+    else => self == old self
   }
+
+  // It stands for the repeats that have fallen by then.
+  claim not owes_repeat(self, elapsed) or self == old self
 
   if not @is_due(elapsed) { return }
   @state = :running(if @state is :retrying(_, next) { next } else { 1 })
@@ -173,6 +206,14 @@ pub fn Reminder.command_ended(
       and @state is :retrying(at, next)
       and next == attempt + 1
       and at == elapsed + if next is 2 | 3 { 10s } else { 1m }
+  }
+
+  // The repeats that fell while it was being retried are dropped, and no others.
+  claim if old @state is :running(1) {
+    @repeats_used == old @repeats_used
+  } else {
+    not has_fallen(self, @repeats_used + 1, elapsed)
+      and (@repeats_used == old @repeats_used or has_fallen(self, @repeats_used, elapsed))
   }
 
   :running(attempt) = @state else panic("only a running reminder has a command")

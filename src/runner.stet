@@ -9,7 +9,7 @@ import ./machine { RealLaptop }
 import ./moves { WrongMove }
 import ./rehearsal { PretendLaptop }
 import ./relay { Relay }
-import ./reminder { Attempt, Reminder, still_matters }
+import ./reminder { Attempt, Reminder, is_repeating, owes_repeat, still_matters }
 import ./report { News }
 import ./screen
 
@@ -75,8 +75,7 @@ fn Runner.run(edit self) {
   while not is_signaled() {
     // A signal mustn't come between saving a reminder as taken up and showing it.
     tasks.uncanceled(forever, () => {
-      repeats = @take_up_repeats()
-      @give_reminders(repeats)
+      @give_all()
       @hear_move()
 
       // This save gives way to the next reminder, which has a save of its own.
@@ -94,9 +93,45 @@ fn Runner.run(edit self) {
 // A claim can't name `tasks.is_canceled`, so it names this.
 fn is_signaled() -> Bool { tasks.is_canceled() }
 
+// Gives every step, retry and repeat that's due.
+fn Runner.give_all(edit self) {
+  // No repeat starts unless it was owed, or before an attempt to save it as used.
+  claim before Commands.start(_, index, _, _, _, _, is_repeat) {
+    not is_repeat
+      or ((old @firing).reminders.get(index) is some(was)
+        and owes_repeat(was, (old @firing).elapsed)
+        and any try_to_save(_, saved, _) returned _ {
+          saved.reminders.get(index) is some(one) and one.repeats_used > was.repeats_used
+        })
+  }
+
+  // Every repeat that's owed is passed on to be given.
+  claim every index, one in (old @firing).reminders {
+    if owes_repeat(one, (old @firing).elapsed) {
+      any Runner.give_reminders(_, repeats) returned _ { repeats.has(index) }
+    }
+  }
+
+  claim never uses Commands.wait
+  claim never uses Commands.stop_all
+
+  taken = @take_up_repeats()
+  @give_reminders(taken)
+}
+
 // Uses up the repeats that are due, and saves that so that a restart doesn't give them again. The
 // save gives way to the next step, whose own save then comes before they're given.
 fn Runner.take_up_repeats(edit self) -> List<Int> {
+  claim before try_to_save(_, saved, limit) {
+    0s < limit and limit == min(saved.until_next_step(), 5s)
+  }
+
+  claim @firing.has_steps_of(old @firing) and @firing.has_times_of(old @firing)
+  claim @firing.has_states_of(old @firing)
+  claim every index, one in (old @firing).reminders {
+    result.has(index) == owes_repeat(one, (old @firing).elapsed)
+  }
+
   repeats = @firing.take_up_repeats()
   if repeats.is_empty() { return repeats }
 
@@ -108,9 +143,13 @@ fn Runner.take_up_repeats(edit self) -> List<Int> {
 
 // Gives the steps and retries that are due, and the repeats that have been taken up.
 fn Runner.give_reminders(edit self, repeats: [Int]) {
+  proved require every index in repeats {
+    @firing.reminders.get(index) is some(one) and is_repeating(one.state)
+  }
+
   claim before Commands.start(_, index, _, _, _, _, is_repeat) {
     if is_repeat {
-      Firing.judge_repeat(_, index) returned none
+      repeats.has(index) and Firing.judge_repeat(_, index) returned none
     } else {
       Firing.judge(_, index) returned true
     }
@@ -150,7 +189,7 @@ fn Runner.give_reminders(edit self, repeats: [Int]) {
     if @options.runs_commands
         and one.is_due((old @firing).elapsed)
         and still_matters(one, (old @firing).reminders, @firing.elapsed) {
-      Commands.start(_, index) called
+      Commands.start(_, index, _, _, _, _, false) called
     }
   }
 
@@ -160,6 +199,24 @@ fn Runner.give_reminders(edit self, repeats: [Int]) {
       any report.bulletin(_, news, _) returned _ {
         news.has(verdict(index, one, (old @firing).reminders, @firing.elapsed))
       }
+    }
+  }
+
+  // Both go for every repeat too.
+  claim every index in repeats {
+    if @options.runs_commands
+        and still_matters(
+          (old @firing).reminders[index],
+          (old @firing).reminders,
+          @firing.elapsed,
+        ) {
+      Commands.start(_, index, _, _, _, _, true) called
+    }
+  }
+
+  claim every index in repeats {
+    any report.bulletin(_, news, _) returned _ {
+      tells_of_repeat(news, index, (old @firing).reminders, @firing.elapsed)
     }
   }
 
@@ -181,6 +238,15 @@ fn Runner.give_reminders(edit self, repeats: [Int]) {
 
 spec fn verdict(index: Int, one: Reminder, all: [Reminder], elapsed: Duration) -> News {
   if still_matters(one, all, elapsed) { :due(index) } else { :missed(index) }
+}
+
+spec fn tells_of_repeat(news: [News], index: Int, all: [Reminder], elapsed: Duration) -> Bool {
+  all.get(index) is some(one)
+    and if still_matters(one, all, elapsed) {
+      news.has(:due(index))
+    } else {
+      any item in news { item is :repeat_missed(missed, _) and missed == index }
+    }
 }
 
 // Adds each reminder that was taken up to the news, and returns those that still matter.
@@ -209,6 +275,19 @@ fn Runner.judge(edit self, taken: [Int]) -> List<Int> {
 
 // Does the same for repeats.
 fn Runner.judge_repeats(edit self, repeats: [Int]) -> List<Int> {
+  claim @options == old @options and @firing.elapsed == (old @firing).elapsed
+  claim @firing.has_steps_of(old @firing) and @firing.has_times_of(old @firing)
+  claim @firing.has_states_of(old @firing)
+  claim every index in result {
+    repeats.has(index) and Firing.judge_repeat(_, index) returned none
+  }
+
+  claim every index in repeats {
+    (old @firing).reminders.get(index) is some(one)
+      and result.has(index) == still_matters(one, (old @firing).reminders, @firing.elapsed)
+      and tells_of_repeat(@news, index, (old @firing).reminders, @firing.elapsed)
+  }
+
   var wanted = List<Int>()
   for index in repeats {
     if @firing.judge_repeat(index) is some(reason) {
@@ -224,16 +303,19 @@ fn Runner.judge_repeats(edit self, repeats: [Int]) -> List<Int> {
 
 fn Runner.start_commands(edit self, wanted: [Int], are_repeats: Bool) {
   claim @options == old @options and @firing.elapsed == (old @firing).elapsed
-  claim before Commands.start(_, index, started, _, elapsed, until_next, _) {
+  claim before Commands.start(_, index, started, _, elapsed, until_next, is_repeat) {
     wanted.has(index)
+      and is_repeat == are_repeats
       and (old @firing).reminders.get(index) == started
       and elapsed == (old @firing).elapsed
       and until_next == (old @firing).until_next_step()
   }
 
   claim if @options.runs_commands {
-    every index in wanted { Commands.start(_, index) called }
+    every index in wanted { Commands.start(_, index, _, _, _, _, are_repeats) called }
   }
+
+  claim if are_repeats { @firing == old @firing }
 
   if wanted.is_empty() { return }
   until_next = @firing.until_next_step()
