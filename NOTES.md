@@ -14,7 +14,7 @@
 4. An essential step always comes through, however late, unless I've said that it's done. A real
    firing never gives up on one.
 5. A command that hangs never delays the next reminder.
-6. A restart continues the same firing, and doesn't give an ordinary reminder, or any repeat, again.
+6. A restart continues the same firing, and doesn't give an ordinary reminder or a repeat again.
 7. A sleep is never reported as a clock change, nor a clock change as a sleep.
 8. Trying a step again never makes another reminder early, repeated or lost.
 9. Continuing a firing, from whatever folder, keeps its steps and its time.
