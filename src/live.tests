@@ -1001,6 +1001,26 @@ test "a move that a frozen program doesn't answer is never made" {
   })
 }
 
+test "a move whose answer is damaged goes by the saved firing" {
+  with_laptop((edit _kernel) => {
+    write_file("tiles.kiln", tiles.replace("4s", "4h"))
+    kiln = launch("start tiles.kiln")
+    kiln.signal(:stop)
+    mover = launch("delay gas 1h")
+    mover.signal(:stop)
+    kiln.signal(:cont)
+    wait(1s)
+
+    path =
+      state_files().first_where(name => name.ends_with(".answer")) else panic("it has answered")
+    answer = read_file_bytes(path) else panic("it was listed")
+    write_file(path, answer.replace("Test tiles", "Test tilez"))
+    mover.signal(:cont)
+    expect mover.wait_for_exit(11s) == 0 and mover.stdout().contains("Test tiles: under way")
+    expect row_of("off") == "9h off to come"
+  })
+}
+
 test "whenever the running program is frozen or killed, a move is made just if it exits with 0" {
   set_time_limit(120s)
   with_laptop((edit _kernel) => {

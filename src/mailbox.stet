@@ -47,8 +47,10 @@ pub fn send(folder: Path, move: Move) -> Request {
   Request { folder, id: move.id, file }
 }
 
+// One that's damaged counts as no answer, so the sender goes by the saved firing.
 pub fn Request.answer(self) -> Answer? {
-  bytes.try_decode<Answer>(try read_if_there(answer_file(@folder, @id)))
+  contents = try read_if_there(answer_file(@folder, @id))
+  bytes.try_decode<Answer>(try progress.unseal(contents))
 }
 
 // Once this has succeeded, the move is in the saved firing or never will be.
@@ -133,7 +135,7 @@ fn write_answer(folder: Path, id: Int, answer: Answer) {
   progress.drop_drafts(folder, id)  // This makes room, if the disk is full.
   io.stage(
     progress.saved_file(folder),
-    bytes.encode(answer),
+    progress.seal(bytes.encode(answer)),
     at: answer_file(folder, id),
     durable: false,
   )
