@@ -1001,6 +1001,18 @@ test "a move that a frozen program doesn't answer is never made" {
   })
 }
 
+// This has no checksum, and decodes to a firing in which a move has a negative time.
+const garbled_answer = """
+  c1411e876c2db36cba78aa8dc1958dd62df04a546573742074696c6573462f686572652fa105503b
+  ad42d85da1a099cbc109bf1c00904e5a033c00998b5a031fbfffc0468c2e620301400000a3044318
+  c74a53654bdd00c082a6e0897e14162cdf30ad42b171828bebd9edd97af61b80c3c901456c696768
+  74456c6967687400e060456c696768741ac0c62d0000c072e803897e14162cdf30ad42b171828beb
+  d9edd97af61b80c3c90143676173436761731a00093de0a102df30ad42436f66661a00127a436761
+  731b00a493d60000c072e81c00a2c85a03897e14162cdf30ad42b171828bebd9edd97af61b80c3c9
+  01436f6666436f66661a00127ae060436f6666e001841c004171338acce3014566697273741e5ea1
+  68061a08b704
+  """
+
 test "a move whose answer is damaged goes by the saved firing" {
   with_laptop((edit _kernel) => {
     write_file("tiles.kiln", tiles.replace("4s", "4h"))
@@ -1014,7 +1026,11 @@ test "a move whose answer is damaged goes by the saved firing" {
     path =
       state_files().first_where(name => name.ends_with(".answer")) else panic("it has answered")
     answer = read_file_bytes(path) else panic("it was listed")
-    write_file(path, answer.replace("Test tiles", "Test tilez"))
+    garbled = codec.from_hex(garbled_answer.replace("\n", "")) else panic("it's hex")
+    write_file(
+      path,
+      if each(true, false) { garbled } else { answer.replace("Test tiles", "Test tilez") },
+    )
     mover.signal(:cont)
     expect mover.wait_for_exit(11s) == 0 and mover.stdout().contains("Test tiles: under way")
     expect row_of("off") == "9h off to come"

@@ -118,14 +118,17 @@ pub fn set_aside(folder: Path) -> Text {
 
 fn encode(firing: Firing) -> List<u8> { seal(bytes.encode(firing)) }
 
-fn decode(saved: [u8]) -> Firing? { bytes.try_decode<Firing>(try unseal(saved)) }
+fn decode(saved: [u8]) -> Firing? {
+  // Earlier builds saved just the firing's bytes, which never begin with the mark.
+  if not saved.starts_with(mark) { return bytes.try_decode<Firing>(saved) }
+  bytes.try_decode<Firing>(try unseal(saved))
+}
 
 pub fn seal(body: [u8]) -> List<u8> { concat([mark, checksum(body), body]) }
 
 // Returns the body, or none if it has been damaged.
 pub fn unseal(saved: [u8]) -> [u8]? {
-  // Earlier builds wrote just the body, which never begins with the mark.
-  rest = saved.strip_prefix(mark) else return saved
+  rest = try saved.strip_prefix(mark)
   body = try rest.slice(4, rest.size)
   if rest[..4] == checksum(body) { body } else { none }
 }
