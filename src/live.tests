@@ -1288,6 +1288,39 @@ test "whatever fails, a step gets no more repeats than it asks for, unless it sa
   })
 }
 
+const bisque = """
+  firing Bisque
+  step light at 0s
+    run light
+    stale after 15m
+  step off at 1s
+    run off
+    essential
+    repeat 2 times every 2s
+  """
+
+test "start begins a new firing once the last one's repeats have all fallen, and resume gives them" {
+  with_laptop((edit kernel) => {
+    write_file("s.kiln", bisque)
+    first = launch("start s.kiln")
+    kernel.run_for(1)
+    first.signal(each(unix.SignalKind.int, :kill))
+    expect first.wait_for_exit(1s) is not none
+
+    (stopped_for, arguments, said, given) = each(
+      (4s, "start s.kiln", "Begun   Bisque", " light"),
+      (4s, "start tiles.kiln", "Begun   Test tiles", " light"),
+      (4s, "resume", "Resumed Bisque", " off"),
+      (3s, "start s.kiln", "No new firing has begun", " off"),
+      (3s, "start tiles.kiln", "on a different schedule", ""),
+    )
+    kernel.sleep_for(stopped_for)
+    second = launch(arguments)
+    expect (second.stdout() + second.stderr()).contains(said)
+    expect commands_run() == "light off{given}"
+  })
+}
+
 type Minutes = Int where 1 <= it <= 8
 type Hold = Int where 0 <= it <= 4
 type Distance = Int where 1 <= it <= 3
