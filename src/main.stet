@@ -21,6 +21,7 @@ import ./parser
 import ./progress
 import ./rehearsal { Cue, DelayCue, DoneCue, MoveCue, PretendLaptop }
 import ./relay
+import ./reminder { has_more_to_come }
 import ./report { News }
 import ./runner
 import ./schedule { Schedule }
@@ -135,6 +136,11 @@ fn start(file: cli.File, state: Path) -> u8 {
   claim before Firing.begin(_, _, _) {
     last progress.load(state) returned found
       and (found is none or (found is some(saved) and saved.is_over()))
+  }
+
+  // Nor does it continue one that would end at once, and leave a new firing with no reminders.
+  claim before take_over(_, continued, _) {
+    any one in continued.reminders { has_more_to_come(one, continued.elapsed) }
   }
 
   claim before progress.load(_) { progress.lock(state) returned _ }

@@ -118,6 +118,15 @@ pub spec fn owes_repeat(one: Reminder, elapsed: Duration) -> Bool {
   is_repeating(one.state) and has_fallen(one, one.repeats_used + 1, elapsed)
 }
 
+// It's waiting, or is to be tried again, or has a repeat whose time is still ahead.
+pub spec fn has_more_to_come(one: Reminder, elapsed: Duration) -> Bool {
+  has_repeat_ahead = one.state is not :missed(_) | :done_by_hand
+    and one.repeats_used < one.repeats_asked()
+    and not has_fallen(one, one.repeats_asked(), elapsed)
+
+  one.state is :waiting or (one.step.is_essential and not has_ended(one.state)) or has_repeat_ahead
+}
+
 // Returns when its next repeat comes, or none if it has none to come as things stand.
 pub fn Reminder.repeat_at(self) -> Duration? {
   claim (result is not none) == (is_repeating(@state) and @repeats_used < @repeats_asked())
