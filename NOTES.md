@@ -63,8 +63,11 @@
 - A missed reminder runs no command. It's only printed, with no bell.
 - A firing keeps the schedule that it began with. While it's under way, `start` refuses a different
   one. Once it's over, `start` begins another. A `start` that's refused changes nothing.
-- `start` continues a firing however old it is. Whenever it does, the line after `Resumed` says that
-  no new firing has begun. `resume` never says that.
+- `start` treats a stopped firing as over unless a step is waiting or to be tried again, or a
+  repeat's time is still ahead. An ordinary command that was cut off is none of those, whether or
+  not its step has repeats, so then only `resume` reports it.
+- `start` continues any other firing however old it is. Whenever it does, the line after `Resumed`
+  says that no new firing has begun. `resume` never says that.
 - Only one copy of the program can run a firing, and `abandon` is refused while one does.
 - A firing doesn't begin if it can't be saved. If saving fails later, the reminders go on with a
   warning, and a restart may then give again those that weren't saved.

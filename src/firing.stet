@@ -2,7 +2,10 @@
 import bytes { Bytes }
 import ./clocks { Reading }
 import ./moves { Kind, Move, Receipt, WrongMove }
-import ./reminder { Attempt, Reason, Reminder, has_ended, is_repeating, owes_repeat, still_matters }
+import ./reminder {
+  Attempt, Reason, Reminder, has_ended, has_fallen, has_more_to_come, is_repeating, owes_repeat,
+  still_matters,
+}
 import ./schedule { Schedule }
 
 pub type Firing {
@@ -209,10 +212,12 @@ pub fn Firing.take_up_repeats(edit self) -> List<Int> {
   claim every one in @reminders { not owes_repeat(one, @elapsed) }
   claim @has_states_of(old self)
 
-  // Each costs its step at least one of those that it asks for, and none is listed twice.
+  // Each costs its step at least one of those that it asks for, but none that's still ahead. None
+  // is listed twice.
   claim every index, was in old @reminders {
     if result.has(index) {
       @reminders[index].repeats_used > was.repeats_used
+        and has_fallen(was, @reminders[index].repeats_used, @elapsed)
     } else {
       @reminders[index] == was
     }
@@ -553,6 +558,19 @@ pub fn Firing.is_over(self) -> Bool {
   }
 
   @reminders.all(one => one.is_settled() and one.repeat_at() is none)
+}
+
+// Whether a restart at `now` would have nothing to give but repeats whose time has come.
+pub fn Firing.is_spent(self, now: Reading) -> Bool {
+  claim result == every one in @reminders {
+    not has_more_to_come(one, @elapsed + clocks.passed(@last_reading, now))
+  }
+
+  var restarted = copy self
+  restarted.advance(now)
+  _ = restarted.recover()
+  _ = restarted.take_up_repeats()
+  restarted.is_over()
 }
 
 // Returns the reminders that a restart would take up, if it loaded `saved` and the clocks read

@@ -1321,6 +1321,18 @@ test "start begins a new firing once the last one's repeats have all fallen, and
   })
 }
 
+test "a command that was cut off only keeps start from beginning if its step is essential" {
+  with_laptop((edit kernel) => {
+    (kind, said) = each(("essential", "Resumed"), ("stale after 1h", "Begun"))
+    write_file("s.kiln", "step off at 0s\nrun off\n{kind}\n{each("", "repeat 2 times every 1m")}")
+    Exec.register_once("/bin/sh", Script { steps: [:sleep(1h)] })
+    launch("start s.kiln").signal(:kill)
+    kernel.sleep_for(2m)
+    if each(false, true) { kernel = Kernel.boot("second", uptime: 1) }
+    expect launch("start s.kiln").stdout().contains(said)
+  })
+}
+
 type Minutes = Int where 1 <= it <= 8
 type Hold = Int where 0 <= it <= 4
 type Distance = Int where 1 <= it <= 3

@@ -132,10 +132,13 @@ fn state_folder(chosen: cli.File?) -> Path {
 }
 
 fn start(file: cli.File, state: Path) -> u8 {
-  // It never begins a firing over one that's under way, or that can't be read.
-  claim before Firing.begin(_, _, _) {
+  // It never begins a firing over one that has more to come, or that can't be read.
+  claim before Firing.begin(_, _, reading) {
     last progress.load(state) returned found
-      and (found is none or (found is some(saved) and saved.is_over()))
+      and if found is some(saved) {
+        elapsed = saved.elapsed + clocks.passed(saved.last_reading, reading)
+        every one in saved.reminders { not has_more_to_come(one, elapsed) }
+      }
   }
 
   // Nor does it continue one that would end at once, and leave a new firing with no reminders.
@@ -159,7 +162,9 @@ fn start(file: cli.File, state: Path) -> u8 {
   plan = read_schedule(file)
   _lock = progress.lock(state)
   var laptop = RealLaptop.open(state)
-  if progress.load(state) is some(saved) and not saved.is_over() {
+  found = progress.load(state)
+  now = laptop.read_clocks()
+  if found is some(saved) and not saved.is_spent(now) {
     if not saved.follows(plan) {
       fail Refusal {
         message: "{saved.title} is under way, on a different schedule. Resume it or abandon it",
@@ -168,10 +173,11 @@ fn start(file: cli.File, state: Path) -> u8 {
 
     var firing = saved
     firing.move_to(folder_of(file))
-    return continue_firing(laptop, firing, [:began_nothing])
+    changes = catch_up(edit firing, now)
+    return take_over(laptop, firing, [News.began_nothing] + changes)
   }
 
-  firing = Firing.begin(plan, folder_of(file), laptop.read_clocks())
+  firing = Firing.begin(plan, folder_of(file), now)
   progress.save(state, firing)  // If saving doesn't work, now is the time to find out.
   see_through(laptop, firing, [:began])
 }
@@ -185,8 +191,12 @@ fn resume(state: Path, true_elapsed: Duration?) -> u8 {
   if firing.is_over() { return conclude(firing) }
 
   var laptop = RealLaptop.open(state)
-  elapsed = true_elapsed else return continue_firing(laptop, firing, [])
-  changes = catch_up_by_hand(edit firing, laptop.read_clocks(), elapsed)
+  now = laptop.read_clocks()
+  changes = match true_elapsed {
+    some(elapsed) => catch_up_by_hand(edit firing, now, elapsed)
+    none => catch_up(edit firing, now)
+  }
+
   take_over(laptop, firing, changes)
 }
 
@@ -213,11 +223,6 @@ fn catch_up_by_hand(edit firing: Firing, now: Reading, elapsed: Duration) -> Lis
   correction = elapsed - firing.elapsed
   firing.advance_by_hand(now, elapsed)
   changes + [News.moved_on(correction)]
-}
-
-fn continue_firing(take laptop: RealLaptop, take firing: Firing, notes: [News]) -> u8 {
-  changes = catch_up(edit firing, laptop.read_clocks())
-  take_over(laptop, firing, notes + changes)
 }
 
 // Runs a firing that an earlier run saved, and that has been brought up to the present.
