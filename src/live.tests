@@ -1333,6 +1333,19 @@ test "a command that was cut off only keeps start from beginning if its step is 
   })
 }
 
+const cannot_save = "Trouble The reminders go on, but progress can't be saved"
+
+test "an overdue shut-off is given on resuming, though the disk's syncs fail" {
+  with_laptop((edit kernel) => {
+    launch("start tiles.kiln").signal(:kill)
+    kernel.sleep_for(1m)
+    set_disk_fault(:error)
+    kiln = launch(each("resume", "start tiles.kiln"))
+    expect kiln.stderr() == "" and kiln.stdout().contains(cannot_save)
+    expect commands_run() == "light off" and kiln.exit_code() == 0
+  })
+}
+
 type Minutes = Int where 1 <= it <= 8
 type Hold = Int where 0 <= it <= 4
 type Distance = Int where 1 <= it <= 3
