@@ -1346,6 +1346,68 @@ test "an overdue shut-off is given on resuming, though the disk's syncs fail" {
   })
 }
 
+type Overdue = step | attempt | retry | repeat
+type Overdues = List<Overdue> where 1 <= it.size <= 3
+type Comeback = start | resume | resume_by_hand
+type GoodSyncs = Int where 0 <= it <= 6
+type BadDisk = full | fails_after(GoodSyncs)
+
+fn BadDisk.fault(self) -> DiskFault {
+  match self {
+    :full => :full
+    :fails_after(syncs) => :error_after(syncs)
+  }
+}
+
+// Leaves a firing of s.kiln stopped for an hour, with a step for each thing that's to be overdue.
+fn Kernel.leave_overdue(edit self, overdues: [Overdue]) {
+  var first = "", later = ""
+  for index, overdue in overdues {
+    lines = "run s{index}\nessential\n"
+    match overdue {
+      :step => later += "step s{index} at 1m\n{lines}"
+      :repeat => first += "step s{index} at 0s\n{lines}repeat 1 times every 1m\n"
+      :attempt | :retry => {
+        first += "step s{index} at 0s\n{lines}"
+        script = if overdue is :retry { Script { code: 7 } } else { Script { steps: [:sleep(1h)] } }
+        Exec.register_once("/bin/sh", script, ["s{index}"])
+      }
+    }
+  }
+
+  write_file("s.kiln", "{first}{later}step end at 1d\nrun end\nessential")
+  launch("start s.kiln").signal(:kill)
+  @sleep_for(1h)
+}
+
+test "however bad the disk, a firing that can be read is continued, and gives what's overdue" (
+  overdues: Overdues,
+  comeback: Comeback,
+  disk: BadDisk,
+) {
+  set_time_limit(120s)
+  with_laptop((edit kernel) => {
+    kernel.leave_overdue(overdues)
+    if comeback is :resume_by_hand { kernel = Kernel.boot("second", uptime: 1) }
+    given_before = Exec.calls.size
+    set_disk_fault(disk.fault(), optional: true)
+    kiln = launch(match comeback {
+      :start => "start s.kiln"
+      :resume => "resume"
+      :resume_by_hand => "resume --elapsed 2h"
+    })
+
+    wait(5s)
+    expect kiln.stderr() == "" and Exec.calls.size == given_before + overdues.size
+    expect kiln.stdout().count("DO NOW") == overdues.size
+
+    // A save has two syncs.
+    if disk is :full | :fails_after(0 | 1) { expect kiln.stdout().contains(cannot_save) }
+    kiln.signal(:kill)
+    set_disk_fault(:ok)
+  })
+}
+
 type Minutes = Int where 1 <= it <= 8
 type Hold = Int where 0 <= it <= 4
 type Distance = Int where 1 <= it <= 3
