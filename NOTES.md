@@ -3,8 +3,6 @@
 ## Open questions
 - Should a repeat come once its step is stale or replaced? The ticket doesn't say, and rule 3 says
   no. So for now it's reported as missed when its time comes, and the step has no more repeats.
-- Should a repeat be given if it can't be saved? For now it is, with the usual warning, like any
-  reminder. A restart before saving works again may then give one more than rule 13 allows.
 
 ## Rules that must always hold
 1. Changing the clock never shortens or stretches a hold, and time asleep counts in full. (For a
@@ -25,6 +23,7 @@
 12. Only someone who can write to the state folder can move a firing.
 13. Unless I move it, a step never gets more repeats than it asks for, through sleeps and restarts.
 14. A repeat never moves another step.
+15. If my saved firing can be read, syncs that fail or stall never keep me from resuming it.
 
 ## Other rules
 - After a reboot only the wall clock can say how long the laptop was off. `resume` goes by it
@@ -69,8 +68,9 @@
 - `start` continues any other firing however old it is. Whenever it does, the line after `Resumed`
   says that no new firing has begun. `resume` never says that.
 - Only one copy of the program can run a firing, and `abandon` is refused while one does.
-- A firing doesn't begin if it can't be saved. If saving fails later, the reminders go on with a
-  warning, and a restart may then give again those that weren't saved.
+- A firing doesn't begin if it can't be saved. If saving fails later, or as it's resumed, the
+  reminders and repeats go on with a warning. A restart may then give again those that weren't
+  saved, even beyond what rules 6 and 13 allow.
 - A save that stalls is given up after 5s, unless it hangs in its rename. Under the program's limits
   on files, which stay, that blocks the whole program, and the shut-off with it.
 - A reminder waits for its own save, and for that of one given just before it, but for no other.

@@ -1346,6 +1346,23 @@ test "an overdue shut-off is given on resuming, though the disk's syncs fail" {
   })
 }
 
+test "on a disk whose syncs fail, no firing is begun or abandoned" {
+  with_laptop((edit kernel) => {
+    write_file("s.kiln", bisque)
+    if each(true, false) {
+      kiln = launch("start s.kiln")
+      kernel.run_for(1)
+      kiln.signal(:kill)
+      kernel.sleep_for(1h)
+    }
+
+    (saved, given) = (read_file_bytes(saved_file), commands_run())
+    set_disk_fault(:error)
+    expect run_command(each("start s.kiln", "abandon")).exit_code == 1
+    expect read_file_bytes(saved_file) == saved and commands_run() == given
+  })
+}
+
 type Overdue = step | attempt | retry | repeat
 type Overdues = List<Overdue> where 1 <= it.size <= 3
 type Comeback = start | resume | resume_by_hand

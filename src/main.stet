@@ -178,7 +178,10 @@ fn start(file: cli.File, state: Path) -> u8 {
   }
 
   firing = Firing.begin(plan, folder_of(file), now)
-  progress.save(state, firing)  // If saving doesn't work, now is the time to find out.
+
+  // If saving doesn't work, now is the time to find out.
+  io.sync_parent(state)
+  progress.save(state, firing)
   see_through(laptop, firing, [:began])
 }
 
@@ -322,6 +325,7 @@ fn abandon(state: Path) -> u8 {
   claim before io.remove(_, _) { last progress.load(state) returned some(_) }
 
   _lock = progress.lock(state)
+  io.sync_parent(state)  // If syncs fail, it's refused here, while the firing is still there.
   firing = saved_firing(state) catch progress.Damaged(_) {
     name = progress.set_aside(state)
     io.write_stdout("What couldn't be read is kept in the same folder, as {name}.\n")

@@ -16,7 +16,8 @@ pub data Damaged {}
 // Keeps other copies of the program out until the result is dropped. The system releases the lock
 // however this process ends, so it's never left stale.
 pub fn lock(folder: Path) -> io.Lock {
-  io.make_private_folders(folder)
+  // A folder that's there isn't synced, since a bad disk mustn't keep its firing from resuming.
+  io.make_private_folders(folder, durable: not io.exists(folder))
 
   // The wait lets a call of `is_locked` finish.
   io.lock("{folder}/", 1s) catch io.Error { reason: :busy, .. } { fail InUse {} }
