@@ -1425,6 +1425,21 @@ test "however bad the disk, a firing that can be read is continued, and gives wh
   })
 }
 
+test "a firing whose state folder was removed goes on, and leaves the next one there alone" {
+  with_laptop((edit kernel) => {
+    write_file("two.kiln", "firing Two\nstep off at 1h\nrun two\nessential")
+    one = launch("start tiles.kiln")
+    main_host().run_function(() => io.remove_tree("/home/ann/.local/state/kiln"))
+    launch("start two.kiln").signal(:kill)
+    expect run_command("delay off 10m").exit_code == 0
+
+    kernel.run_for(8)
+    expect run_command("status").stdout.ends_with("Two: under way\n1h10m  off  to come\n")
+    expect commands_run() == "light gas off" and one.exit_code() == 0
+    expect one.stdout().count(cannot_save) == 1
+  })
+}
+
 type Minutes = Int where 1 <= it <= 8
 type Hold = Int where 0 <= it <= 4
 type Distance = Int where 1 <= it <= 3
