@@ -32,6 +32,26 @@ claim never uses Commands.start except [runner.Runner.give_reminders]
 claim never uses exec.start except [Commands.start, relay.hand_over]
 claim never uses exec.start_detached except [relay.hand_over]
 
+// Another firing's folder can take this one's name, so no file is changed or locked by its path.
+claim never uses files except [
+  files.read,
+  exec.start,
+  exec.start_detached,
+  io.make_private_folders,
+  io.sync_parent,
+  io.Folder.open_to_edit,
+  io.Folder.create_new,
+  io.Folder.lock,
+  io.Folder.remove,
+  io.Folder.rename,
+  io.Folder.rename_new,
+  io.Folder.save,
+  io.Folder.stage,
+  io.Folder.sync,
+  io.File.add,
+  io.File.lock,
+]
+
 // A rehearsal has to end, so it only tries an essential command this many times.
 const rehearsed_attempts = 10
 
