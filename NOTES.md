@@ -24,6 +24,7 @@
 13. Unless I move it, a step never gets more repeats than it asks for, through sleeps and restarts.
 14. A repeat never moves another step.
 15. If my saved firing can be read, syncs that fail or stall never keep me from resuming it.
+16. One firing's progress is never saved over another's.
 
 ## Other rules
 - After a reboot only the wall clock can say how long the laptop was off. `resume` goes by it
@@ -71,6 +72,8 @@
 - A firing doesn't begin if it can't be saved. If saving fails later, or as it's resumed, the
   reminders and repeats go on with a warning. A restart may then give again those that weren't
   saved, even beyond what rules 6 and 13 allow.
+- A running firing whose state folder is removed, moved away or replaced goes on with that warning.
+  It saves nothing and follows no move, unless its own folder is put back.
 - A save that stalls is given up after 5s, unless it hangs in its rename. Under the program's limits
   on files, which stay, that blocks the whole program, and the shut-off with it.
 - A reminder waits for its own save, and for that of one given just before it, but for no other.

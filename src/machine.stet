@@ -9,7 +9,7 @@ import ./firing { Firing }
 import ./laptop { Laptop }
 import ./mailbox { Answer }
 import ./moves { Move }
-import ./progress
+import ./progress { StateFolder }
 
 // A wait pauses while the laptop sleeps, so this is how soon waking is noticed.
 pub const tick = 1s
@@ -23,14 +23,14 @@ const max_readings = 10
 pub data BadUptime {}
 
 pub type RealLaptop {
-  pub readonly state_folder: Path,
+  pub readonly state_folder: read StateFolder,
   boot: Text,
   uptime: Uptime = 0s,  // The latest that was read.
   offset: Duration,     // The uptime less the kernel's own clock for the same thing.
   asked: Move? = none,  // This has come from the mailbox, and has no answer yet.
 }
 
-pub fn RealLaptop.open(state_folder: Path) -> RealLaptop {
+pub fn RealLaptop.open(state_folder: StateFolder) -> RealLaptop {
   RealLaptop {
     state_folder,
     boot: io.read_text("/proc/sys/kernel/random/boot_id").trim(),
@@ -67,7 +67,7 @@ pub RealLaptop is Laptop {
   // A call on a disk that has hung would block the whole program, whatever its time limit.
   fn save(self, firing: Firing) {
     cores.without_blocking(() => progress.save(@state_folder, firing)) catch cores.Interrupted(_) {
-      fail io.error(@state_folder, :busy)
+      fail @state_folder.error(:busy)
     }
   }
 
@@ -85,9 +85,9 @@ pub RealLaptop is Laptop {
 
     cores.without_blocking(() => {
       progress.draft_move(@state_folder, id, before, after)
-      if not mailbox.is_wanted(@state_folder, id) { fail io.error(@state_folder, :canceled) }
+      if not mailbox.is_wanted(@state_folder, id) { fail @state_folder.error(:canceled) }
     }) catch cores.Interrupted(_) {
-      fail io.error(@state_folder, :busy)
+      fail @state_folder.error(:busy)
     }
 
     progress.commit_move(@state_folder, id)

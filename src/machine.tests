@@ -1,5 +1,5 @@
 // These tests close the lid in the middle of a reading, which a whole-program test can't time.
-import system { At }
+import system { At, FakeDisk }
 import unix { SystemClock }
 
 data Truth { awake: Duration = 5h, asleep: Duration = 0s, is_proc_broken: Bool = false }
@@ -94,8 +94,9 @@ Kernel is Fs {
 
 // Expects that three readings count each nap in full and once, and show no clock change.
 fn expect_only_sleep(lid_closes: [Int], proc_breaks: Int? = none) {
+  state = progress.open_or_create("state")
   with Clock, Process, Fs = Kernel {} {
-    var laptop = RealLaptop.open("state")
+    var laptop = RealLaptop.open(state)
     first = laptop.read_clocks()
     before = Hardware.look()
 
@@ -118,7 +119,7 @@ fn expect_only_sleep(lid_closes: [Int], proc_breaks: Int? = none) {
   }
 }
 
-with Hardware = FakeHardware {}
+with Hardware = FakeHardware {}, Fs, Disk, FileInfo, FileControl = FakeDisk.new()
 
 test "a lid that closes in the middle of a reading is only a sleep" {
   Hardware.nap = each(2100ms, 3h)
@@ -134,17 +135,19 @@ test "so is one that closes while /proc/uptime can't be read" {
 }
 
 test "a lid that closes as the program starts doesn't spoil a later estimate of the uptime" {
+  state = progress.open_or_create("state")
   with Clock, Process, Fs = Kernel {} {
     Hardware.plan([each(1..=5)])
-    var laptop = RealLaptop.open("state")
+    var laptop = RealLaptop.open(state)
     Hardware.plan(proc_breaks: 1)
     expect (laptop.read_clocks().uptime - (5h + Hardware.nap)).abs() < 50ms
   }
 }
 
 test "a reading is returned even if every one is interrupted" {
+  state = progress.open_or_create("state")
   with Clock, Process, Fs = Kernel {} {
-    var laptop = RealLaptop.open("state")
+    var laptop = RealLaptop.open(state)
     Hardware.plan(List.filled_by(1000, index => index + 1))
     _ = laptop.read_clocks()
     expect Hardware.looks <= 50

@@ -12,7 +12,7 @@ import queue { Queue }
 import tasks
 import ./firing { Firing }
 import ./moves { Move, WrongMove }
-import ./progress
+import ./progress { StateFolder }
 
 // How often the running program looks for requests.
 const interval = 250ms
@@ -28,19 +28,19 @@ pub type Answer = moved(Firing) | wrong(WrongMove) | trouble(Text)
 
 Answer is Bytes
 
-fn request_file(folder: Path, id: Int) -> Path { "{folder}/firing.move-{id}" }
-fn answer_file(folder: Path, id: Int) -> Path { "{folder}/firing.move-{id}.answer" }
+fn request_file(id: Int) -> Text { "firing.move-{id}" }
+fn answer_file(id: Int) -> Text { "firing.move-{id}.answer" }
 
-pub type Request { folder: Path, id: Int, file: io.File }
+pub type Request { folder: read StateFolder, id: Int, file: io.File }
 
-pub fn send(folder: Path, move: Move) -> Request {
-  path = request_file(folder, move.id)
-  file = io.create_new(path, replacing: progress.saved_file(folder))
+pub fn send(folder: StateFolder, move: Move) -> Request {
+  name = request_file(move.id)
+  file = folder.opened.create_new(name, replacing: progress.saved_file)
   {
     file.lock()  // This comes first, since a whole request with no lock counts as withdrawn.
     file.add(bytes.encode(move))
   } catch e {
-    io.remove(path, durable: false) catch _ {}
+    folder.opened.remove(name, durable: false) catch _ {}
     fail e
   }
 
@@ -49,7 +49,7 @@ pub fn send(folder: Path, move: Move) -> Request {
 
 // One that's damaged counts as no answer, so the sender goes by the saved firing.
 pub fn Request.answer(self) -> Answer? {
-  contents = try read_if_there(answer_file(@folder, @id))
+  contents = try read_if_there(@folder, answer_file(@id))
   bytes.try_decode<Answer>(try progress.unseal(contents))
 }
 
@@ -60,20 +60,23 @@ pub fn Request.withdraw(take self) {
   tasks.uncanceled(forever, () => clear_away(folder, id))
 }
 
-pub fn is_wanted(folder: Path, id: Int) -> Bool {
-  file = io.open(request_file(folder, id)) catch io.Error { reason: :missing, .. } { return false }
+pub fn is_wanted(folder: StateFolder, id: Int) -> Bool {
+  file = folder.opened.open(request_file(id)) catch io.Error { reason: :missing, .. } {
+    return false
+  }
+
   file.lock(0s, shared: true) catch io.Error { reason: :busy, .. } { return true }
   false
 }
 
-fn clear_away(folder: Path, id: Int) {
+fn clear_away(folder: StateFolder, id: Int) {
   progress.drop_drafts(folder, id)
-  io.remove(request_file(folder, id), durable: false)
-  io.remove(answer_file(folder, id), durable: false)
+  folder.opened.remove(request_file(id), durable: false)
+  folder.opened.remove(answer_file(id), durable: false)
 }
 
-fn read_if_there(path: Path) -> List<u8>? {
-  io.read(path) catch io.Error { reason: :missing, .. } { return none }
+fn read_if_there(folder: StateFolder, name: Str) -> List<u8>? {
+  folder.opened.read(name) catch io.Error { reason: :missing, .. } { return none }
 }
 
 // These join the running program's loop to the task that listens.
@@ -97,7 +100,7 @@ pub fn reply(take answer: Answer) {
 
 // Passes requests to `wait_for_move` until it's canceled. It has a task of its own, so that a disk
 // that has hung holds up no reminder. If a file can't be read or written, the sender gives up.
-pub fn listen(folder: Path) {
+pub fn listen(folder: StateFolder) {
   while tasks.sleep(interval) is :woke {
     waiting = cores.without_blocking(() => read_requests(folder)) catch _ { continue }
     for move in waiting {
@@ -111,19 +114,19 @@ pub fn listen(folder: Path) {
 }
 
 // Returns the moves that are waiting for an answer, in the order that they were said.
-fn read_requests(folder: Path) -> List<Move> {
-  var ids =
-    io.list_names(folder).filter_map(name => (try name.strip_prefix(prefix)).cut('.').0.to_int())
+fn read_requests(folder: StateFolder) -> List<Move> {
+  var ids = folder.opened.list_names()
+    .filter_map(name => (try name.strip_prefix(prefix)).cut('.').0.to_int())
   ids.dedup()  // A move may have several files.
   ids.filter_map(id => read_request(folder, id) catch _ { none }).sorted_by(move => move.said_at)
 }
 
 // Returns the move if it's waiting for an answer, and tidies up after a sender that has gone.
-fn read_request(folder: Path, id: Int) -> Move? {
-  if read_if_there(request_file(folder, id)) is some(contents) {
+fn read_request(folder: StateFolder, id: Int) -> Move? {
+  if read_if_there(folder, request_file(id)) is some(contents) {
     move = try bytes.try_decode<Move>(contents)  // It may still be being written.
     if is_wanted(folder, id) {
-      return if io.exists(answer_file(folder, id)) { none } else { move }
+      return if folder.opened.exists(answer_file(id)) { none } else { move }
     }
   }
 
@@ -131,12 +134,12 @@ fn read_request(folder: Path, id: Int) -> Move? {
   none
 }
 
-fn write_answer(folder: Path, id: Int, answer: Answer) {
+fn write_answer(folder: StateFolder, id: Int, answer: Answer) {
   progress.drop_drafts(folder, id)  // This makes room, if the disk is full.
-  io.stage(
-    progress.saved_file(folder),
+  folder.opened.stage(
+    progress.saved_file,
     progress.seal(bytes.encode(answer)),
-    at: answer_file(folder, id),
+    at: answer_file(id),
     durable: false,
   )
 }

@@ -18,7 +18,7 @@ import ./mailbox { Answer }
 import ./mover { NotMoved }
 import ./moves { Ago, Delay, Kind, Move, WrongMove }
 import ./parser
-import ./progress
+import ./progress { StateFolder }
 import ./rehearsal { Cue, DelayCue, DoneCue, MoveCue, PretendLaptop }
 import ./relay
 import ./reminder { has_more_to_come }
@@ -109,6 +109,8 @@ Rehearsal is cli.Cli {
 // Why a command can't be carried out, in words for the potter.
 data Refusal { message: Text }
 
+const no_firing = Refusal { message: "no firing has been started" }
+
 fn read_schedule(file: cli.File) -> Schedule {
   parser.parse(io.read_text(file.path())) catch parser.Mistake(e) {
     fail Refusal { message: "{file.text()}:{e.line_number}: {e.problem}" }
@@ -144,17 +146,17 @@ fn rehearse(file: cli.File, rehearsal: Rehearsal) -> u8 {
   conclude(runner.run(laptop, firing, options, [:rehearsal_began]))
 }
 
-fn state_folder(chosen: cli.File?) -> Path {
+fn state_path(chosen: cli.File?) -> Path {
   if chosen is some(folder) { return folder.path() }
   settings.path("XDG_STATE_HOME/kiln")
     else settings.path("HOME/.local/state/kiln")
     else fail Refusal { message: "HOME isn't set, so name a folder with --state" }
 }
 
-fn start(file: cli.File, state: Path) -> u8 {
+fn start(file: cli.File, path: Path) -> u8 {
   // It never begins a firing over one that has more to come, or that can't be read.
   claim before Firing.begin(_, _, reading) {
-    last progress.load(state) returned found
+    last progress.load(_) returned found
       and if found is some(saved) {
         elapsed = saved.elapsed + clocks.passed(saved.last_reading, reading)
         every one in saved.reminders { not has_more_to_come(one, elapsed) }
@@ -166,20 +168,21 @@ fn start(file: cli.File, state: Path) -> u8 {
     any one in continued.reminders { has_more_to_come(one, continued.elapsed) }
   }
 
-  claim before progress.load(_) { progress.lock(state) returned _ }
+  claim before progress.load(_) { progress.lock(_) returned _ }
 
   // Whether it begins a firing or continues one, the commands run in the folder of this schedule.
   claim before Commands.start(_, _, _, folder, _, _, _) { folder_of(file) returned folder }
 
   // Wherever that is, a firing that it continues keeps its steps, and its time goes by the clocks.
   claim before take_over(_, continued, _) {
-    last progress.load(state) returned some(saved)
+    last progress.load(_) returned some(saved)
       and continued.reminders == saved.reminders
       and continued.elapsed
         == saved.elapsed + clocks.passed(saved.last_reading, continued.last_reading)
   }
 
   plan = read_schedule(file)
+  state = progress.open_or_create(path)
   _lock = progress.lock(state)
   var laptop = RealLaptop.open(state)
   found = progress.load(state)
@@ -200,15 +203,16 @@ fn start(file: cli.File, state: Path) -> u8 {
   firing = Firing.begin(plan, folder_of(file), now)
 
   // If saving doesn't work, now is the time to find out.
-  io.sync_parent(state)
+  io.sync_parent(path)
   progress.save(state, firing)
   see_through(laptop, firing, [:began])
 }
 
-fn resume(state: Path, true_elapsed: Duration?) -> u8 {
+fn resume(path: Path, true_elapsed: Duration?) -> u8 {
   claim never uses Firing.begin
-  claim before progress.load(_) { progress.lock(state) returned _ }
+  claim before progress.load(_) { progress.lock(_) returned _ }
 
+  state = progress.open_or_create(path)
   _lock = progress.lock(state)
   var firing = saved_firing(state)
   if firing.is_over() { return conclude(firing) }
@@ -223,9 +227,7 @@ fn resume(state: Path, true_elapsed: Duration?) -> u8 {
   take_over(laptop, firing, changes)
 }
 
-fn saved_firing(state: Path) -> Firing {
-  progress.load(state) else fail Refusal { message: "no firing has been started" }
-}
+fn saved_firing(state: StateFolder) -> Firing { progress.load(state) else fail no_firing }
 
 // Brings a saved firing up to the present, and returns what the clocks say has happened.
 fn catch_up(edit firing: Firing, now: Reading) -> List<News> {
@@ -279,7 +281,7 @@ fn see_through(take laptop: RealLaptop, take firing: Firing, news: [News]) -> u8
     ends_at_refusal: false,
   }
 
-  state = copy laptop.state_folder
+  state = laptop.state_folder
   with mailbox.Moves = Queue<Move>.new(1), mailbox.Answers = Queue<Answer>.new(1) {
     conclude(
       tasks.cancel_when(
@@ -297,9 +299,10 @@ fn conclude(firing: Firing) -> u8 {
   if firing.has_failed_command() { 3 } else { 0 }
 }
 
-fn status(state: Path) -> u8 {
+fn status(path: Path) -> u8 {
   claim never uses files except [files.read, progress.is_locked]
 
+  state = progress.open_to_read(path) else fail no_firing
   var firing = saved_firing(state)
   if not firing.is_over() {
     var laptop = RealLaptop.open(state)
@@ -312,9 +315,10 @@ fn status(state: Path) -> u8 {
   0
 }
 
-fn move_firing(state: Path, step: Str, kind: Kind) -> u8 {
+fn move_firing(path: Path, step: Str, kind: Kind) -> u8 {
   claim never uses runner.run
 
+  state = progress.open_to_edit(path) else fail no_firing
   var laptop = RealLaptop.open(state)
   move = Move {
     id: Random.below(Int.max_value()),
@@ -340,12 +344,13 @@ fn move_firing(state: Path, step: Str, kind: Kind) -> u8 {
   0
 }
 
-fn abandon(state: Path) -> u8 {
+fn abandon(path: Path) -> u8 {
   // It only deletes what it has read as a firing, since anything else may be the potter's own file.
-  claim before io.remove(_, _) { last progress.load(state) returned some(_) }
+  claim before io.Folder.remove(_, _, _) { last progress.load(_) returned some(_) }
 
+  state = progress.open_or_create(path)
   _lock = progress.lock(state)
-  io.sync_parent(state)  // If syncs fail, it's refused here, while the firing is still there.
+  io.sync_parent(path)  // If syncs fail, it's refused here, while the firing is still there.
   firing = saved_firing(state) catch progress.Damaged(_) {
     name = progress.set_aside(state)
     io.write_stdout("What couldn't be read is kept in the same folder, as {name}.\n")
@@ -366,12 +371,12 @@ fn carry_out(kiln: Kiln) -> u8 {
   match kiln.command {
     :check(file) => check(file)
     :rehearse(file, rehearsal) => rehearse(file, rehearsal)
-    :start(file) => start(file, state_folder(kiln.state))
-    :status => status(state_folder(kiln.state))
-    :abandon => abandon(state_folder(kiln.state))
-    :resume(resumption) => resume(state_folder(kiln.state), resumption.elapsed)
-    :done(step, done) => move_firing(state_folder(kiln.state), step, :done(done.ago))
-    :delay(step, time) => move_firing(state_folder(kiln.state), step, :delay(time))
+    :start(file) => start(file, state_path(kiln.state))
+    :status => status(state_path(kiln.state))
+    :abandon => abandon(state_path(kiln.state))
+    :resume(resumption) => resume(state_path(kiln.state), resumption.elapsed)
+    :done(step, done) => move_firing(state_path(kiln.state), step, :done(done.ago))
+    :delay(step, time) => move_firing(state_path(kiln.state), step, :delay(time))
   }
 }
 
@@ -385,7 +390,7 @@ fn carry_out_or_explain(kiln: Kiln) -> u8 {
       WrongMove(:no_such_step(name)) => "this firing has no step named {name}"
       WrongMove(:before_start) => "that would be before the firing began"
       WrongMove(:skips_essential(name)) => "that would skip {name}, which is essential"
-      NotMoved(:no_firing) => "no firing has been started"
+      NotMoved(:no_firing) => no_firing.message
       NotMoved(:rebooted) => "the laptop has restarted since the firing last ran, so it can't be moved until it has run again"
       NotMoved(:no_answer) => "the running program didn't answer within 10s, so nothing has moved"
       NotMoved(:interrupted) => "it was interrupted, so nothing has moved"

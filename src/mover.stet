@@ -6,7 +6,7 @@ import ./firing { Firing }
 import ./machine { RealLaptop }
 import ./mailbox { Answer }
 import ./moves { Move }
-import ./progress
+import ./progress { StateFolder }
 
 // How long the running program has to answer.
 const patience = 10s
@@ -24,7 +24,7 @@ pub type NotMoved =
 // The firing with the move in it, and whether anything is giving its reminders.
 pub data Moved { firing: Firing, is_stopped: Bool, clock_changes: List<Change> = [] }
 
-pub fn make(folder: Path, edit laptop: RealLaptop, move: Move) -> Moved {
+pub fn make(folder: StateFolder, edit laptop: RealLaptop, move: Move) -> Moved {
   if progress.load(folder) is none { fail NotMoved.no_firing }
   deliver(folder, edit laptop, move) catch e {
     otherwise: NotMoved = match e {
@@ -39,7 +39,7 @@ pub fn make(folder: Path, edit laptop: RealLaptop, move: Move) -> Moved {
 }
 
 // Whichever program holds the lock makes the move, and that may change while this one waits.
-fn deliver(folder: Path, edit laptop: RealLaptop, move: Move) -> Moved {
+fn deliver(folder: StateFolder, edit laptop: RealLaptop, move: Move) -> Moved {
   deadline = Clock.monotonic() + patience
   while Clock.monotonic() < deadline and not tasks.is_canceled() {
     if progress.try_lock(folder) is some(_lock) {
@@ -58,7 +58,7 @@ fn deliver(folder: Path, edit laptop: RealLaptop, move: Move) -> Moved {
 }
 
 // Returns the running program's answer, if it gives one. The request doesn't outlast this call.
-fn ask(folder: Path, move: Move, deadline: MonotonicTime) -> Answer? {
+fn ask(folder: StateFolder, move: Move, deadline: MonotonicTime) -> Answer? {
   request = mailbox.send(folder, move)
   answer = wait_for_answer(folder, request, deadline) catch _ { none }
   request.withdraw() catch e {
@@ -68,7 +68,11 @@ fn ask(folder: Path, move: Move, deadline: MonotonicTime) -> Answer? {
   answer
 }
 
-fn wait_for_answer(folder: Path, request: mailbox.Request, deadline: MonotonicTime) -> Answer? {
+fn wait_for_answer(
+  folder: StateFolder,
+  request: mailbox.Request,
+  deadline: MonotonicTime,
+) -> Answer? {
   while tasks.sleep(answer_interval) is :woke {
     is_last_look = Clock.monotonic() >= deadline or not progress.is_locked(folder)
     answer = request.answer()
@@ -79,12 +83,12 @@ fn wait_for_answer(folder: Path, request: mailbox.Request, deadline: MonotonicTi
 }
 
 // If that can't be told, it's safer to have the potter resume.
-fn is_stopped(folder: Path) -> Bool {
+fn is_stopped(folder: StateFolder) -> Bool {
   not (progress.is_locked(folder) catch _ { false })
 }
 
 // The caller holds the lock. What an earlier run left running is left for `resume` to settle.
-fn move_stopped(folder: Path, edit laptop: RealLaptop, move: Move) -> Moved {
+fn move_stopped(folder: StateFolder, edit laptop: RealLaptop, move: Move) -> Moved {
   saved = progress.load(folder) else fail NotMoved.no_firing
   now = laptop.read_clocks()
   if now.boot != saved.last_reading.boot { fail NotMoved.rebooted }
@@ -103,7 +107,7 @@ fn move_stopped(folder: Path, edit laptop: RealLaptop, move: Move) -> Moved {
   }
 }
 
-fn save(folder: Path, id: Int, before: Firing, after: Firing) {
+fn save(folder: StateFolder, id: Int, before: Firing, after: Firing) {
   outcome = {
     progress.draft_move(folder, id, before, after)
     progress.commit_move(folder, id)
@@ -117,7 +121,7 @@ fn save(folder: Path, id: Int, before: Firing, after: Firing) {
 
 // Something has gone wrong, and nothing can change the outcome any more. The saved firing says
 // whether the move was made all the same.
-fn settle(folder: Path, move: Move, take otherwise: NotMoved) -> Moved {
+fn settle(folder: StateFolder, move: Move, take otherwise: NotMoved) -> Moved {
   {
     saved = progress.load(folder) else fail otherwise
     if saved.receipt_for(move.id) is none { fail otherwise }

@@ -4,75 +4,105 @@ import bytes
 import cores
 import crc
 import io
+import system { FsError }
 import tasks
 import ./firing { Firing }
 
 // A file is this mark, a checksum of the rest and the firing's bytes.
 const mark: [u8] = "KILN"
 
+pub const saved_file = "firing"
+
 pub data InUse {}
 pub data Damaged {}
 
+// A command opens this once and keeps to it, even if another folder takes its `path`. So the folder
+// that it saves in is the one that it locked and read.
+pub type StateFolder { path: Path, pub readonly opened: io.Folder }
+
+// These return none if there's no such folder.
+pub fn open_to_read(path: Path) -> StateFolder? {
+  opened = io.Folder.open_to_read(path) catch io.Error { reason: :missing, .. } { return none }
+  StateFolder { path, opened }
+}
+
+pub fn open_to_edit(path: Path) -> StateFolder? {
+  opened = io.Folder.open_to_edit(path) catch io.Error { reason: :missing, .. } { return none }
+  StateFolder { path, opened }
+}
+
+pub fn open_or_create(path: Path) -> StateFolder {
+  // A folder that's there isn't synced, since a bad disk mustn't keep its firing from resuming.
+  io.make_private_folders(path, durable: not io.exists(path))
+  StateFolder { path, opened: io.Folder.open_to_edit(path) }
+}
+
+pub fn StateFolder.error(self, reason: FsError) -> io.Error { io.error(@path, reason) }
+
+// Once the folder has left its place, a restart wouldn't find what's saved in it.
+fn check_in_place(folder: StateFolder) {
+  there = io.stat(folder.path) else fail folder.error(:missing)
+  is_ours = folder.opened.stat() is some(ours) and ours.is_same_file(there)
+  if not is_ours { fail folder.error(:changed) }
+}
+
 // Keeps other copies of the program out until the result is dropped. The system releases the lock
 // however this process ends, so it's never left stale.
-pub fn lock(folder: Path) -> io.Lock {
-  // A folder that's there isn't synced, since a bad disk mustn't keep its firing from resuming.
-  io.make_private_folders(folder, durable: not io.exists(folder))
-
+pub fn lock(folder: StateFolder) -> io.Lock {
   // The wait lets a call of `is_locked` finish.
-  io.lock("{folder}/", 1s) catch io.Error { reason: :busy, .. } { fail InUse {} }
+  folder.opened.lock(1s) catch io.Error { reason: :busy, .. } { fail InUse {} }
 }
 
-pub fn try_lock(folder: Path) -> io.Lock? {
-  io.lock("{folder}/", 0s) catch io.Error { reason: :busy, .. } { return none }
+pub fn try_lock(folder: StateFolder) -> io.Lock? {
+  folder.opened.lock(0s) catch io.Error { reason: :busy, .. } { return none }
 }
 
-pub fn is_locked(folder: Path) -> Bool {
-  _lock = io.lock("{folder}/", 0s, shared: true) catch io.Error { reason: :busy, .. } {
-    return true
-  }
+pub fn is_locked(folder: StateFolder) -> Bool {
+  _lock = folder.opened.lock(0s, shared: true) catch io.Error { reason: :busy, .. } { return true }
 
   false
 }
 
-pub fn saved_file(folder: Path) -> Path { "{folder}/firing" }
-
-pub fn load(folder: Path) -> Firing? {
+pub fn load(folder: StateFolder) -> Firing? {
   // Only a missing file counts as no firing, so `start` never replaces one that it couldn't read.
-  claim if succeeds and result is none { io.read failed io.Error { reason: :missing, .. } }
+  claim if succeeds and result is none { io.Folder.read failed io.Error { reason: :missing, .. } }
 
-  saved = io.read(saved_file(folder)) catch io.Error { reason: :missing, .. } { return none }
+  saved = folder.opened.read(saved_file) catch io.Error { reason: :missing, .. } { return none }
   some(decode(saved) else fail Damaged {})
 }
 
 // After a crash or a power cut, the file holds either this firing or the one that was saved before.
-pub fn save(folder: Path, firing: Firing) {
+pub fn save(folder: StateFolder, firing: Firing) {
   claim if succeeds {
-    any io.save(_, contents, durable) returned _ { contents == encode(firing) and durable }
+    any io.Folder.save(_, _, contents, _, durable) returned _ {
+      contents == encode(firing) and durable
+    }
   }
 
-  io.save(saved_file(folder), encode(firing))
+  check_in_place(folder)
+  folder.opened.save(saved_file, encode(firing))
 }
 
 // A move that fails mustn't be saved, so it takes two steps. This first one changes nothing. It
 // puts the firing on the disk both as it will be and as it was.
-pub fn draft_move(folder: Path, id: Int, before: Firing, after: Firing) {
+pub fn draft_move(folder: StateFolder, id: Int, before: Firing, after: Firing) {
+  check_in_place(folder)
   drop_drafts(folder, id)
-  io.stage(saved_file(folder), encode(before), at: old_draft(folder, id))
-  io.stage(saved_file(folder), encode(after), at: new_draft(folder, id))
+  folder.opened.stage(saved_file, encode(before), at: old_draft(id))
+  folder.opened.stage(saved_file, encode(after), at: new_draft(id))
 }
 
 // If this fails, the saved firing is as it was. Otherwise it has the move, and the result is none,
 // or else says why a power cut might still lose it.
-pub fn commit_move(folder: Path, id: Int) -> io.Error? {
-  claim if succeeds { io.rename returned _ }
-  claim if succeeds and result is none { io.sync_parent returned _ }
+pub fn commit_move(folder: StateFolder, id: Int) -> io.Error? {
+  claim if succeeds { io.Folder.rename returned _ }
+  claim if succeeds and result is none { io.Folder.sync returned _ }
 
-  put_in_place(folder, new_draft(folder, id))
+  put_in_place(folder, new_draft(id))
   sync(folder) catch e {
     // On a disk that has stalled, another rename would block the program.
     if e.reason is :busy { return e }
-    put_in_place(folder, old_draft(folder, id)) catch _ { return e }
+    put_in_place(folder, old_draft(id)) catch _ { return e }
     sync(folder) catch _ {}
     fail e
   }
@@ -81,37 +111,35 @@ pub fn commit_move(folder: Path, id: Int) -> io.Error? {
 }
 
 // From then on, `commit_move` can neither make the move nor take it back.
-pub fn drop_drafts(folder: Path, id: Int) {
-  io.remove(new_draft(folder, id), durable: false)
-  io.remove(old_draft(folder, id), durable: false)
+pub fn drop_drafts(folder: StateFolder, id: Int) {
+  folder.opened.remove(new_draft(id), durable: false)
+  folder.opened.remove(old_draft(id), durable: false)
 }
 
-fn new_draft(folder: Path, id: Int) -> Path { "{folder}/firing.move-{id}.new" }
-fn old_draft(folder: Path, id: Int) -> Path { "{folder}/firing.move-{id}.old" }
+fn new_draft(id: Int) -> Text { "firing.move-{id}.new" }
+fn old_draft(id: Int) -> Text { "firing.move-{id}.old" }
 
 // This has no time limit, since a rename that was given up might still happen.
-fn put_in_place(folder: Path, draft: Path) {
-  tasks.uncanceled(forever, () => io.rename(draft, saved_file(folder), durable: false))
+fn put_in_place(folder: StateFolder, draft: Str) {
+  tasks.uncanceled(forever, () => folder.opened.rename(draft, saved_file, durable: false))
 }
 
 // Makes sure that the firing that's in place would outlast a power cut.
-pub fn sync(folder: Path) {
-  cores.without_blocking(() => io.sync_parent(saved_file(folder))) catch cores.Interrupted(_) {
-    fail io.error(folder, :busy)
+pub fn sync(folder: StateFolder) {
+  cores.without_blocking(() => folder.opened.sync()) catch cores.Interrupted(_) {
+    fail folder.error(:busy)
   }
 }
 
-pub fn forget(folder: Path) { io.remove(saved_file(folder)) }
+pub fn forget(folder: StateFolder) { folder.opened.remove(saved_file) }
 
 // Moves a file that can't be read out of the way, without replacing another, and returns its name.
-pub fn set_aside(folder: Path) -> Text {
+pub fn set_aside(folder: StateFolder) -> Text {
   var number = 0
   loop {
     number += 1
     name = "firing.unreadable-{number}"
-    io.rename_new(saved_file(folder), "{folder}/{name}") catch io.Error { reason: :exists, .. } {
-      continue
-    }
+    folder.opened.rename_new(saved_file, name) catch io.Error { reason: :exists, .. } { continue }
 
     return name
   }

@@ -7,7 +7,7 @@ import ./parser
 with Fs, Disk, FileInfo, FileControl = FakeDisk.new()
 
 test "the lock waits for a status that's looking at it" {
-  io.make_folders("state")
+  state = open_or_create("state")
   _ = tasks.all(
     () => {
       _looking = io.lock("state/", shared: true)
@@ -15,12 +15,12 @@ test "the lock waits for a status that's looking at it" {
     },
     () => {
       _ = tasks.sleep(100ms)
-      _lock = lock("state")
-      expect is_locked("state")
+      _lock = lock(state)
+      expect is_locked(state)
     },
   )
 
-  expect not is_locked("state")
+  expect not is_locked(state)
 }
 
 fn sample() -> Firing {
@@ -29,19 +29,19 @@ fn sample() -> Firing {
 }
 
 test "a saved firing is refused if any bit is flipped, or if it's cut short anywhere" {
-  io.make_folders("state")
-  save("state", sample())
-  expect load("state") == sample()
+  state = open_or_create("state")
+  save(state, sample())
+  expect load(state) == sample()
 
   saved = io.read("state/firing")
   for at in 0..saved.size {
     io.save("state/firing", saved[..at])
-    expect load("state") fails Damaged {}
+    expect load(state) fails Damaged {}
     for bit in 0..8 {
       var damaged = copy saved
       damaged[at] ^= u8(1 << bit)
       io.save("state/firing", damaged)
-      expect load("state") fails Damaged {}
+      expect load(state) fails Damaged {}
     }
   }
 }
@@ -53,8 +53,8 @@ test "a firing that was saved before there were checksums still loads" {
     61726de001841c004171338acce31bf0794447582430303030303030303030303030303030303030
     30303030303030303030303030303030301ea50bcd736164061b6a964447
     """
-  io.make_folders("state")
+  state = open_or_create("state")
   io.save("state/firing", codec.from_hex(hex.replace("\n", "")) else panic("it's hex"))
-  firing = load("state") else panic("it was saved")
+  firing = load(state) else panic("it was saved")
   expect firing.reminders == sample().reminders and not firing.has_rebooted
 }

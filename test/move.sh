@@ -91,3 +91,22 @@ wait $kiln
 kiln=
 # No turn came twice.
 test -z "$(awk '{ print int($1 / 2) }' log | uniq -d)"
+
+echo "A firing whose state folder is removed goes on, and leaves the next one there alone."
+printf 'firing One\nstep off at 0s\nrun touch rang; until test -e go; do sleep 0.1; done\nessential' > one.kiln
+printf 'firing Two\nstep off at 1h\nrun true\nessential' > two.kiln
+"$PROGRAM" start one.kiln > out & kiln=$!
+wait_for test -e rang
+wait_for rm -rf state/kiln
+"$PROGRAM" start two.kiln > out2 & two=$!
+one=$kiln kiln="$kiln $two"
+wait_for grep -q 'Begun   Two' out2
+"$PROGRAM" delay off 10m > said
+kill -KILL $two
+wait $two || true
+"$PROGRAM" delay off 10m > said
+touch go
+wait $one
+kiln=
+grep -q "progress can't be saved" out
+"$PROGRAM" status | grep -qx '1h20m  off  to come'
