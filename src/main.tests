@@ -751,3 +751,30 @@ test "a repeat's command is stopped just if its step is done or comes afresh" {
     expect Exec.signals.has(:term) == is_stopped
   })
 }
+
+test "an essential step's repeats end once its replacement is due, but not once it's stale" {
+  with_kiln(() => {
+    (cues, failures, expected) = each(
+      ("", 0, "gas+0 gas+1200 off+0"),
+      ("--delay 8h10m:off:30m", 0, "gas+0 gas+1200 gas+2400 off+0"),  // One falls at that moment.
+      ("--sleep 8h10m:20m", 0, "gas+0 off+0"),
+      ("--sleep 7h50m:45m", 2, "gas+2100 off+300 gas+2110 gas+2120"),
+    )
+    for _ in 0..failures { Exec.register_once("/bin/sh", Script { code: 7 }, ["gas"]) }
+    source = """
+      step gas at 8h
+        run gas
+        essential
+        {each("", "stale after 5m")}
+        replaced by off
+        repeat {each(3, 4)} times every 20m
+      step off at 8h30m
+        run off
+        essential
+      """
+    result = rehearse_source(source, "--run {cues}")
+    expect result.exit_code == 0 and lateness() == expected
+    expect result.stdout.contains("  Missed  gas (gas, essential, a repeat, replaced by off)\n")
+    expect result.stdout.count("Missed") == 1 and result.stdout.contains("gas  given")
+  })
+}
