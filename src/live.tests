@@ -1562,7 +1562,7 @@ data Model { steps: List<ModelStep>, now: Int = 0, given: List<Text> = [], misse
 fn Model.look_after(edit self, minutes: Int) {
   @now += minutes
   for index in 0..@steps.size {
-    if @steps[index].repeats.any(at => at <= @now) { @remind(index) }
+    if @steps[index].repeats.any(at => at <= @now) { @remind(index, is_repeat: true) }
   }
 
   for index in 0..@steps.size {
@@ -1574,15 +1574,21 @@ fn Model.look_after(edit self, minutes: Int) {
     }
 
     @steps[index].is_waiting = false
-    @remind(index)
+    @remind(index, is_repeat: false)
   }
 }
 
-fn Model.remind(edit self, index: Int) {
+fn Model.remind(edit self, index: Int, is_repeat: Bool) {
   step = @steps[index]
   is_stale = @now >= step.at + step.drawn.stale_after
   is_replaced = step.replacement is some(later) and @now >= @steps[later].at
-  if (is_stale or is_replaced) and not step.drawn.is_essential {
+  is_missed = if step.drawn.is_essential {
+    is_repeat and is_replaced
+  } else {
+    is_stale or is_replaced
+  }
+
+  if is_missed {
     @missed.push(step.name)
     @steps[index].repeats = []
   } else {

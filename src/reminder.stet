@@ -54,13 +54,15 @@ pub spec fn has_ended(state: State) -> Bool {
 }
 
 // `all` is the firing's reminders, since a replacement may have been moved too.
-pub spec fn still_matters(one: Reminder, all: [Reminder], elapsed: Duration) -> Bool {
-  is_stale = one.step.stale_after is some(limit) and elapsed >= one.at() + limit
-  is_replaced = any later in one.step.replaced_by {
+pub spec fn is_replaced(one: Reminder, all: [Reminder], elapsed: Duration) -> Bool {
+  any later in one.step.replaced_by {
     any other in all { other.step.name == later.name and elapsed >= other.at() }
   }
+}
 
-  one.step.is_essential or not (is_stale or is_replaced)
+pub spec fn still_matters(one: Reminder, all: [Reminder], elapsed: Duration) -> Bool {
+  is_stale = one.step.stale_after is some(limit) and elapsed >= one.at() + limit
+  one.step.is_essential or not (is_stale or is_replaced(one, all, elapsed))
 }
 
 // No schedule has a step that's missed even when it comes on time. The last condition only leaves

@@ -9,7 +9,7 @@ import ./machine { RealLaptop }
 import ./moves { WrongMove }
 import ./rehearsal { PretendLaptop }
 import ./relay { Relay }
-import ./reminder { Attempt, Reminder, is_repeating, owes_repeat, still_matters }
+import ./reminder { Attempt, Reminder, is_repeating, is_replaced, owes_repeat, still_matters }
 import ./report { News }
 import ./screen
 
@@ -162,6 +162,11 @@ fn Runner.give_reminders(edit self, repeats: [Int]) {
       and one.at() == started.at()
       and one.at() <= elapsed
       and still_matters(one, (old @firing).reminders, elapsed)
+  }
+
+  // No repeat starts once its step's replacement is due, even if the step is essential.
+  claim before Commands.start(_, _, started, _, elapsed, _, is_repeat) {
+    not (is_repeat and is_replaced(started, (old @firing).reminders, elapsed))
   }
 
   // It never waits for a command, so one that hangs can't hold it up.
