@@ -1,8 +1,8 @@
 # Notes
 
 ## Open questions
-- Should a repeat come once its step is stale or replaced? The ticket doesn't say, and rule 3 says
-  no. So for now it's reported as missed when its time comes, and the step has no more repeats.
+- Should `check` show an essential step's `replaced by`, now that it ends the step's repeats? For
+  now the row only says `essential`, and lists the repeats.
 
 ## Rules that must always hold
 1. Changing the clock never shortens or stretches a hold, and time asleep counts in full. (For a
@@ -25,6 +25,7 @@
 14. A repeat never moves another step.
 15. If my saved firing can be read, syncs that fail or stall never keep me from resuming it.
 16. One firing's progress is never saved over another's.
+17. No repeat is run once its step's replacement is due.
 
 ## Other rules
 - After a reboot only the wall clock can say how long the laptop was off. `resume` goes by it

@@ -4,7 +4,7 @@ import ./clocks { Reading }
 import ./moves { Kind, Move, Receipt, WrongMove }
 import ./reminder {
   Attempt, Reason, Reminder, has_ended, has_fallen, has_more_to_come, is_repeating, owes_repeat,
-  still_matters,
+  repeat_matters, still_matters,
 }
 import ./schedule { Schedule }
 
@@ -239,12 +239,12 @@ pub fn Firing.take_up_repeats(edit self) -> List<Int> {
 // Returns why a repeat that was taken up isn't to be given, if it isn't. Then no more come.
 pub fn Firing.judge_repeat(edit self, index: Int) -> Reason? {
   require 0 <= index < @reminders.size
-  claim (result is none) == still_matters((old @reminders)[index], old @reminders, @elapsed)
+  claim (result is none) == repeat_matters((old @reminders)[index], old @reminders, @elapsed)
   claim @has_states_of(old self)
   claim every other, one in @reminders { other == index or one == (old @reminders)[other] }
 
   @reminders[index].use_repeats(@elapsed)  // The laptop may have slept since it was taken up.
-  reason = try @reminders[index].reason_to_miss(@reminders, @elapsed)
+  reason = try @reminders[index].reason_to_miss_repeat(@reminders, @elapsed)
   @reminders[index].end_repeats()
   reason
 }

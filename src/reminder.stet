@@ -65,6 +65,10 @@ pub spec fn still_matters(one: Reminder, all: [Reminder], elapsed: Duration) -> 
   one.step.is_essential or not (is_stale or is_replaced(one, all, elapsed))
 }
 
+pub spec fn repeat_matters(one: Reminder, all: [Reminder], elapsed: Duration) -> Bool {
+  still_matters(one, all, elapsed) and not is_replaced(one, all, elapsed)
+}
+
 // No schedule has a step that's missed even when it comes on time. The last condition only leaves
 // out the last second that a Duration can hold.
 pub proof fn on_time_is_never_missed(plan: Schedule, all: [Reminder], one: Reminder) {
@@ -78,13 +82,20 @@ pub proof fn on_time_is_never_missed(plan: Schedule, all: [Reminder], one: Remin
 pub fn Reminder.reason_to_miss(self, all: [Reminder], elapsed: Duration) -> Reason? {
   claim (result is none) == still_matters(self, all, elapsed)
 
-  if @step.is_essential { return none }
+  if @step.is_essential { none } else { @reason_to_miss_repeat(all, elapsed) }
+}
+
+// A replacement ends even an essential step's repeats.
+pub fn Reminder.reason_to_miss_repeat(self, all: [Reminder], elapsed: Duration) -> Reason? {
+  claim (result is none) == repeat_matters(self, all, elapsed)
+
   for later in @step.replaced_by {
     if all.any(other => other.step.name == later.name and other.at() <= elapsed) {
       return :replaced(later.name)
     }
   }
 
+  if @step.is_essential { return none }
   if @step.stale_after is some(limit) and @at() + limit <= elapsed { :stale } else { none }
 }
 

@@ -9,7 +9,9 @@ import ./machine { RealLaptop }
 import ./moves { WrongMove }
 import ./rehearsal { PretendLaptop }
 import ./relay { Relay }
-import ./reminder { Attempt, Reminder, is_repeating, is_replaced, owes_repeat, still_matters }
+import ./reminder {
+  Attempt, Reminder, is_repeating, is_replaced, owes_repeat, repeat_matters, still_matters,
+}
 import ./report { News }
 import ./screen
 
@@ -210,7 +212,7 @@ fn Runner.give_reminders(edit self, repeats: [Int]) {
   // Both go for every repeat too.
   claim every index in repeats {
     if @options.runs_commands
-        and still_matters(
+        and repeat_matters(
           (old @firing).reminders[index],
           (old @firing).reminders,
           @firing.elapsed,
@@ -247,7 +249,7 @@ spec fn verdict(index: Int, one: Reminder, all: [Reminder], elapsed: Duration) -
 
 spec fn tells_of_repeat(news: [News], index: Int, all: [Reminder], elapsed: Duration) -> Bool {
   all.get(index) is some(one)
-    and if still_matters(one, all, elapsed) {
+    and if repeat_matters(one, all, elapsed) {
       news.has(:due(index))
     } else {
       any item in news { item is :repeat_missed(missed, _) and missed == index }
@@ -289,7 +291,7 @@ fn Runner.judge_repeats(edit self, repeats: [Int]) -> List<Int> {
 
   claim every index in repeats {
     (old @firing).reminders.get(index) is some(one)
-      and result.has(index) == still_matters(one, (old @firing).reminders, @firing.elapsed)
+      and result.has(index) == repeat_matters(one, (old @firing).reminders, @firing.elapsed)
       and tells_of_repeat(@news, index, (old @firing).reminders, @firing.elapsed)
   }
 
