@@ -1363,6 +1363,26 @@ test "on a disk whose syncs fail, no firing is begun or abandoned" {
   })
 }
 
+test "with stalled syncs, a stopped firing's move gives up after 5s, and it resumes in 5s" {
+  with_laptop((edit kernel) => {
+    launch("start tiles.kiln").signal(:kill)
+    kernel.sleep_for(1m)
+    saved = read_file_bytes(saved_file) else panic("it was saved")
+    set_disk_fault(:slow(each(20s, 60s)))
+    mover = start_command(each("delay off 10s", "done off"))
+    expect mover.wait_for_exit(4900ms) is none and mover.wait_for_exit(300ms) == 1
+    expect mover.stderr().contains("the change can't be saved, so nothing has moved")
+    expect read_file_bytes(saved_file) == saved and state_files() == [saved_file]
+
+    kiln = launch(each("resume", "start tiles.kiln"))
+    wait(5s)
+    expect commands_run() == "light off" and kiln.stdout().contains(cannot_save)
+    wait(5m)
+    expect kiln.exit_code() == 0 and read_file_bytes(saved_file) == saved
+    set_disk_fault(:ok)
+  })
+}
+
 type Overdue = step | attempt | retry | repeat
 type Overdues = List<Overdue> where 1 <= it.size <= 3
 type Comeback = start | resume | resume_by_hand
