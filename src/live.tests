@@ -1387,12 +1387,13 @@ type Overdue = step | attempt | retry | repeat
 type Overdues = List<Overdue> where 1 <= it.size <= 3
 type Comeback = start | resume | resume_by_hand
 type GoodSyncs = Int where 0 <= it <= 6
-type BadDisk = full | fails_after(GoodSyncs)
+type BadDisk = full | fails_after(GoodSyncs) | stalled
 
 fn BadDisk.fault(self) -> DiskFault {
   match self {
     :full => :full
     :fails_after(syncs) => :error_after(syncs)
+    :stalled => :slow(1m)
   }
 }
 
@@ -1439,8 +1440,45 @@ test "however bad the disk, a firing that can be read is continued, and gives wh
     expect kiln.stdout().count("DO NOW") == overdues.size
 
     // A save has two syncs.
-    if disk is :full | :fails_after(0 | 1) { expect kiln.stdout().contains(cannot_save) }
+    if disk is :full | :stalled | :fails_after(0 | 1) { expect kiln.stdout().contains(cannot_save) }
     kiln.signal(:kill)
+    set_disk_fault(:ok)
+  })
+}
+
+test "however slow the syncs, a stopped firing's move ends in time, and resume isn't refused" {
+  set_time_limit(120s)
+  with_laptop((edit kernel) => {
+    kernel.leave_overdue([:step])
+
+    // A move has five syncs, and the last comes after its rename.
+    sync_time = each(300ms, 900ms, 1100ms, 1200ms, 1300ms, 2s, 3s, 1m)
+    set_disk_fault(:slow(sync_time))
+    mover = launch("delay end 1h")
+    resumes_after = each(0s, 2s, 4s, 6s)
+    wait(resumes_after)
+    kiln = start_command(each("resume", "start s.kiln"))
+    wait(7s - resumes_after)
+
+    is_made = sync_time * 4 < 5s
+    expect mover.exit_code() == if is_made { 0 } else { 1 }
+    wait(4500ms)
+    expect kiln.stderr() == "" and commands_run() == "s0"
+    kiln.signal(:kill)
+    set_disk_fault(:ok)
+    expect row_of("end") == if is_made { "25h end to come" } else { "24h end to come" }
+  })
+}
+
+test "a move whose syncs stall after its rename is left in doubt, and doesn't wait for them" {
+  with_laptop((edit kernel) => {
+    kernel.leave_overdue([:step])
+    if each(false, true) { _ = launch("resume") }
+    set_disk_fault(:slow(1s))
+    mover = launch("delay end 1h")
+    wait(3500ms)
+    set_disk_fault(:slow(1m))
+    expect mover.wait_for_exit(4s) == 1 and mover.stderr().contains("may or may not")
     set_disk_fault(:ok)
   })
 }
