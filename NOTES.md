@@ -36,7 +36,8 @@
 - A finished firing can't be moved after a reboot. `done` and `delay` are refused until the firing
   has run again, and `resume` doesn't run one that's over.
 - If the disk takes a move, and then can neither confirm it nor take it back, the command exits with
-  1, says that the change may or may not have been saved, and points to `kiln status`.
+  1, says that the change may or may not have been saved, and points to `kiln status`. It waits 2s
+  more for the disk to confirm it.
 - A move counts from when I gave the command, even if the running firing hears of it later, as when
   the lid closes first. Reminders that are due by then come first. Moves that have had to wait are
   made in the order that they were said.

@@ -1,4 +1,5 @@
 // Gets a `done` or a `delay` into the saved firing, or makes sure that it never will be.
+import cores
 import io
 import tasks
 import ./clocks { Change }
@@ -6,11 +7,15 @@ import ./firing { Firing }
 import ./machine { RealLaptop }
 import ./mailbox { Answer }
 import ./moves { Move }
-import ./progress { StateFolder }
+import ./progress { StateFolder, save_limit }
 
 // How long the running program has to answer.
 const patience = 10s
 const answer_interval = 20ms
+
+// How long a sync gets to confirm a move that's in doubt. That's enough for a disk that's only
+// slow, since the drafts' four syncs came within `save_limit`.
+const confirm_limit = 2s
 
 // Only `unsure` may have changed anything.
 pub type NotMoved =
@@ -108,10 +113,11 @@ fn move_stopped(folder: StateFolder, edit laptop: RealLaptop, move: Move) -> Mov
 }
 
 fn save(folder: StateFolder, id: Int, before: Firing, after: Firing) {
-  outcome = {
-    progress.draft_move(folder, id, before, after)
+  outcome = tasks.limit_waits(save_limit, () => {
+    cores.without_blocking(() => progress.draft_move(folder, id, before, after))
+      catch cores.Interrupted(_) { fail folder.error(:busy) }
     progress.commit_move(folder, id)
-  } catch e {
+  }) catch e {
     some(e)
   }
 
@@ -125,7 +131,7 @@ fn settle(folder: StateFolder, move: Move, take otherwise: NotMoved) -> Moved {
   {
     saved = progress.load(folder) else fail otherwise
     if saved.receipt_for(move.id) is none { fail otherwise }
-    progress.sync(folder)
+    tasks.limit_waits(confirm_limit, () => progress.sync(folder))
     Moved { firing: saved, is_stopped: is_stopped(folder) }
   } catch io.Error(e) {
     fail NotMoved.unsure(e.unquoted())

@@ -13,6 +13,9 @@ const mark: [u8] = "KILN"
 
 pub const saved_file = "firing"
 
+// A save on a disk that has stalled is given up after this long.
+pub const save_limit = 5s
+
 pub data InUse {}
 pub data Damaged {}
 

@@ -7,6 +7,7 @@ import ./firing { Firing }
 import ./laptop { Laptop }
 import ./machine { RealLaptop }
 import ./moves { WrongMove }
+import ./progress { save_limit }
 import ./rehearsal { PretendLaptop }
 import ./relay { Relay }
 import ./reminder {
@@ -17,9 +18,6 @@ import ./screen
 
 // Even with no news, the clocks are saved this often, for a restart to count from.
 const save_interval = 30s
-
-// A save on a disk that has stalled is given up after this long.
-const save_limit = 5s
 
 pub data Options {
   zone: Zone,
