@@ -70,7 +70,8 @@
   not its step has repeats, so then only `resume` reports it.
 - `start` continues any other firing however old it is. Whenever it does, the line after `Resumed`
   says that no new firing has begun. `resume` never says that.
-- Only one copy of the program can run a firing, and `abandon` is refused while one does.
+- Only one copy of the program can run a firing, and `abandon` is refused while one does. `resume`,
+  `start` and `abandon` wait for a move that's being saved, so a stalled disk can add 5s for each.
 - A firing doesn't begin if it can't be saved. If saving fails later, or as it's resumed, the
   reminders and repeats go on with a warning. A restart may then give again those that weren't
   saved, even beyond what rules 6 and 13 allow.

@@ -1451,8 +1451,8 @@ test "however slow the syncs, a stopped firing's move ends in time, and resume i
   with_laptop((edit kernel) => {
     kernel.leave_overdue([:step])
 
-    // A move has five syncs, and the last comes after its rename.
-    sync_time = each(300ms, 900ms, 1100ms, 1200ms, 1300ms, 2s, 3s, 1m)
+    // A move has five syncs, and the last comes after its rename. test/stall.sh tries 3s.
+    sync_time = each(300ms, 900ms, 1100ms, 1200ms, 1300ms, 2s, 1m)
     set_disk_fault(:slow(sync_time))
     mover = launch("delay end 1h")
     resumes_after = each(0s, 2s, 4s, 6s)
@@ -1467,6 +1467,17 @@ test "however slow the syncs, a stopped firing's move ends in time, and resume i
     kiln.signal(:kill)
     set_disk_fault(:ok)
     expect row_of("end") == if is_made { "25h end to come" } else { "24h end to come" }
+  })
+}
+
+test "resume doesn't wait for ever for a move that's frozen in its save" {
+  with_laptop((edit kernel) => {
+    kernel.leave_overdue([:step])
+    set_disk_fault(:slow(1s))
+    mover = launch("delay end 1h")
+    mover.signal(:stop)
+    expect start_command("resume").wait_for_exit(7s) == 1 and commands_run() == ""
+    mover.signal(:kill)
   })
 }
 

@@ -114,8 +114,12 @@ fn move_stopped(folder: StateFolder, edit laptop: RealLaptop, move: Move) -> Mov
 
 fn save(folder: StateFolder, id: Int, before: Firing, after: Firing) {
   outcome = tasks.limit_waits(save_limit, () => {
-    cores.without_blocking(() => progress.draft_move(folder, id, before, after))
-      catch cores.Interrupted(_) { fail folder.error(:busy) }
+    cores.without_blocking(
+      () => progress.draft_move(folder, id, before, after)
+    ) catch cores.Interrupted(_) {
+      fail folder.error(:busy)
+    }
+
     progress.commit_move(folder, id)
   }) catch e {
     some(e)

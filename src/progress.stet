@@ -52,12 +52,18 @@ fn check_in_place(folder: StateFolder) {
 // Keeps other copies of the program out until the result is dropped. The system releases the lock
 // however this process ends, so it's never left stale.
 pub fn lock(folder: StateFolder) -> io.Lock {
-  // The wait lets a call of `is_locked` finish.
-  folder.opened.lock(1s) catch io.Error { reason: :busy, .. } { fail InUse {} }
+  // The wait lets a call of `is_locked` finish. If there are drafts, the lock may only be held to
+  // move a stopped firing, so it lets that save finish too.
+  loop {
+    drafts = list_drafts(folder)
+    wait = if drafts.is_empty() { 1s } else { save_limit + 1s }
+    if try_lock(folder, wait) is some(held) { return held }
+    if list_drafts(folder) == drafts { fail InUse {} }
+  }
 }
 
-pub fn try_lock(folder: StateFolder) -> io.Lock? {
-  folder.opened.lock(0s) catch io.Error { reason: :busy, .. } { return none }
+pub fn try_lock(folder: StateFolder, wait: Duration = 0s) -> io.Lock? {
+  folder.opened.lock(wait) catch io.Error { reason: :busy, .. } { return none }
 }
 
 pub fn is_locked(folder: StateFolder) -> Bool {
@@ -121,6 +127,12 @@ pub fn drop_drafts(folder: StateFolder, id: Int) {
 
 fn new_draft(id: Int) -> Text { "firing.move-{id}.new" }
 fn old_draft(id: Int) -> Text { "firing.move-{id}.old" }
+
+// Returns a name for each move that's being saved.
+fn list_drafts(folder: StateFolder) -> List<Text> {
+  folder.opened.list_names()
+    .filter(name => name.starts_with("firing.move-") and name.ends_with(".old"))
+}
 
 // This has no time limit, since a rename that was given up might still happen.
 fn put_in_place(folder: StateFolder, draft: Str) {
