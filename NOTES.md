@@ -78,10 +78,12 @@
 - A running firing whose state folder is removed, moved away or replaced goes on with that warning.
   It saves nothing and follows no move, unless its own folder is put back.
 - A save that stalls is given up after 5s, unless it hangs in its rename. Under the program's limits
-  on files, which stay, that blocks the whole program, and the shut-off with it.
+  on files, which stay, that blocks the whole program, and the shut-off with it. A new firing's
+  first save has no limit.
 - A reminder waits for its own save, and for that of one given just before it, but for no other.
   A retry's, a repeat's or a move's save gives way to the next step, and the repeat is then saved
-  and given with that step. Progress is saved at each change, and every 30s.
+  and given with that step. A repeat and a retry that are due together share a save. Progress is
+  saved at each change, and every 30s.
 - A saved firing that can't be read is left alone until it's abandoned, and is then renamed to
   `firing.unreadable-N` and not deleted.
 - Waking is noticed within a second. A sleep or a clock change of under 2s isn't mentioned, nor is a

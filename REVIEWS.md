@@ -1,5 +1,7 @@
 # Reviews
 
+Bugs 1, 3 and 4 below have since been fixed, and so have items 1 and 2 for the owner.
+
 ## 2027-01-06, at 31f31d9
 I ran 10,000 drawn rehearsals with repeats, sleeps, clock changes and moves against a model written
 from README.md, and all agreed. On the built program I tried odd times, counts, messages and folder

@@ -120,7 +120,8 @@ fn Runner.give_all(edit self) {
 }
 
 // Uses up the repeats that are due, and saves that so that a restart doesn't give them again. The
-// save gives way to the next step, whose own save then comes before they're given.
+// save gives way to the next step, or to a retry that's due, whose own save then comes before
+// they're given.
 fn Runner.take_up_repeats(edit self) -> List<Int> {
   claim before try_to_save(_, saved, limit) {
     0s < limit and limit == min(saved.until_next_step(), 5s)
@@ -135,8 +136,7 @@ fn Runner.take_up_repeats(edit self) -> List<Int> {
   repeats = @firing.take_up_repeats()
   if repeats.is_empty() { return repeats }
 
-  until_step = @firing.until_next_step()
-  if until_step > 0s { @save(min(until_step, save_limit)) }
+  if @firing.until_next() > 0s { @save(min(@firing.until_next_step(), save_limit)) }
   @save_soon()
   repeats
 }
