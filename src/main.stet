@@ -168,7 +168,9 @@ fn start(file: cli.File, path: Path) -> u8 {
     any one in continued.reminders { has_more_to_come(one, continued.elapsed) }
   }
 
-  claim before progress.load(_) { progress.lock(_) returned _ }
+  claim before progress.load(folder) {
+    progress.open_or_create(path) returned folder and progress.lock(folder) returned _
+  }
 
   // Whether it begins a firing or continues one, the commands run in the folder of this schedule.
   claim before Commands.start(_, _, _, folder, _, _, _) { folder_of(file) returned folder }
@@ -210,7 +212,9 @@ fn start(file: cli.File, path: Path) -> u8 {
 
 fn resume(path: Path, true_elapsed: Duration?) -> u8 {
   claim never uses Firing.begin
-  claim before progress.load(_) { progress.lock(_) returned _ }
+  claim before progress.load(folder) {
+    progress.open_or_create(path) returned folder and progress.lock(folder) returned _
+  }
 
   state = progress.open_or_create(path)
   _lock = progress.lock(state)
@@ -347,6 +351,9 @@ fn move_firing(path: Path, step: Str, kind: Kind) -> u8 {
 fn abandon(path: Path) -> u8 {
   // It only deletes what it has read as a firing, since anything else may be the potter's own file.
   claim before io.Folder.remove(_, _, _) { last progress.load(_) returned some(_) }
+  claim before progress.load(folder) {
+    progress.open_or_create(path) returned folder and progress.lock(folder) returned _
+  }
 
   state = progress.open_or_create(path)
   _lock = progress.lock(state)
