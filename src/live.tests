@@ -1494,6 +1494,26 @@ test "a move whose syncs stall after its rename is left in doubt, and doesn't wa
   })
 }
 
+test "resume isn't kept out by an abandon or a new firing that's waiting for a stalled disk" {
+  with_laptop((edit kernel) => {
+    write_file("s.kiln", bisque)
+    first = launch("start s.kiln")
+    kernel.run_for(1)
+    first.signal(:kill)
+    kernel.sleep_for(1h)
+    set_disk_fault(:slow(1m))
+    other = launch(each("abandon", "start s.kiln"))
+    wait(5s)
+
+    kiln = launch("resume")
+    wait(5s)
+    expect kiln.stderr() == "" and commands_run() == "light off off"
+    other.signal(:kill)
+    kiln.signal(:kill)
+    set_disk_fault(:ok)
+  })
+}
+
 test "a firing whose state folder was removed goes on, and leaves the next one there alone" {
   with_laptop((edit kernel) => {
     write_file("two.kiln", "firing Two\nstep off at 1h\nrun two\nessential")
