@@ -1514,6 +1514,44 @@ test "resume isn't kept out by an abandon or a new firing that's waiting for a s
   })
 }
 
+table Rival | arguments: Str {
+  start     | "start tiles.kiln"
+  abandon   | "abandon"
+  done      | "done off"
+  delay     | "delay off 1h"
+  status    | "status"
+}
+
+test "whenever syncs stall under another command, a firing that it leaves as it was can be resumed" {
+  set_time_limit(120s)
+  with_laptop((edit kernel) => {
+    write_file("s.kiln", bisque)
+    first = launch("start s.kiln")
+    kernel.run_for(each(0, 1))  // This leaves either `off` or just its repeats.
+    first.signal(:kill)
+    kernel.sleep_for(1h)
+    (saved, given) = (read_file_bytes(saved_file), commands_run())
+
+    good_syncs = each(0..3)
+    set_disk_fault(:slow(if good_syncs == 0 { 1m } else { 100ms }), optional: true)
+    rival = start_command(each(Rival.all).arguments)
+    wait(max(good_syncs * 100ms - 50ms, 50ms))
+    set_disk_fault(:slow(1m), optional: true)
+    if each(false, true) { rival.signal(:int) }
+    wait(5s)
+
+    if read_file_bytes(saved_file) == saved {
+      kiln = launch("resume")
+      wait(5s)
+      expect kiln.stderr() == "" and commands_run() == "{given} off"
+      kiln.signal(:kill)
+    }
+
+    rival.signal(:kill)
+    set_disk_fault(:ok)
+  })
+}
+
 test "a firing whose state folder was removed goes on, and leaves the next one there alone" {
   with_laptop((edit kernel) => {
     write_file("two.kiln", "firing Two\nstep off at 1h\nrun two\nessential")
