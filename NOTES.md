@@ -78,8 +78,10 @@
 - A running firing whose state folder is removed, moved away or replaced goes on with that warning.
   It saves nothing and follows no move, unless its own folder is put back.
 - A save that stalls is given up after 5s, unless it hangs in its rename. Under the program's limits
-  on files, which stay, that blocks the whole program, and the shut-off with it. A new firing's
-  first save has no limit.
+  on files, which stay, that blocks the whole program, and the shut-off with it.
+- A new firing's first save only has that limit if it replaces a firing that `resume` could still
+  run. If just its last sync is left by then, the firing begins. Otherwise `start` is refused.
+- `abandon` waits for a stalled disk with no limit, and the firing can be resumed meanwhile.
 - A reminder waits for its own save, and for that of one given just before it, but for no other.
   A retry's, a repeat's or a move's save gives way to the next step, and the repeat is then saved
   and given with that step. A repeat and a retry that are due together share a save. Progress is

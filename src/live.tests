@@ -1514,6 +1514,44 @@ test "resume isn't kept out by an abandon or a new firing that's waiting for a s
   })
 }
 
+test "a new firing only has 5s to be saved if it takes the place of one that could be resumed" {
+  with_laptop((edit kernel) => {
+    write_file("s.kiln", bisque)
+    first = launch("start s.kiln")
+    kernel.run_for(1)
+    first.signal(:kill)
+    kernel.sleep_for(1h)
+
+    // The first save has three syncs, and the last comes after its rename.
+    (is_over, sync_time, begins) =
+      each((false, 1s, true), (false, 2s, true), (false, 3s, false), (true, 20s, true))
+    if is_over { expect run_command("resume").exit_code == 0 }
+    saved = read_file_bytes(saved_file)
+    set_disk_fault(:slow(sync_time))
+    kiln = start_command("start tiles.kiln")
+    expect kiln.wait_for_exit(5200ms) == if begins { none } else { some(1) }
+    wait(2m)
+    expect kiln.stdout().contains("Begun   Test tiles") == begins
+    expect (read_file_bytes(saved_file) != saved) == begins
+    kiln.signal(:kill)
+    set_disk_fault(:ok)
+  })
+}
+
+test "a signal during a new firing's first save leaves it saved just if it says that it began" {
+  with_laptop((edit _kernel) => {
+    main_host().run_function(() => io.make_folders("/home/ann/.local/state/kiln"))
+    set_disk_fault(:slow(1s))
+    kiln = start_command("start tiles.kiln")
+    (moment, begins) = each((500ms, false), (1500ms, false), (2500ms, true))
+    wait(moment)
+    kiln.signal(:int)
+    expect kiln.wait_for_exit(10s) is not none and kiln.stdout().contains("Begun") == begins
+    expect (read_file_bytes(saved_file) is not none) == begins
+    set_disk_fault(:ok)
+  })
+}
+
 table Rival | arguments: Str {
   start     | "start tiles.kiln"
   abandon   | "abandon"

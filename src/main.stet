@@ -204,9 +204,9 @@ fn start(file: cli.File, path: Path) -> u8 {
 
   firing = Firing.begin(plan, folder_of(file), now)
 
-  // If saving doesn't work, now is the time to find out.
-  io.sync_parent(path)
-  progress.save(state, firing)
+  // If saving doesn't work, now is the time to find out. The lock keeps `resume` out meanwhile.
+  is_resumable = found is some(saved) and not saved.is_over()
+  progress.save_first(state, firing, if is_resumable { progress.save_limit } else { forever })
   see_through(laptop, firing, [:began])
 }
 
@@ -356,8 +356,10 @@ fn abandon(path: Path) -> u8 {
   }
 
   state = progress.open_or_create(path)
+
+  // If syncs fail or stall, it stops here, while the firing is still there and can be resumed.
+  io.sync_parent(path)
   _lock = progress.lock(state)
-  io.sync_parent(path)  // If syncs fail, it's refused here, while the firing is still there.
   firing = saved_firing(state) catch progress.Damaged(_) {
     name = progress.set_aside(state)
     io.write_stdout("What couldn't be read is kept in the same folder, as {name}.\n")

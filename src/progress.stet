@@ -92,6 +92,18 @@ pub fn save(folder: StateFolder, firing: Firing) {
   folder.opened.save(saved_file, encode(firing))
 }
 
+// Saves a new firing, and its folder's name. If it gives up at `limit`, nothing has changed.
+pub fn save_first(folder: StateFolder, firing: Firing, limit: Duration) {
+  tasks.limit_waits(limit, () => cores.without_blocking(() => {
+    io.sync_parent(folder.path)
+    save(folder, firing)
+  })) catch cores.Interrupted(_) {
+    // With only the last sync left, it has already taken the old firing's place.
+    if as_cleanup(() => load(folder)) == firing { return }
+    fail folder.error(if tasks.is_canceled() { :canceled } else { :busy })
+  }
+}
+
 // A move that fails mustn't be saved, so it takes two steps. This first one changes nothing. It
 // puts the firing on the disk both as it will be and as it was.
 pub fn draft_move(folder: StateFolder, id: Int, before: Firing, after: Firing) {
