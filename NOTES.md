@@ -3,6 +3,9 @@
 ## Open questions
 - Should `check` show an essential step's `replaced by`, now that it ends the step's repeats? For
   now the row only says `essential`, and lists the repeats.
+- Should `start` count a repeat that's still ahead, if its step is already stale or replaced? For
+  now it does, as the ticket is worded. So it continues the old firing, only to report that repeat
+  as missed, and says that no new firing has begun.
 
 ## Rules that must always hold
 1. Changing the clock never shortens or stretches a hold, and time asleep counts in full. (For a

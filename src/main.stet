@@ -163,7 +163,7 @@ fn start(file: cli.File, path: Path) -> u8 {
       }
   }
 
-  // Nor does it continue one that would end at once, and leave a new firing with no reminders.
+  // Nor does it continue one that has no more to come, and leave a new firing with no reminders.
   claim before take_over(_, continued, _) {
     any one in continued.reminders { has_more_to_come(one, continued.elapsed) }
   }
