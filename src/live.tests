@@ -1,5 +1,4 @@
 // These tests run real firings through the real main, on a simulated laptop.
-import codec
 import exec { Script }
 import file_details
 import io
@@ -9,6 +8,7 @@ import server/scenarios {
   CommandResult, DiskFault, HostProcess, main_host, move_clock, power_loss, read_file,
   read_file_bytes, remove_file, run_command, set_disk_fault, start_command, wait, write_file,
 }
+import ./helpers { commands_run, from_hex, seconds_late, started }
 import ./main
 
 with scenarios
@@ -73,9 +73,7 @@ fn with_laptop(scene: fn(edit Kernel)) {
   )
 }
 
-fn commands_run() -> Text { Exec.calls.map(words => words[words.size - 1]).join(" ") }
-
-fn command_folders() -> Text { Exec.calls.map(words => words[words.size - 2]).join(" ") }
+fn command_folders() -> Text { started().map(one => one.folder).join(" ") }
 
 // Starts the program, and gives it time to read the clocks.
 fn launch(arguments: Str) -> HostProcess {
@@ -297,7 +295,7 @@ test "a step that an earlier build gave up stays given up, and one that it was t
   with_laptop((edit kernel) => {
     (hex, expected, exit_code) =
       each((saved_after_giving_up, "look", 3), (saved_after_two_failures, "off off look", 0))
-    write_file(saved_file, codec.from_hex(hex.replace("\n", "")) else panic("it's hex"))
+    write_file(saved_file, from_hex(hex))
     Exec.register_once("/bin/sh", Script { code: 7 }, ["off"])
     kernel.sleep_for(30s)
     kiln = launch("resume")
@@ -763,8 +761,7 @@ test "however long commands run, a stalled disk costs each reminder only its own
     expect kiln.wait_for_exit(5m) is not none
     set_disk_fault(:ok)
 
-    seconds_late = Exec.start_settings.map(settings => settings.env[2].value)
-    expect seconds_late == List<Text>.filled(steps.size, "5")
+    expect started().map(one => one.seconds_late) == List<Text>.filled(steps.size, "5")
     expect kiln.stdout().count("progress can't be saved") == 1
   })
 }
@@ -779,7 +776,7 @@ fn beside_shut_off(steps: [TimedStep], off: Script, is_disk_stalled: Bool) -> Li
       "timed.kiln",
       "timeout 1m\nstep off at 0s\nrun off\nessential\n{register_timed(steps)}",
     )
-    earlier_starts = Exec.start_settings.size
+    earlier_starts = started().size
     kiln = launch("start timed.kiln")
     remove_file("/proc/uptime")
     if is_disk_stalled { set_disk_fault(:stalled(state_folder)) }
@@ -787,9 +784,8 @@ fn beside_shut_off(steps: [TimedStep], off: Script, is_disk_stalled: Bool) -> Li
     set_disk_fault(:ok)
     kiln.signal(:kill)
 
-    for settings in Exec.start_settings[earlier_starts..] {
-      name = settings.env[0].value
-      if name != "off" { events.push("{name} started {settings.env[2].value}s late") }
+    for one in started()[earlier_starts..] {
+      if one.step != "off" { events.push("{one.step} started {one.seconds_late}s late") }
     }
 
     for line in kiln.stdout().lines() {
@@ -1026,7 +1022,7 @@ test "a move whose answer is damaged goes by the saved firing" {
     path =
       state_files().first_where(name => name.ends_with(".answer")) else panic("it has answered")
     answer = read_file_bytes(path) else panic("it was listed")
-    garbled = codec.from_hex(garbled_answer.replace("\n", "")) else panic("it's hex")
+    garbled = from_hex(garbled_answer)
     write_file(
       path,
       if each(true, false) { garbled } else { answer.replace("Test tiles", "Test tilez") },
@@ -1185,10 +1181,7 @@ const saved_before_repeats = """
 
 test "a firing that was saved before there were repeats continues, and doesn't gain any" {
   with_laptop((edit kernel) => {
-    write_file(
-      saved_file,
-      codec.from_hex(saved_before_repeats.replace("\n", "")) else panic("it's hex"),
-    )
+    write_file(saved_file, from_hex(saved_before_repeats))
     write_file("more.kiln", "{tiles}\nrepeat 3 times every 1s")
     kernel.run_for(1)
     expect run_command("start more.kiln").stderr.contains("on a different schedule")
@@ -1198,10 +1191,6 @@ test "a firing that was saved before there were repeats continues, and doesn't g
     kernel.run_for(1)
     expect commands_run() == "gas off" and kiln.exit_code() == 0
   })
-}
-
-fn seconds_late() -> Text {
-  Exec.start_settings.map(settings => settings.env[2].value).join(" ")
 }
 
 test "a restart gives no repeat again, even one whose command it cut off" {

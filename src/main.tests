@@ -1,6 +1,7 @@
 // These tests run the real main on a simulated machine.
 import exec { Script }
 import server/scenarios { CommandResult, run_command, write_file }
+import ./helpers { commands_run, seconds_late, started }
 import ./spans
 
 with scenarios
@@ -28,9 +29,6 @@ fn with_kiln(scene: fn()) {
     scene()
   })
 }
-
-// Returns the schedule's commands that have been started, in order.
-fn commands_run() -> Text { Exec.calls.map(words => words[words.size - 1]).join(" ") }
 
 test "check shows the timetable" {
   with_kiln(() => {
@@ -240,11 +238,6 @@ test "a command that hangs is stopped before the next, which comes on time" {
   })
 }
 
-// Returns how many seconds late each command was started, in order.
-fn seconds_late() -> Text {
-  Exec.start_settings.map(settings => settings.env[2].value).join(" ")
-}
-
 const shut_off = "step off at 1h\nrun off\nessential\n"
 
 test "a rehearsal gives an essential command up when its tenth attempt fails" {
@@ -394,7 +387,7 @@ test "an essential step that a sleep interrupts is shown again, and its command 
 
 // Returns each command that was started, with how many seconds late it was.
 fn lateness() -> Text {
-  Exec.start_settings.map(settings => "{settings.env[0].value}+{settings.env[2].value}").join(" ")
+  started().map(one => "{one.step}+{one.seconds_late}").join(" ")
 }
 
 test "the steps follow done and delay, through sleeps and clock changes" {

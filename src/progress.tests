@@ -1,7 +1,7 @@
-import codec
 import system { FakeDisk }
 import tasks
 import ./clocks { Reading }
+import ./helpers { from_hex }
 import ./parser
 
 with Fs, Disk, FileInfo, FileControl = FakeDisk.new()
@@ -54,7 +54,7 @@ test "a firing that was saved before there were checksums still loads" {
     30303030303030303030303030303030301ea50bcd736164061b6a964447
     """
   state = open_or_create("state")
-  io.save("state/firing", codec.from_hex(hex.replace("\n", "")) else panic("it's hex"))
+  io.save("state/firing", from_hex(hex))
   firing = load(state) else panic("it was saved")
   expect firing.reminders == sample().reminders and not firing.has_rebooted
 }
