@@ -9,78 +9,12 @@ import server/scenarios {
   read_file_bytes, remove_file, run_command, set_disk_fault, start_command, wait, write_file,
 }
 import ./helpers { commands_run, from_hex, seconds_late, started }
-import ./main
+import ./live/harness {
+  Kernel, bisque, cannot_save, let_uptime_run, launch, row_of, saved_bytes, saved_file, state_files,
+  state_folder, tiles, with_laptop, words_after,
+}
 
 with scenarios
-
-const tiles = """
-  firing Test tiles
-  step light at 0s
-    run light
-    stale after 3s
-  step gas at 4s
-    run gas
-    stale after 1h
-    replaced by off
-  step off after 4s
-    run off
-    essential
-  """
-
-const state_folder = "/home/ann/.local/state/kiln"
-const saved_file = "/home/ann/.local/state/kiln/firing"
-
-// Plays the part of the kernel, by keeping /proc up to date.
-type Kernel { uptime: Int }
-
-fn Kernel.boot(name: Str, uptime: Int = 5000) -> Kernel {
-  write_file("/proc/sys/kernel/random/boot_id", "{name}\n")
-  kernel = Kernel { uptime }
-  kernel.publish()
-  kernel
-}
-
-fn Kernel.publish(self) { write_file("/proc/uptime", "{@uptime}.00 1.00\n") }
-
-fn Kernel.run_for(edit self, seconds: Int) {
-  for _ in 0..seconds {
-    wait(500ms)
-    @uptime += 1
-    @publish()
-    wait(500ms)
-  }
-
-  wait(600ms)  // The program has now seen the last second.
-}
-
-fn Kernel.sleep_for(edit self, length: Duration) {
-  @uptime += length.seconds()
-  @publish()
-  move_clock(length)
-}
-
-fn with_laptop(scene: fn(edit Kernel)) {
-  scenarios.run(
-    main.main,
-    autostart: false,
-    settings: ["HOME=/home/ann"],
-    files: [("tiles.kiln", tiles)],
-    () => {
-      Exec.register("/bin/sh", Script {})
-      var kernel = Kernel.boot("first")
-      scene(edit kernel)
-    },
-  )
-}
-
-fn command_folders() -> Text { started().map(one => one.folder).join(" ") }
-
-// Starts the program, and gives it time to read the clocks.
-fn launch(arguments: Str) -> HostProcess {
-  process = start_command(arguments)
-  wait(200ms)
-  process
-}
 
 test "each command runs at its time, wherever the clock is set" {
   with_laptop((edit kernel) => {
@@ -315,6 +249,8 @@ test "resume never begins a firing, and start begins another once the last is ov
   })
 }
 
+fn command_folders() -> Text { started().map(one => one.folder).join(" ") }
+
 const note =
   "  Note    No new firing has begun. For that, stop this one, abandon it and start again.\n"
 
@@ -398,11 +334,11 @@ test "a start that's refused changes nothing" {
     write_file("/new/s.kiln", tiles)
     write_file("/new/other.kiln", tiles.replace("run gas", "run air"))
     first = launch("start /old/s.kiln")
-    saved = read_file_bytes(saved_file) else panic("it was saved")
+    saved = saved_bytes()
     expect start_command("start /new/s.kiln").wait_for_exit(2s) == 1  // It's still running.
     first.signal(:kill)
     expect run_command("start /new/other.kiln").exit_code == 1
-    remove_file("/proc/uptime")
+    remove_file("/proc/uptime")  // The right schedule is then refused too.
     expect run_command("start /new/s.kiln").exit_code == 1
     expect read_file_bytes(saved_file) == saved
 
@@ -451,7 +387,7 @@ test "a full disk stops a firing from beginning, but not from going on" {
     expect launch("start tiles.kiln").exit_code() == 1 and commands_run() == ""
     set_disk_fault(:ok)
     kiln = launch("start tiles.kiln")
-    remove_file("/proc/uptime")  // The test can't write it while the disk is full.
+    let_uptime_run()  // The test can't write /proc/uptime while the disk is full.
     set_disk_fault(:full)
     wait(6s)
     expect commands_run() == "light gas" and kiln.stdout().count("progress can't be saved") == 1
@@ -467,7 +403,7 @@ test "status says whether anything is giving the reminders, and changes nothing"
     expect not launch("status").stdout().contains("Stopped")
     kiln.signal(:kill)
     kernel.run_for(5)
-    saved = read_file_bytes(saved_file) else panic("it was saved")
+    saved = saved_bytes()
     expect launch("status").stdout().ends_with("""
         Stopped Time runs on, with no reminders until you resume.
         Next    off (off, essential, in 3s, at 09:00)
@@ -511,7 +447,7 @@ test "status and abandon never count an essential step as given before its comma
 test "a damaged firing is kept until it's abandoned" {
   with_laptop((edit _kernel) => {
     launch("start tiles.kiln").signal(:kill)
-    saved = read_file_bytes(saved_file) else panic("it was saved")
+    saved = saved_bytes()
     write_file(saved_file, saved[..saved.size / 2])
     expect run_command(each("start tiles.kiln", "resume", "status")).stderr
       .contains("can't be read")
@@ -522,7 +458,7 @@ test "a damaged firing is kept until it's abandoned" {
 test "a saved firing whose shut-off has been damaged isn't resumed" {
   with_laptop((edit kernel) => {
     launch("start tiles.kiln").signal(:kill)
-    saved = read_file_bytes(saved_file) else panic("it was saved")
+    saved = saved_bytes()
     write_file(saved_file, saved.replace("off", "ofg"))
     kiln = launch("resume")
     kernel.run_for(8)
@@ -756,7 +692,7 @@ test "however long commands run, a stalled disk costs each reminder only its own
   with_laptop((edit _kernel) => {
     write_file("timed.kiln", "timeout 1m\n{register_timed(steps)}")
     kiln = launch("start timed.kiln")
-    remove_file("/proc/uptime")  // It then goes by a clock that's finer than this kernel's.
+    let_uptime_run()
     set_disk_fault(:stalled(state_folder))
     expect kiln.wait_for_exit(5m) is not none
     set_disk_fault(:ok)
@@ -778,7 +714,7 @@ fn beside_shut_off(steps: [TimedStep], off: Script, is_disk_stalled: Bool) -> Li
     )
     earlier_starts = started().size
     kiln = launch("start timed.kiln")
-    remove_file("/proc/uptime")
+    let_uptime_run()
     if is_disk_stalled { set_disk_fault(:stalled(state_folder)) }
     wait(4m)
     set_disk_fault(:ok)
@@ -874,16 +810,12 @@ test "abandon doesn't name an essential step that's done" {
   })
 }
 
-fn state_files() -> List<Text> {
-  main_host().edit_disk(disk => disk.files.keys().filter(name => name.starts_with(state_folder)))
-}
-
 test "a move that's refused says why, and changes nothing" {
   with_laptop((edit kernel) => {
     expect run_command("done gas").stderr == "kiln: no firing has been started\n"
     write_file("tiles.kiln", "{tiles}\nstep unload after 1d\nrun unload\nstale after 1h")
     launch("start tiles.kiln").signal(:kill)
-    saved = read_file_bytes(saved_file) else panic("it was saved")
+    saved = saved_bytes()
     for (arguments, exit_code, why) in [
       ("delay air 1m", 1, "no step named air"),
       ("done gas --ago 1s", 1, "before the firing began"),
@@ -908,7 +840,7 @@ test "a move that's refused says why, and changes nothing" {
 test "a move that can't be saved is refused, whichever sync fails" {
   with_laptop((edit _kernel) => {
     launch("start tiles.kiln").signal(:kill)
-    saved = read_file_bytes(saved_file) else panic("it was saved")
+    saved = saved_bytes()
     set_disk_fault(each(DiskFault.full, :error, :error_after(1), :error_after(2)))
     result = run_command("delay gas 1m")
     set_disk_fault(:ok)
@@ -926,14 +858,6 @@ test "a move that exits with 0 outlasts a power cut, even if it couldn't be show
     power_loss()
     expect run_command("status").stdout.contains("1h8s  off")
   })
-}
-
-// Returns the table's row for a step, as `status` shows it.
-fn row_of(step: Str) -> Text {
-  status = run_command("status").stdout
-  row = status.lines()
-    .first_where(line => line.words().get(1) == step and line.words().first() != "Next")
-  (row else panic("no such row")).words().list().join(" ")
 }
 
 test "a running firing follows within a second, and shows the same bulletin" {
@@ -1250,7 +1174,7 @@ test "on a disk that has stalled, a repeat's save doesn't hold the next step up"
       "step off at 0s\nrun off\nessential\nrepeat 1 times every 10s\nstep gas at 11s\nrun gas\nstale after 7s",
     )
     kiln = launch("start off.kiln")
-    remove_file("/proc/uptime")
+    let_uptime_run()
     set_disk_fault(:stalled(state_folder))
     expect kiln.wait_for_exit(1m) == 0
     set_disk_fault(:ok)
@@ -1277,25 +1201,9 @@ test "whatever fails, a step gets no more repeats than it asks for, unless it sa
   })
 }
 
-const bisque = """
-  firing Bisque
-  step light at 0s
-    run light
-    stale after 15m
-  step off at 1s
-    run off
-    essential
-    repeat 2 times every 2s
-  """
-
 test "start begins a new firing once the last one's repeats have all fallen, and resume gives them" {
   with_laptop((edit kernel) => {
-    write_file("s.kiln", bisque)
-    first = launch("start s.kiln")
-    kernel.run_for(1)
-    first.signal(each(unix.SignalKind.int, :kill))
-    expect first.wait_for_exit(1s) is not none
-
+    kernel.stop_bisque(signal: each(unix.SignalKind.int, :kill))
     (stopped_for, arguments, said, given) = each(
       (4s, "start s.kiln", "Begun   Bisque", " light"),
       (4s, "start tiles.kiln", "Begun   Test tiles", " light"),
@@ -1322,8 +1230,6 @@ test "a command that was cut off only keeps start from beginning if its step is 
   })
 }
 
-const cannot_save = "Trouble The reminders go on, but progress can't be saved"
-
 test "an overdue shut-off is given on resuming, though the disk's syncs fail" {
   with_laptop((edit kernel) => {
     launch("start tiles.kiln").signal(:kill)
@@ -1337,12 +1243,11 @@ test "an overdue shut-off is given on resuming, though the disk's syncs fail" {
 
 test "on a disk whose syncs fail, no firing is begun or abandoned" {
   with_laptop((edit kernel) => {
-    write_file("s.kiln", bisque)
     if each(true, false) {
-      kiln = launch("start s.kiln")
-      kernel.run_for(1)
-      kiln.signal(:kill)
+      kernel.stop_bisque()
       kernel.sleep_for(1h)
+    } else {
+      write_file("s.kiln", bisque)
     }
 
     (saved, given) = (read_file_bytes(saved_file), commands_run())
@@ -1356,7 +1261,7 @@ test "with stalled syncs, a stopped firing's move gives up after 5s, and it resu
   with_laptop((edit kernel) => {
     launch("start tiles.kiln").signal(:kill)
     kernel.sleep_for(1m)
-    saved = read_file_bytes(saved_file) else panic("it was saved")
+    saved = saved_bytes()
     set_disk_fault(:slow(each(20s, 60s)))
     mover = start_command(each("delay off 10s", "done off"))
     expect mover.wait_for_exit(4900ms) is none and mover.wait_for_exit(300ms) == 1
@@ -1485,10 +1390,7 @@ test "a move whose syncs stall after its rename is left in doubt, and doesn't wa
 
 test "resume isn't kept out by an abandon or a new firing that's waiting for a stalled disk" {
   with_laptop((edit kernel) => {
-    write_file("s.kiln", bisque)
-    first = launch("start s.kiln")
-    kernel.run_for(1)
-    first.signal(:kill)
+    kernel.stop_bisque()
     kernel.sleep_for(1h)
     set_disk_fault(:slow(1m))
     other = launch(each("abandon", "start s.kiln"))
@@ -1505,10 +1407,7 @@ test "resume isn't kept out by an abandon or a new firing that's waiting for a s
 
 test "a new firing only has 5s to be saved if it takes the place of one that could be resumed" {
   with_laptop((edit kernel) => {
-    write_file("s.kiln", bisque)
-    first = launch("start s.kiln")
-    kernel.run_for(1)
-    first.signal(:kill)
+    kernel.stop_bisque()
     kernel.sleep_for(1h)
 
     // The first save has three syncs, and the last comes after its rename.
@@ -1552,10 +1451,7 @@ table Rival | arguments: Str {
 test "whenever syncs stall under another command, a firing that it leaves as it was can be resumed" {
   set_time_limit(120s)
   with_laptop((edit kernel) => {
-    write_file("s.kiln", bisque)
-    first = launch("start s.kiln")
-    kernel.run_for(each(0, 1))  // This leaves either `off` or just its repeats.
-    first.signal(:kill)
+    kernel.stop_bisque(seconds: each(0, 1))  // This leaves either `off` or just its repeats.
     kernel.sleep_for(1h)
     (saved, given) = (read_file_bytes(saved_file), commands_run())
 
@@ -1791,11 +1687,6 @@ fn Model.follow(edit self, move: DrawnMove) -> Bool {
   }
 
   true
-}
-
-// Returns the word after `label` in each line of the output that begins with it.
-fn words_after(label: Str, output: Str) -> List<Text> {
-  output.lines().filter_map(line => Text(try line.trim().strip_prefix(label)?.words().first()))
 }
 
 // Each event comes half a minute from any step, since this kernel's uptime is only in whole
