@@ -5,13 +5,13 @@ import io
 import time
 import unix
 import server/scenarios {
-  CommandResult, DiskFault, HostProcess, main_host, move_clock, power_loss, read_file,
-  read_file_bytes, remove_file, run_command, set_disk_fault, start_command, wait, write_file,
+  CommandResult, main_host, move_clock, power_loss, read_file, read_file_bytes, remove_file,
+  run_command, set_disk_fault, start_command, wait, write_file,
 }
 import ./helpers { commands_run, from_hex, seconds_late, started }
 import ./live/harness {
-  Kernel, bisque, cannot_save, let_uptime_run, launch, row_of, saved_bytes, saved_file, state_files,
-  state_folder, tiles, with_laptop, words_after,
+  Kernel, Length, TimedStep, TimedSteps, cannot_save, launch, let_uptime_run, register_timed,
+  row_of, saved_bytes, saved_file, state_files, state_folder, tiles, with_laptop, words_after,
 }
 
 with scenarios
@@ -381,21 +381,6 @@ test "a status that's under way doesn't keep a firing from resuming" {
   })
 }
 
-test "a full disk stops a firing from beginning, but not from going on" {
-  with_laptop((edit _kernel) => {
-    set_disk_fault(:full)
-    expect launch("start tiles.kiln").exit_code() == 1 and commands_run() == ""
-    set_disk_fault(:ok)
-    kiln = launch("start tiles.kiln")
-    let_uptime_run()  // The test can't write /proc/uptime while the disk is full.
-    set_disk_fault(:full)
-    wait(6s)
-    expect commands_run() == "light gas" and kiln.stdout().count("progress can't be saved") == 1
-    set_disk_fault(:ok)
-    expect kiln.wait_for_exit(3s) == 0 and kiln.stdout().contains("being saved again")
-  })
-}
-
 test "status says whether anything is giving the reminders, and changes nothing" {
   with_laptop((edit kernel) => {
     expect launch("status").stderr() == "kiln: no firing has been started\n"
@@ -476,43 +461,6 @@ test "abandon doesn't destroy a file of the potter's that happens to be named fi
 
     expect read_file("{state_folder}/firing.unreadable-1") == "Cone 10 flat at 17:20"
     expect read_file("{state_folder}/firing.unreadable-2") == "Cone 9 only"
-  })
-}
-
-test "whatever fails, the essential step comes through and no other is repeated or lost" {
-  set_time_limit(120s)
-  with_laptop((edit kernel) => {
-    write_file(
-      "short.kiln",
-      """
-        step light at 0s
-          run light
-          stale after 1d
-        step off at 1s
-          run off
-          essential
-        """,
-    )
-    first = simulate(() => {
-      kiln = launch("start short.kiln")
-      kernel.run_for(1)
-      kiln.signal(:kill)
-      kiln
-    })
-
-    kernel = Kernel.boot("second")
-    second = run_command("resume")
-    if second.stderr.contains("no firing has been started") {
-      expect commands_run() == ""
-      return
-    }
-
-    runs = commands_run()
-    expect runs.contains("off") and second.stdout.contains("off    given")
-    expect runs.count("light") <= 1 or first.stdout().contains("progress can't be saved")
-    expect runs.contains("light")
-      or second.stdout.contains("light  interrupted")
-      or second.stdout.contains("light  its command FAILED")
   })
 }
 
@@ -599,106 +547,6 @@ test "a reminder that goes stale because the laptop sleeps during a save isn't r
     set_disk_fault(:ok)
     expect kiln.wait_for_exit(20s) == 0 and commands_run() == "light off"
     expect kiln.stdout().contains("Missed  gas")
-  })
-}
-
-test "a disk that has stalled doesn't keep an essential step back" {
-  with_laptop((edit kernel) => {
-    _ = launch("start tiles.kiln")
-    set_disk_fault(:slow(1h))
-    kernel.sleep_for(3h)
-    kernel.run_for(6)
-    expect commands_run() == "light off"
-    set_disk_fault(:ok)
-  })
-}
-
-test "nor does a state folder whose mount has hung, and saving goes on when it's back" {
-  with_laptop((edit kernel) => {
-    write_file("tiles.kiln", "{tiles}\nstep unload after 1d\nrun unload\nessential")
-    kiln = launch("start tiles.kiln")
-    set_disk_fault(:stalled(state_folder))
-    kernel.sleep_for(3h)
-    kernel.run_for(6)
-    expect commands_run() == "light off" and kiln.stdout().contains("progress can't be saved")
-
-    set_disk_fault(:ok)
-    kernel.run_for(36)
-    expect kiln.stdout().contains("being saved again")
-    expect run_command("status").stdout.contains("off     given")
-  })
-}
-
-test "a save that takes 4s isn't given up, and the command waits for it" {
-  with_laptop((edit kernel) => {
-    kiln = launch("start tiles.kiln")
-    set_disk_fault(:slow(2s))  // A save has two syncs.
-    kernel.run_for(7)
-    expect commands_run() == "light"
-    set_disk_fault(:ok)
-    kernel.run_for(1)
-    expect kiln.wait_for_exit(1s) == 0 and not kiln.stdout().contains("Trouble")
-  })
-}
-
-test "on a disk that has stalled, a command that hangs doesn't make the next reminder stale" {
-  with_laptop((edit kernel) => {
-    write_file("tiles.kiln", tiles.replace("4s", "20s").replace("after 1h", "after 7s"))
-    Exec.register("/bin/sh", Script { steps: [:sleep(24h)] }, ["light"])
-    _ = launch("start tiles.kiln")
-    set_disk_fault(:stalled(state_folder))
-    kernel.run_for(35)
-    expect commands_run() == "light gas"
-    set_disk_fault(:ok)
-  })
-}
-
-test "on a disk that has stalled, a retry doesn't make the next reminder stale" {
-  with_laptop((edit kernel) => {
-    write_file(
-      "off.kiln",
-      "step off at 0s\nrun off\nessential\nstep gas at 11s\nrun gas\nstale after 7s",
-    )
-    Exec.register_once("/bin/sh", Script { code: 7 }, ["off"])
-    _ = launch("start off.kiln")
-    set_disk_fault(:stalled(state_folder))
-    kernel.run_for(25)
-    expect commands_run() == "off off gas"
-    set_disk_fault(:ok)
-  })
-}
-
-type Gap = Int where 6 <= it <= 40
-type Length = Int where 0 <= it <= 45
-data TimedStep { seconds_after: Gap, runs_for: Length, is_essential: Bool }
-type TimedSteps = List<TimedStep> where 1 <= it.size <= 4
-
-// Sets up each step's command, and returns the steps as a schedule has them.
-fn register_timed(steps: [TimedStep]) -> Text {
-  var source = ""
-  for index, step in steps {
-    kind = if step.is_essential { "essential" } else { "stale after 1h" }
-    source.add("step s{index} after {step.seconds_after}s\nrun s{index}\n{kind}\n")
-    Exec.register("/bin/sh", Script { steps: [:sleep(step.runs_for * 1s)] }, ["s{index}"])
-  }
-
-  source
-}
-
-test "however long commands run, a stalled disk costs each reminder only its own save" (
-  steps: TimedSteps,
-) {
-  set_time_limit(120s)
-  with_laptop((edit _kernel) => {
-    write_file("timed.kiln", "timeout 1m\n{register_timed(steps)}")
-    kiln = launch("start timed.kiln")
-    let_uptime_run()
-    set_disk_fault(:stalled(state_folder))
-    expect kiln.wait_for_exit(5m) is not none
-    set_disk_fault(:ok)
-
-    expect started().map(one => one.seconds_late) == List<Text>.filled(steps.size, "5")
-    expect kiln.stdout().count("progress can't be saved") == 1
   })
 }
 
@@ -837,18 +685,6 @@ test "a move that's refused says why, and changes nothing" {
   })
 }
 
-test "a move that can't be saved is refused, whichever sync fails" {
-  with_laptop((edit _kernel) => {
-    launch("start tiles.kiln").signal(:kill)
-    saved = saved_bytes()
-    set_disk_fault(each(DiskFault.full, :error, :error_after(1), :error_after(2)))
-    result = run_command("delay gas 1m")
-    set_disk_fault(:ok)
-    expect result.exit_code == 1 and result.stderr.contains("the change can't be saved")
-    expect read_file_bytes(saved_file) == saved and state_files() == [saved_file]
-  })
-}
-
 test "a move that exits with 0 outlasts a power cut, even if it couldn't be shown" {
   with_laptop((edit _kernel) => {
     launch("start tiles.kiln").signal(:kill)
@@ -976,20 +812,6 @@ test "whenever the running program is frozen or killed, a move is made just if i
   })
 }
 
-test "a running firing that can't save a move doesn't follow it, then or later" {
-  with_laptop((edit kernel) => {
-    write_file("tiles.kiln", tiles.replace("4s", "10s"))
-    kiln = launch("start tiles.kiln")
-    set_disk_fault(each(DiskFault.full, :error, :error_after(1), :error_after(2), :slow(3s)))
-    result = run_command("done off")
-    set_disk_fault(:ok)
-    expect result.exit_code == 1 and result.stderr.contains("the change can't be saved")
-    expect row_of("off") == "20s off to come"
-    kernel.run_for(20)
-    expect commands_run() == "light gas off" and not kiln.stdout().contains("Done")
-  })
-}
-
 fn set_folder_mode(mode: Int) {
   main_host().run_function(() => {
     file_details.set_metadata(io.Folder.open_to_edit("/home/ann/.local/state"), "kiln", mode: mode)
@@ -1053,41 +875,6 @@ test "a hold counts from when done was said, though the lid closes before it's h
     kernel.sleep_for(20m)
     kiln.signal(:cont)
     expect mover.wait_for_exit(2s) == 0 and row_of("off") == "1h5s off to come"
-  })
-}
-
-test "a move's save gives way to a reminder, and is made after it" {
-  with_laptop((edit kernel) => {
-    kiln = launch("start tiles.kiln")
-    kernel.run_for(3)
-    set_disk_fault(:slow(600ms))
-    mover = start_command("delay off 1h")
-    kernel.run_for(3)
-    set_disk_fault(:ok)
-    expect mover.wait_for_exit(5s) == 0 and row_of("off") == "1h8s off to come"
-    expect kiln.stdout().cut_text("Delayed off").0.contains("DO NOW  gas")
-  })
-}
-
-test "whatever fails, a move that exits with 0 is made once, and one that's refused never is" {
-  set_time_limit(120s)
-  with_laptop((edit kernel) => {
-    write_file("tiles.kiln", tiles.replace("4s", "4h"))
-    kiln = launch("start tiles.kiln")
-    if each(false, true) { kiln.signal(:kill) }
-    result = simulate(() => run_command("delay gas 1h"))
-
-    kernel.run_for(2)
-    kiln.signal(:term)
-    _ = kiln.wait_for_exit(20s)
-    (is_made, is_unmade) = (row_of("off") == "9h off to come", row_of("off") == "8h off to come")
-    if result.exit_code == 0 {
-      expect is_made
-    } else if result.exit_code == 1 and not result.stderr.contains("may or may not") {
-      expect is_unmade
-    } else {
-      expect is_made or is_unmade  // It was killed, or it says that the disk has left it in doubt.
-    }
   })
 }
 
@@ -1167,40 +954,6 @@ test "a sleep during the save of a step or a repeat makes one reminder, or none 
   })
 }
 
-test "on a disk that has stalled, a repeat's save doesn't hold the next step up" {
-  with_laptop((edit _kernel) => {
-    write_file(
-      "off.kiln",
-      "step off at 0s\nrun off\nessential\nrepeat 1 times every 10s\nstep gas at 11s\nrun gas\nstale after 7s",
-    )
-    kiln = launch("start off.kiln")
-    let_uptime_run()
-    set_disk_fault(:stalled(state_folder))
-    expect kiln.wait_for_exit(1m) == 0
-    set_disk_fault(:ok)
-
-    // Both waited for the step's own save.
-    expect commands_run() == "off off gas" and seconds_late() == "0 16 5"
-  })
-}
-
-test "whatever fails, a step gets no more repeats than it asks for, unless it says that it can't save" {
-  set_time_limit(120s)
-  with_laptop((edit kernel) => {
-    write_file("gas.kiln", "step gas at 0s\nrun gas\nstale after 1d\nrepeat 1 times every 1s")
-    first = simulate(() => {
-      kiln = launch("start gas.kiln")
-      kernel.run_for(1)
-      kiln.signal(:kill)
-      kiln
-    })
-
-    kernel = Kernel.boot("second")
-    _ = run_command("resume")
-    expect Exec.calls.size <= 2 or first.stdout().contains("progress can't be saved")
-  })
-}
-
 test "start begins a new firing once the last one's repeats have all fallen, and resume gives them" {
   with_laptop((edit kernel) => {
     kernel.stop_bisque(signal: each(unix.SignalKind.int, :kill))
@@ -1230,202 +983,6 @@ test "a command that was cut off only keeps start from beginning if its step is 
   })
 }
 
-test "an overdue shut-off is given on resuming, though the disk's syncs fail" {
-  with_laptop((edit kernel) => {
-    launch("start tiles.kiln").signal(:kill)
-    kernel.sleep_for(1m)
-    set_disk_fault(:error)
-    kiln = launch(each("resume", "start tiles.kiln"))
-    expect kiln.stderr() == "" and kiln.stdout().contains(cannot_save)
-    expect commands_run() == "light off" and kiln.exit_code() == 0
-  })
-}
-
-test "on a disk whose syncs fail, no firing is begun or abandoned" {
-  with_laptop((edit kernel) => {
-    if each(true, false) {
-      kernel.stop_bisque()
-      kernel.sleep_for(1h)
-    } else {
-      write_file("s.kiln", bisque)
-    }
-
-    (saved, given) = (read_file_bytes(saved_file), commands_run())
-    set_disk_fault(:error)
-    expect run_command(each("start s.kiln", "abandon")).exit_code == 1
-    expect read_file_bytes(saved_file) == saved and commands_run() == given
-  })
-}
-
-test "with stalled syncs, a stopped firing's move gives up after 5s, and it resumes in 5s" {
-  with_laptop((edit kernel) => {
-    launch("start tiles.kiln").signal(:kill)
-    kernel.sleep_for(1m)
-    saved = saved_bytes()
-    set_disk_fault(:slow(each(20s, 60s)))
-    mover = start_command(each("delay off 10s", "done off"))
-    expect mover.wait_for_exit(4900ms) is none and mover.wait_for_exit(300ms) == 1
-    expect mover.stderr().contains("the change can't be saved, so nothing has moved")
-    expect read_file_bytes(saved_file) == saved and state_files() == [saved_file]
-
-    kiln = launch(each("resume", "start tiles.kiln"))
-    wait(5s)
-    expect commands_run() == "light off" and kiln.stdout().contains(cannot_save)
-    wait(5m)
-    expect kiln.exit_code() == 0 and read_file_bytes(saved_file) == saved
-    set_disk_fault(:ok)
-  })
-}
-
-type Overdue = step | attempt | retry | repeat
-type Overdues = List<Overdue> where 1 <= it.size <= 3
-type Comeback = start | resume | resume_by_hand
-type GoodSyncs = Int where 0 <= it <= 6
-type BadDisk = full | fails_after(GoodSyncs) | stalled
-
-fn BadDisk.fault(self) -> DiskFault {
-  match self {
-    :full => :full
-    :fails_after(syncs) => :error_after(syncs)
-    :stalled => :slow(1m)
-  }
-}
-
-// Leaves a firing of s.kiln stopped for an hour, with a step for each thing that's to be overdue.
-fn Kernel.leave_overdue(edit self, overdues: [Overdue]) {
-  var first = "", later = ""
-  for index, overdue in overdues {
-    lines = "run s{index}\nessential\n"
-    match overdue {
-      :step => later += "step s{index} at 1m\n{lines}"
-      :repeat => first += "step s{index} at 0s\n{lines}repeat 1 times every 1m\n"
-      :attempt | :retry => {
-        first += "step s{index} at 0s\n{lines}"
-        script = if overdue is :retry { Script { code: 7 } } else { Script { steps: [:sleep(1h)] } }
-        Exec.register_once("/bin/sh", script, ["s{index}"])
-      }
-    }
-  }
-
-  write_file("s.kiln", "{first}{later}step end at 1d\nrun end\nessential")
-  launch("start s.kiln").signal(:kill)
-  @sleep_for(1h)
-}
-
-test "however bad the disk, a firing that can be read is continued, and gives what's overdue" (
-  overdues: Overdues,
-  comeback: Comeback,
-  disk: BadDisk,
-) {
-  set_time_limit(120s)
-  with_laptop((edit kernel) => {
-    kernel.leave_overdue(overdues)
-    if comeback is :resume_by_hand { kernel = Kernel.boot("second", uptime: 1) }
-    given_before = Exec.calls.size
-    set_disk_fault(disk.fault(), optional: true)
-    kiln = launch(match comeback {
-      :start => "start s.kiln"
-      :resume => "resume"
-      :resume_by_hand => "resume --elapsed 2h"
-    })
-
-    wait(5s)
-    expect kiln.stderr() == "" and Exec.calls.size == given_before + overdues.size
-    expect kiln.stdout().count("DO NOW") == overdues.size
-
-    // A save has two syncs.
-    if disk is :full | :stalled | :fails_after(0 | 1) { expect kiln.stdout().contains(cannot_save) }
-    kiln.signal(:kill)
-    set_disk_fault(:ok)
-  })
-}
-
-test "however slow the syncs, a stopped firing's move ends in time, and resume isn't refused" {
-  set_time_limit(120s)
-  with_laptop((edit kernel) => {
-    kernel.leave_overdue([:step])
-
-    // A move has five syncs, and the last comes after its rename. test/stall.sh tries 3s.
-    sync_time = each(300ms, 900ms, 1100ms, 1200ms, 1300ms, 2s, 1m)
-    set_disk_fault(:slow(sync_time))
-    mover = launch("delay end 1h")
-    resumes_after = each(0s, 2s, 4s, 6s)
-    wait(resumes_after)
-    kiln = start_command(each("resume", "start s.kiln"))
-    wait(7s - resumes_after)
-
-    is_made = sync_time * 4 < 5s
-    expect mover.exit_code() == if is_made { 0 } else { 1 }
-    wait(4500ms)
-    expect kiln.stderr() == "" and commands_run() == "s0"
-    kiln.signal(:kill)
-    set_disk_fault(:ok)
-    expect row_of("end") == if is_made { "25h end to come" } else { "24h end to come" }
-  })
-}
-
-test "resume doesn't wait for ever for a move that's frozen in its save" {
-  with_laptop((edit kernel) => {
-    kernel.leave_overdue([:step])
-    set_disk_fault(:slow(1s))
-    mover = launch("delay end 1h")
-    mover.signal(:stop)
-    expect start_command("resume").wait_for_exit(7s) == 1 and commands_run() == ""
-    mover.signal(:kill)
-  })
-}
-
-test "a move whose syncs stall after its rename is left in doubt, and doesn't wait for them" {
-  with_laptop((edit kernel) => {
-    kernel.leave_overdue([:step])
-    if each(false, true) { _ = launch("resume") }
-    set_disk_fault(:slow(1s))
-    mover = launch("delay end 1h")
-    wait(3500ms)
-    set_disk_fault(:slow(1m))
-    expect mover.wait_for_exit(4s) == 1 and mover.stderr().contains("may or may not")
-    set_disk_fault(:ok)
-  })
-}
-
-test "resume isn't kept out by an abandon or a new firing that's waiting for a stalled disk" {
-  with_laptop((edit kernel) => {
-    kernel.stop_bisque()
-    kernel.sleep_for(1h)
-    set_disk_fault(:slow(1m))
-    other = launch(each("abandon", "start s.kiln"))
-    wait(5s)
-
-    kiln = launch("resume")
-    wait(5s)
-    expect kiln.stderr() == "" and commands_run() == "light off off"
-    other.signal(:kill)
-    kiln.signal(:kill)
-    set_disk_fault(:ok)
-  })
-}
-
-test "a new firing only has 5s to be saved if it takes the place of one that could be resumed" {
-  with_laptop((edit kernel) => {
-    kernel.stop_bisque()
-    kernel.sleep_for(1h)
-
-    // The first save has three syncs, and the last comes after its rename.
-    (is_over, sync_time, begins) =
-      each((false, 1s, true), (false, 2s, true), (false, 3s, false), (true, 20s, true))
-    if is_over { expect run_command("resume").exit_code == 0 }
-    saved = read_file_bytes(saved_file)
-    set_disk_fault(:slow(sync_time))
-    kiln = start_command("start tiles.kiln")
-    expect kiln.wait_for_exit(5200ms) == if begins { none } else { some(1) }
-    wait(2m)
-    expect kiln.stdout().contains("Begun   Test tiles") == begins
-    expect (read_file_bytes(saved_file) != saved) == begins
-    kiln.signal(:kill)
-    set_disk_fault(:ok)
-  })
-}
-
 test "a signal during a new firing's first save leaves it saved just if it says that it began" {
   with_laptop((edit _kernel) => {
     main_host().run_function(() => io.make_folders("/home/ann/.local/state/kiln"))
@@ -1436,41 +993,6 @@ test "a signal during a new firing's first save leaves it saved just if it says 
     kiln.signal(:int)
     expect kiln.wait_for_exit(10s) is not none and kiln.stdout().contains("Begun") == begins
     expect (read_file_bytes(saved_file) is not none) == begins
-    set_disk_fault(:ok)
-  })
-}
-
-table Rival | arguments: Str {
-  start     | "start tiles.kiln"
-  abandon   | "abandon"
-  done      | "done off"
-  delay     | "delay off 1h"
-  status    | "status"
-}
-
-test "whenever syncs stall under another command, a firing that it leaves as it was can be resumed" {
-  set_time_limit(120s)
-  with_laptop((edit kernel) => {
-    kernel.stop_bisque(seconds: each(0, 1))  // This leaves either `off` or just its repeats.
-    kernel.sleep_for(1h)
-    (saved, given) = (read_file_bytes(saved_file), commands_run())
-
-    good_syncs = each(0..3)
-    set_disk_fault(:slow(if good_syncs == 0 { 1m } else { 100ms }), optional: true)
-    rival = start_command(each(Rival.all).arguments)
-    wait(max(good_syncs * 100ms - 50ms, 50ms))
-    set_disk_fault(:slow(1m), optional: true)
-    if each(false, true) { rival.signal(:int) }
-    wait(5s)
-
-    if read_file_bytes(saved_file) == saved {
-      kiln = launch("resume")
-      wait(5s)
-      expect kiln.stderr() == "" and commands_run() == "{given} off"
-      kiln.signal(:kill)
-    }
-
-    rival.signal(:kill)
     set_disk_fault(:ok)
   })
 }

@@ -123,3 +123,43 @@ pub fn row_of(step: Str) -> Text {
 pub fn words_after(label: Str, output: Str) -> List<Text> {
   output.lines().filter_map(line => Text(try line.trim().strip_prefix(label)?.words().first()))
 }
+
+pub type Gap = Int where 6 <= it <= 40
+pub type Length = Int where 0 <= it <= 45
+pub data TimedStep { seconds_after: Gap, runs_for: Length, is_essential: Bool }
+pub type TimedSteps = List<TimedStep> where 1 <= it.size <= 4
+
+// Sets up each step's command, and returns the steps as a schedule has them.
+pub fn register_timed(steps: [TimedStep]) -> Text {
+  var source = ""
+  for index, step in steps {
+    kind = if step.is_essential { "essential" } else { "stale after 1h" }
+    source.add("step s{index} after {step.seconds_after}s\nrun s{index}\n{kind}\n")
+    Exec.register("/bin/sh", Script { steps: [:sleep(step.runs_for * 1s)] }, ["s{index}"])
+  }
+
+  source
+}
+
+pub type Overdue = step | attempt | retry | repeat
+
+// Leaves a firing of s.kiln stopped for an hour, with a step for each thing that's to be overdue.
+pub fn Kernel.leave_overdue(edit self, overdues: [Overdue]) {
+  var first = "", later = ""
+  for index, overdue in overdues {
+    lines = "run s{index}\nessential\n"
+    match overdue {
+      :step => later += "step s{index} at 1m\n{lines}"
+      :repeat => first += "step s{index} at 0s\n{lines}repeat 1 times every 1m\n"
+      :attempt | :retry => {
+        first += "step s{index} at 0s\n{lines}"
+        script = if overdue is :retry { Script { code: 7 } } else { Script { steps: [:sleep(1h)] } }
+        Exec.register_once("/bin/sh", script, ["s{index}"])
+      }
+    }
+  }
+
+  write_file("s.kiln", "{first}{later}step end at 1d\nrun end\nessential")
+  launch("start s.kiln").signal(:kill)
+  @sleep_for(1h)
+}
