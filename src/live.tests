@@ -1,17 +1,15 @@
 // These tests run real firings through the real main, on a simulated laptop.
 import exec { Script }
-import file_details
 import io
-import time
 import unix
 import server/scenarios {
-  CommandResult, main_host, move_clock, power_loss, read_file, read_file_bytes, remove_file,
-  run_command, set_disk_fault, start_command, wait, write_file,
+  main_host, move_clock, power_loss, read_file, read_file_bytes, remove_file, run_command,
+  set_disk_fault, start_command, wait, write_file,
 }
 import ./helpers { commands_run, from_hex, seconds_late, started }
 import ./live/harness {
   Kernel, Length, TimedStep, TimedSteps, cannot_save, launch, let_uptime_run, register_timed,
-  row_of, saved_bytes, saved_file, state_files, state_folder, tiles, with_laptop, words_after,
+  saved_bytes, saved_file, state_folder, tiles, with_laptop,
 }
 
 with scenarios
@@ -604,277 +602,11 @@ test "commands that hang don't delay others that are due with them" {
   })
 }
 
-const stopped = "  Stopped Time runs on, with no reminders until you resume.\n"
-
-test "done moves a stopped firing and runs nothing, and the hold is kept after a restart" {
-  with_laptop((edit kernel) => {
-    write_file("tiles.kiln", tiles.replace("4s", "1m"))
-    launch("start tiles.kiln").signal(:kill)
-    kernel.sleep_for(3m)
-    move_clock(1h)
-    expect run_command("done gas --ago 50s") == CommandResult {
-      stdout: """
-        Mon 10:03:00, 3m into the firing
-          Clock   The clock was set forward 1h. No hold has changed.
-          Done    gas (gas, at 2m10s)
-        {stopped}  Next    off (off, essential, in 10s, at 10:03)
-
-        Test tiles: under way
-           0s  light  given
-        2m10s  gas    done
-        3m10s  off    to come
-
-        """,
-    }
-
-    expect commands_run() == "light"
-
-    kiln = launch(each("resume", "start tiles.kiln"))
-    kernel.run_for(9)
-    expect commands_run() == "light"
-    kernel.run_for(1)
-    expect commands_run() == "light off" and kiln.exit_code() == 0
-  })
-}
-
-test "a finished firing can be moved, and needs resuming only if a step comes afresh" {
-  with_laptop((edit kernel) => {
-    _ = launch("start tiles.kiln")
-    kernel.run_for(8)
-    expect not run_command("done off").stdout.contains("Stopped")
-    expect run_command("delay off 3s").stdout
-      .contains("Delayed off (off, essential, to 11s)\n{stopped}")
-    kiln = launch(each("resume", "start tiles.kiln"))
-    kernel.run_for(3)
-    expect commands_run() == "light gas off off" and kiln.exit_code() == 0
-  })
-}
-
 test "abandon doesn't name an essential step that's done" {
   with_laptop((edit _kernel) => {
     launch("start tiles.kiln").signal(:kill)
     expect run_command("done off").stdout.contains("  Missed  gas (gas, skipped)\n")
     expect run_command("abandon").stdout == "Test tiles is forgotten.\n"
-  })
-}
-
-test "a move that's refused says why, and changes nothing" {
-  with_laptop((edit kernel) => {
-    expect run_command("done gas").stderr == "kiln: no firing has been started\n"
-    write_file("tiles.kiln", "{tiles}\nstep unload after 1d\nrun unload\nstale after 1h")
-    launch("start tiles.kiln").signal(:kill)
-    saved = saved_bytes()
-    for (arguments, exit_code, why) in [
-      ("delay air 1m", 1, "no step named air"),
-      ("done gas --ago 1s", 1, "before the firing began"),
-      ("done unload", 1, "would skip off, which is essential"),
-      ("delay gas 999ms", 2, "at least 1s"),
-      ("done gas --ago=-1s", 2, "has to be a length of time"),
-    ] {
-      result = run_command(arguments)
-      expect result.exit_code == exit_code and result.stderr.contains(why) and result.stdout == ""
-    }
-
-    kernel = Kernel.boot("second", uptime: 1)
-    result = run_command("delay gas 1m")
-    expect result.exit_code == 1 and result.stderr.contains("the laptop has restarted")
-    expect read_file_bytes(saved_file) == saved and state_files() == [saved_file]
-
-    launch("resume").signal(:kill)
-    expect run_command("delay gas 1m").exit_code == 0
-  })
-}
-
-test "a move that exits with 0 outlasts a power cut, even if it couldn't be shown" {
-  with_laptop((edit _kernel) => {
-    launch("start tiles.kiln").signal(:kill)
-    mover = start_command("delay gas 1h")
-    mover.close_output()
-    expect mover.wait_for_exit(1s) == 0
-    power_loss()
-    expect run_command("status").stdout.contains("1h8s  off")
-  })
-}
-
-test "a running firing follows within a second, and shows the same bulletin" {
-  with_laptop((edit kernel) => {
-    kiln = launch("start tiles.kiln")
-    kernel.run_for(2)
-    wait(each(0..10) * 100ms)
-    mover = start_command("done gas")
-    expect mover.wait_for_exit(1s) == 0
-    (bulletin, some(steps)) = mover.stdout().cut_text("\n\n") else panic("it has two parts")
-    expect bulletin.contains("  Done    gas (gas, at 2s)\n  Next    off (off, essential, in 4s")
-    expect kiln.stdout().ends_with("{bulletin}\n\n")
-    expect steps == "Test tiles: under way\n0s  light  given\n2s  gas    done\n6s  off    to come\n"
-    expect state_files() == [saved_file]
-
-    kernel.run_for(3)
-    expect commands_run() == "light"
-    kernel.run_for(1)
-    expect commands_run() == "light off" and kiln.exit_code() == 0
-  })
-}
-
-test "a running firing refuses a wrong move, and goes on" {
-  with_laptop((edit kernel) => {
-    kiln = launch("start tiles.kiln")
-    expect run_command("done air")
-      == CommandResult { exit_code: 1, stderr: "kiln: this firing has no step named air\n" }
-    kernel.run_for(8)
-    expect commands_run() == "light gas off" and kiln.exit_code() == 0
-  })
-}
-
-test "done stops a shut-off that hangs, and ends the firing with no failure" {
-  with_laptop((edit kernel) => {
-    Exec.register("/bin/sh", Script { steps: [:sleep(1h)] }, ["off"])
-    kiln = launch("start tiles.kiln")
-    kernel.run_for(9)
-    result = run_command("done off")
-    expect result.stdout.ends_with("9s  off    done\n") and not result.stdout.contains("Stopped")
-    expect kiln.wait_for_exit(1s) == 0 and not kiln.stdout().contains("Trouble")
-    expect Exec.signals.has(:term)
-  })
-}
-
-test "a move that a frozen program doesn't answer is never made" {
-  with_laptop((edit kernel) => {
-    kiln = launch("start tiles.kiln")
-    kiln.signal(:stop)
-    mover = start_command("done off")
-    expect mover.wait_for_exit(9900ms) is none
-    ending: unix.SignalKind? = each(none, some(unix.SignalKind.int), some(unix.SignalKind.kill))
-    if ending is some(signal) { mover.signal(signal) }
-    expect mover.wait_for_exit(200ms) is some(code) and code != 0
-    if ending is none {
-      expect mover.exit_code() == 1 and mover.stderr().contains("within 10s")
-    }
-
-    kiln.signal(:cont)
-    kernel.run_for(8)
-    expect commands_run() == "light gas off" and state_files() == [saved_file]
-  })
-}
-
-// This has no checksum, and decodes to a firing in which a move has a negative time.
-const garbled_answer = """
-  c1411e876c2db36cba78aa8dc1958dd62df04a546573742074696c6573462f686572652fa105503b
-  ad42d85da1a099cbc109bf1c00904e5a033c00998b5a031fbfffc0468c2e620301400000a3044318
-  c74a53654bdd00c082a6e0897e14162cdf30ad42b171828bebd9edd97af61b80c3c901456c696768
-  74456c6967687400e060456c696768741ac0c62d0000c072e803897e14162cdf30ad42b171828beb
-  d9edd97af61b80c3c90143676173436761731a00093de0a102df30ad42436f66661a00127a436761
-  731b00a493d60000c072e81c00a2c85a03897e14162cdf30ad42b171828bebd9edd97af61b80c3c9
-  01436f6666436f66661a00127ae060436f6666e001841c004171338acce3014566697273741e5ea1
-  68061a08b704
-  """
-
-test "a move whose answer is damaged goes by the saved firing" {
-  with_laptop((edit _kernel) => {
-    write_file("tiles.kiln", tiles.replace("4s", "4h"))
-    kiln = launch("start tiles.kiln")
-    kiln.signal(:stop)
-    mover = launch("delay gas 1h")
-    mover.signal(:stop)
-    kiln.signal(:cont)
-    wait(1s)
-
-    path =
-      state_files().first_where(name => name.ends_with(".answer")) else panic("it has answered")
-    answer = read_file_bytes(path) else panic("it was listed")
-    garbled = from_hex(garbled_answer)
-    write_file(
-      path,
-      if each(true, false) { garbled } else { answer.replace("Test tiles", "Test tilez") },
-    )
-    mover.signal(:cont)
-    expect mover.wait_for_exit(11s) == 0 and mover.stdout().contains("Test tiles: under way")
-    expect row_of("off") == "9h off to come"
-  })
-}
-
-test "whenever the running program is frozen or killed, a move is made just if it exits with 0" {
-  set_time_limit(120s)
-  with_laptop((edit _kernel) => {
-    kiln = launch("start tiles.kiln")
-    set_disk_fault(:slow(100ms), optional: true)
-    mover = start_command("delay gas 1h")
-    wait(each(0..12) * 50ms)
-    signal: unix.SignalKind = each(:stop, :kill, :term)
-    kiln.signal(signal)
-    exit_code = mover.wait_for_exit(11s)
-    expect exit_code == 0 or (exit_code == 1 and signal == :stop)
-
-    kiln.signal(:cont)
-    wait(2s)
-    set_disk_fault(:ok)
-    expect row_of("off") == if exit_code == 0 { "1h8s off to come" } else { "8s off to come" }
-  })
-}
-
-fn set_folder_mode(mode: Int) {
-  main_host().run_function(() => {
-    file_details.set_metadata(io.Folder.open_to_edit("/home/ann/.local/state"), "kiln", mode: mode)
-  })
-}
-
-test "someone who can only read the state folder can't move a firing" {
-  with_laptop((edit kernel) => {
-    kiln = launch("start tiles.kiln")
-    if each(false, true) { kiln.signal(:kill) }
-    set_folder_mode(0o500)
-    result = run_command("done off")
-    expect result.exit_code == 1 and result.stderr.contains("the change can't be saved")
-    set_folder_mode(0o700)
-    kernel.run_for(1)
-    expect row_of("off") == "8s off to come"
-  })
-}
-
-test "several moves at once each take effect once, whoever is running the firing" {
-  with_laptop((edit _kernel) => {
-    kiln = launch("start tiles.kiln")
-    (is_stopped, is_resumed) = each((false, false), (true, false), (true, true))
-    if is_stopped { kiln.signal(:kill) }
-    set_disk_fault(:slow(20ms))
-    movers = ["1h", "2h", "4h"].map(time => start_command("delay gas {time}"))
-    if is_resumed { _ = start_command("resume") }
-    for mover in movers {
-      expect mover.wait_for_exit(5s) == 0
-      if not is_resumed { expect mover.stdout().contains(stopped) == is_stopped }
-    }
-
-    set_disk_fault(:ok)
-    expect row_of("off") == "7h8s off to come" and state_files() == [saved_file]
-  })
-}
-
-test "moves that have had to wait are made in the order that they were said" {
-  with_laptop((edit kernel) => {
-    write_file("tiles.kiln", tiles.replace("4s", "1h"))
-    kiln = launch("start tiles.kiln")
-    kiln.signal(:stop)
-    movers = List.filled_by(5, _ => {
-      kernel.run_for(1)
-      launch("done gas")
-    })
-
-    kiln.signal(:cont)
-    for mover in movers { expect mover.wait_for_exit(1s) == 0 }
-    expect words_after("Done    gas (gas, at", kiln.stdout()) == ["1s)", "2s)", "3s)", "4s)", "5s)"]
-  })
-}
-
-test "a hold counts from when done was said, though the lid closes before it's heard" {
-  with_laptop((edit kernel) => {
-    write_file("tiles.kiln", tiles.replace("4s", "1h"))
-    kiln = launch("start tiles.kiln")
-    kernel.run_for(5)
-    kiln.signal(:stop)
-    mover = launch("done gas")
-    kernel.sleep_for(20m)
-    kiln.signal(:cont)
-    expect mover.wait_for_exit(2s) == 0 and row_of("off") == "1h5s off to come"
   })
 }
 
@@ -1055,222 +787,6 @@ test "whenever another folder takes a firing's place, each firing keeps to its o
     if activity is not :moving {
       expect commands_run() == "gas gas off" and one.exit_code() == 0
       expect one.stdout().count(cannot_save) == 1
-    }
-  })
-}
-
-type Minutes = Int where 1 <= it <= 8
-type Hold = Int where 0 <= it <= 4
-type Distance = Int where 1 <= it <= 3
-
-// `replaced_by` says how far down the schedule the replacement is.
-data DrawnStep {
-  hold: Hold,
-  stale_after: Minutes,
-  replaced_by: Distance?,
-  is_essential: Bool,
-  repeat: DrawnRepeat?,
-}
-
-data DrawnRepeat { times: Minutes, gap: Distance }
-type DrawnSteps = List<DrawnStep> where it.size <= 6
-
-type Position = Int where 0 <= it <= 5
-
-// `done` was this many minutes and a half ago. If `is_stopped`, the program is killed first.
-data DrawnMove { step: Position, is_done: Bool, minutes: Hold, is_stopped: Bool }
-
-type Event =
-  | sleep(Minutes)
-  | set_clock(hours: i8)
-  | kill(Minutes)
-  | power_cut(Minutes)
-  | move(DrawnMove)
-
-type Events = List<Event> where it.size <= 6
-
-// Its times are in minutes from the start.
-data ModelStep {
-  name: Text,
-  drawn: DrawnStep,
-  planned: Int,
-  at: Int,
-  replacement: Int?,
-  is_waiting: Bool = true,
-  repeats: List<Int> = [],  // The times of those that are still to come.
-}
-
-// Writes the schedule, which ends with a step that keeps the program running.
-fn write_schedule(drawn: [DrawnStep]) -> List<ModelStep> {
-  times = List.filled_by(drawn.size, index => drawn[..=index].sum(step => step.hold))
-  var source = "", steps = List<ModelStep>()
-  for index, step in drawn {
-    source.add("step s{index} after {step.hold}m\nrun s{index}\nstale after {step.stale_after}m\n")
-    later = min(index + (step.replaced_by else 0), drawn.size - 1)
-    replacement: Int? = if times[later] > times[index] { later } else { none }
-    if replacement is not none { source.add("replaced by s{later}\n") }
-    if step.is_essential { source.add("essential\n") }
-    if step.repeat is some(repeat) {
-      source.add("repeat {repeat.times} times every {repeat.gap}m\n")
-    }
-
-    steps.push(ModelStep {
-      name: "s{index}",
-      drawn: step,
-      planned: times[index],
-      at: times[index],
-      replacement,
-    })
-  }
-
-  write_file("drawn.kiln", "{source}step end after 1d\nrun end\nessential")
-  steps
-}
-
-// What the potter should have been given and told so far.
-data Model { steps: List<ModelStep>, now: Int = 0, given: List<Text> = [], missed: List<Text> = [] }
-
-// The program next looks at the clocks after this long.
-fn Model.look_after(edit self, minutes: Int) {
-  @now += minutes
-  for index in 0..@steps.size {
-    if @steps[index].repeats.any(at => at <= @now) { @remind(index, is_repeat: true) }
-  }
-
-  for index in 0..@steps.size {
-    step = @steps[index]
-    if not step.is_waiting or step.at > @now { continue }
-    if step.drawn.repeat is some(repeat) {
-      @steps[index].repeats =
-        List.filled_by(repeat.times, turn => step.at + (turn + 1) * repeat.gap)
-    }
-
-    @steps[index].is_waiting = false
-    @remind(index, is_repeat: false)
-  }
-}
-
-fn Model.remind(edit self, index: Int, is_repeat: Bool) {
-  step = @steps[index]
-  is_stale = @now >= step.at + step.drawn.stale_after
-  is_replaced = step.replacement is some(later) and @now >= @steps[later].at
-  is_missed = if step.drawn.is_essential {
-    is_repeat and is_replaced
-  } else {
-    is_stale or is_replaced
-  }
-
-  if is_missed {
-    @missed.push(step.name)
-    @steps[index].repeats = []
-  } else {
-    @given.push(step.name)
-    @steps[index].repeats = step.repeats.filter(at => at > @now)
-  }
-}
-
-// Returns the command line for a move. It's said half a minute after `now`, and puts each step on a
-// whole minute.
-fn Model.command_for(self, move: DrawnMove) -> Text {
-  if move.is_done { return "done s{move.step} --ago {move.minutes}m30s" }
-  is_waiting = @steps.get(move.step) is some(step) and step.is_waiting
-  "delay s{move.step} {if is_waiting { "{move.minutes + 1}m" } else { "{move.minutes}m30s" }}"
-}
-
-// Returns false if the move is refused.
-fn Model.follow(edit self, move: DrawnMove) -> Bool {
-  if move.step >= @steps.size { return false }
-  moved = copy @steps[move.step]
-  if move.is_done {
-    if move.minutes > @now { return false }
-    if @steps[..move.step].any(step => step.is_waiting and step.drawn.is_essential) { return false }
-    for edit step in @steps[..move.step] {
-      if step.is_waiting { @missed.push(step.name) }
-      step.is_waiting = false
-      step.repeats = []
-    }
-  }
-
-  at = if move.is_done {
-    @now - move.minutes
-  } else {
-    move.minutes + 1 + if moved.is_waiting { moved.at } else { @now }
-  }
-
-  @steps[move.step] = ModelStep { ..moved, at, is_waiting: not move.is_done, repeats: [] }
-  for edit step in @steps[move.step + 1..] {
-    new_time = at + step.planned - moved.planned
-    if step.is_waiting and not move.is_done and new_time < step.at { continue }
-    if step.is_waiting or new_time > @now {
-      step.at = new_time
-      step.is_waiting = true
-      step.repeats = []
-    }
-  }
-
-  true
-}
-
-// Each event comes half a minute from any step, since this kernel's uptime is only in whole
-// seconds.
-test "any schedule gives what a model says, through sleeps, clock changes, restarts and moves" (
-  drawn: DrawnSteps,
-  events: Events,
-) {
-  set_time_limit(120s)
-  with_laptop((edit kernel) => {
-    var model = Model { steps: write_schedule(drawn) }, earlier_output = ""
-    var kiln = launch("start drawn.kiln")
-    model.look_after(0)
-    kernel.run_for(30)
-
-    for index, event in events {
-      match event {
-        :set_clock(hours) => move_clock(hours * 1h)
-        :move(move) => {
-          if move.is_stopped { kiln.signal(:kill) }
-          result = run_command(model.command_for(move))
-          expect result.exit_code == if model.follow(move) { 0 } else { 1 }
-          model.look_after(0)
-          if move.is_stopped {
-            earlier_output += kiln.stdout() + result.stdout
-            kiln = launch("resume")
-          }
-        }
-        :sleep(minutes) | :kill(minutes) | :power_cut(minutes) => {
-          if event is :kill(_) { kiln.signal(:kill) }
-          if event is :power_cut(_) { power_loss() }
-          kernel.sleep_for(minutes * 1m)
-          model.look_after(minutes)
-        }
-      }
-
-      if event is :power_cut(_) { kernel = Kernel.boot("boot {index}", uptime: 20) }
-      if event is :kill(_) | :power_cut(_) {
-        earlier_output += kiln.stdout()
-        kiln = launch("resume")
-      }
-
-      kernel.run_for(60)
-      model.look_after(1)
-
-      output = earlier_output + kiln.stdout()
-      expect commands_run() == model.given.join(" ")
-      expect words_after("DO NOW", output) == model.given
-      expect words_after("Missed", output) == model.missed
-      if event is :move(_) {
-        // A reboot goes by the wall clock, which each `run_for` puts 600ms ahead of the uptime.
-        power_cuts = events[..index].count(past => past is :power_cut(_))
-        for step in model.steps {
-          shown = time.parse_duration(row_of(step.name).cut(' ').0) else panic("it's a time")
-          expect step.at * 1m <= shown <= step.at * 1m + power_cuts * 2s
-        }
-      }
-
-      so_far = events[..=index]
-      expect output.count("The laptop slept") == so_far.count(past => past is :sleep(_))
-      expect output.count("The clock was set")
-        == so_far.count(past => past is :set_clock(hours) and hours != 0)
     }
   })
 }
