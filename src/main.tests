@@ -77,6 +77,34 @@ test "check ends a step's row with its repeats, or gives the line of one that's 
   })
 }
 
+const replaced_gas = """
+  firing Cone 10
+  run true
+  step gas at 8h
+    say Turn the gas up
+    essential
+    stale after 5m
+    replaced by off
+    repeat 3 times every 20m
+  step off after 30m
+    say Shut off the kiln
+    essential
+  """
+
+test "check doesn't show when an essential step is stale or replaced" {
+  with_kiln(() => {
+    write_file("s.kiln", replaced_gas)
+    expect run_command("check s.kiln") == CommandResult {
+      stdout: """
+        Cone 10
+           8h  gas  Turn the gas up    essential, repeat 3 times every 20m
+        8h30m  off  Shut off the kiln  essential
+
+        """,
+    }
+  })
+}
+
 test "a schedule that's wrong or missing is refused" {
   with_kiln(() => {
     write_file("bad.kiln", "\nstep off at 1h\nessential")
@@ -516,6 +544,13 @@ test "a move that makes no sense is a wrong command line" {
     ] {
       expect run_command("rehearse tiles.kiln {cue}").exit_code == 2
     }
+  })
+}
+
+test "two moves at the same time are refused for that, however it's written" {
+  with_kiln(() => {
+    result = rehearse_source(replaced_gas, "--done 8h:gas --delay 480m:off:10m")
+    expect result.exit_code == 2 and result.stdout == "" and result.stderr.contains("the same AT")
   })
 }
 

@@ -93,10 +93,16 @@ test "a saved firing whose shut-off has been damaged isn't resumed" {
 
 test "abandon doesn't destroy a file of the potter's that happens to be named firing" {
   with_laptop((edit _kernel) => {
-    for notes in ["Cone 10 flat at 17:20", "Cone 9 only"] {
+    for (notes, number) in [("Cone 10 flat at 17:20", 1), ("Cone 9 only", 2)] {
       write_file("{state_folder}/firing", notes)
-      expect run_command("start tiles.kiln").stderr.contains("Abandon it")
-      expect run_command("abandon").exit_code == 0
+      refusal = run_command("start tiles.kiln")
+      expect refusal.exit_code == 1
+        and refusal.stdout == ""
+        and refusal.stderr.contains("Abandon it")
+      result = run_command("abandon")
+      expect result.exit_code == 0
+      expect result.stdout
+        == "What couldn't be read is kept in the same folder, as firing.unreadable-{number}.\n"
     }
 
     expect read_file("{state_folder}/firing.unreadable-1") == "Cone 10 flat at 17:20"

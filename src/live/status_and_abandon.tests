@@ -1,6 +1,6 @@
 // What `status` and `abandon` say and do.
 import exec { Script }
-import server/scenarios { read_file_bytes, run_command, write_file }
+import server/scenarios { CommandResult, read_file_bytes, run_command, write_file }
 import /src/helpers { commands_run }
 import ./harness { launch, saved_bytes, saved_file, with_laptop }
 
@@ -59,5 +59,25 @@ test "abandon doesn't name an essential step that's done" {
     launch("start tiles.kiln").signal(:kill)
     expect run_command("done off").stdout.contains("  Missed  gas (gas, skipped)\n")
     expect run_command("abandon").stdout == "Test tiles is forgotten.\n"
+  })
+}
+
+test "a firing that ended with a failure goes on saying so, until it's abandoned" {
+  with_laptop((edit kernel) => {
+    stuck = "step stuck at 0s\nrun stuck\nstale after 1m"
+    write_file("s.kiln", "firing Tiles\n{stuck}\nstep off at 3s\nrun off\nessential")
+    Exec.register("/bin/sh", Script { steps: [:sleep(1m)] }, ["stuck"])
+    kiln = launch("--state s start s.kiln")
+    kernel.run_for(3)
+    expect kiln.exit_code() == 3 and commands_run() == "stuck off"
+
+    expect run_command("--state s resume") == CommandResult {
+      exit_code: 3,
+      stdout: "Tiles: no reminders are left\n0s  stuck  its command FAILED\n3s  off    given\n",
+    }
+
+    expect run_command("--state s abandon") == CommandResult { stdout: "Tiles is forgotten.\n" }
+    expect run_command("--state s delay off 10m")
+      == CommandResult { exit_code: 1, stderr: "kiln: no firing has been started\n" }
   })
 }
