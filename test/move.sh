@@ -1,20 +1,11 @@
 #!/bin/sh
 # Moves a firing from a second process, with real locks, files and signals.
 set -eu
+. "$(dirname "$0")/helpers.sh"
 
 export XDG_STATE_HOME="$PWD/state"
 kiln=
 trap 'test -z "$kiln" || kill -KILL $kiln 2> /dev/null || true' EXIT
-
-# wait_for TEST...: waits up to twenty seconds for the test to pass.
-wait_for() {
-  for _ in $(seq 200); do
-    if "$@"; then return; fi
-    sleep 0.1
-  done
-  echo "still not true: $*"
-  exit 1
-}
 
 is_gone() { ! kill -0 "$(cat "$1")" 2> /dev/null; }
 

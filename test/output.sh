@@ -1,18 +1,9 @@
 #!/bin/sh
 # Whatever becomes of the program's output, a command that prints still does its job.
 set -eu
+. "$(dirname "$0")/helpers.sh"
 
 export XDG_STATE_HOME="$PWD/state"
-
-# wait_for TEST...: waits up to twenty seconds for the test to pass.
-wait_for() {
-  for _ in $(seq 200); do
-    if "$@"; then return; fi
-    sleep 0.1
-  done
-  echo "still not true: $*" >&2
-  exit 1
-}
 
 expect_given() {
   "$PROGRAM" status > status

@@ -2,20 +2,11 @@
 # Tests the built program, $PROGRAM, with real clocks, processes and signals. It runs in an empty
 # folder.
 set -eu
+. "$(dirname "$0")/helpers.sh"
 
 export XDG_STATE_HOME="$PWD/state"
 kiln=
 trap 'test -z "$kiln" || kill -KILL $kiln 2> /dev/null || true' EXIT
-
-# wait_for TEST...: waits up to twenty seconds for the test to pass.
-wait_for() {
-  for _ in $(seq 200); do
-    if "$@"; then return; fi
-    sleep 0.1
-  done
-  echo "still not true: $*"
-  exit 1
-}
 
 # expect_exit CODE: waits for the kiln in the background, and checks its exit code.
 expect_exit() {

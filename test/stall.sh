@@ -2,23 +2,12 @@
 # Moves and resumes a stopped firing while strace makes each sync take 3s. The 5s limit then falls
 # in a folder's sync, where the simulated disk would freeze the whole test.
 set -eu
+. "$(dirname "$0")/helpers.sh"
 
 strace -o /dev/null true 2> /dev/null || { echo "Skipped, since strace can't be run."; exit 0; }
 
 slow_kiln() {
   strace -f -o /dev/null -e trace=fsync -e inject=fsync:delay_enter=3000000 "$PROGRAM" --state s "$@"
-}
-
-# within SECONDS TEST...: waits that long for the test to pass.
-within() {
-  tenths=$(($1 * 10))
-  shift
-  for _ in $(seq $tenths); do
-    if "$@"; then return; fi
-    sleep 0.1
-  done
-  echo "still not true: $*"
-  exit 1
 }
 
 has_draft() { ls s | grep -q '\.old$'; }
