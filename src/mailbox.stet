@@ -11,6 +11,7 @@ import io
 import queue { Queue }
 import tasks
 import ./firing { Firing }
+import ./move_files
 import ./moves { Move, WrongMove }
 import ./progress { StateFolder }
 
@@ -20,21 +21,16 @@ const interval = 250ms
 // How long an answer may hold up the program's end. The sender can do without it.
 const answer_limit = 1s
 
-const prefix = "firing.move-"
-
 // `moved` is only said of a move that's safely on the disk. After `trouble`, the saved firing says
 // whether it was made.
 pub type Answer = moved(Firing) | wrong(WrongMove) | trouble(Text)
 
 Answer is Bytes
 
-fn request_file(id: Int) -> Text { "firing.move-{id}" }
-fn answer_file(id: Int) -> Text { "firing.move-{id}.answer" }
-
 pub type Request { folder: read StateFolder, id: Int, file: io.File }
 
 pub fn send(folder: StateFolder, move: Move) -> Request {
-  name = request_file(move.id)
+  name = move_files.request(move.id)
   file = folder.opened.create_new(name, replacing: progress.saved_file)
   {
     file.lock()  // This comes first, since a whole request with no lock counts as withdrawn.
@@ -49,7 +45,7 @@ pub fn send(folder: StateFolder, move: Move) -> Request {
 
 // One that's damaged counts as no answer, so the sender goes by the saved firing.
 pub fn Request.answer(self) -> Answer? {
-  contents = try read_if_there(@folder, answer_file(@id))
+  contents = try read_if_there(@folder, move_files.answer(@id))
   bytes.try_decode<Answer>(try progress.unseal(contents))
 }
 
@@ -61,7 +57,7 @@ pub fn Request.withdraw(take self) {
 }
 
 pub fn is_wanted(folder: StateFolder, id: Int) -> Bool {
-  file = folder.opened.open(request_file(id)) catch io.Error { reason: :missing, .. } {
+  file = folder.opened.open(move_files.request(id)) catch io.Error { reason: :missing, .. } {
     return false
   }
 
@@ -70,9 +66,9 @@ pub fn is_wanted(folder: StateFolder, id: Int) -> Bool {
 }
 
 fn clear_away(folder: StateFolder, id: Int) {
-  progress.drop_drafts(folder, id)
-  folder.opened.remove(request_file(id), durable: false)
-  folder.opened.remove(answer_file(id), durable: false)
+  move_files.drop_drafts(folder.opened, id)
+  folder.opened.remove(move_files.request(id), durable: false)
+  folder.opened.remove(move_files.answer(id), durable: false)
 }
 
 fn read_if_there(folder: StateFolder, name: Str) -> List<u8>? {
@@ -115,18 +111,16 @@ pub fn listen(folder: StateFolder) {
 
 // Returns the moves that are waiting for an answer, in the order that they were said.
 fn read_requests(folder: StateFolder) -> List<Move> {
-  var ids = folder.opened.list_names()
-    .filter_map(name => (try name.strip_prefix(prefix)).cut('.').0.to_int())
-  ids.dedup()  // A move may have several files.
+  ids = move_files.list_ids(folder.opened)
   ids.filter_map(id => read_request(folder, id) catch _ { none }).sorted_by(move => move.said_at)
 }
 
 // Returns the move if it's waiting for an answer, and tidies up after a sender that has gone.
 fn read_request(folder: StateFolder, id: Int) -> Move? {
-  if read_if_there(folder, request_file(id)) is some(contents) {
+  if read_if_there(folder, move_files.request(id)) is some(contents) {
     move = try bytes.try_decode<Move>(contents)  // It may still be being written.
     if is_wanted(folder, id) {
-      return if folder.opened.exists(answer_file(id)) { none } else { move }
+      return if folder.opened.exists(move_files.answer(id)) { none } else { move }
     }
   }
 
@@ -135,11 +129,11 @@ fn read_request(folder: StateFolder, id: Int) -> Move? {
 }
 
 fn write_answer(folder: StateFolder, id: Int, answer: Answer) {
-  progress.drop_drafts(folder, id)  // This makes room, if the disk is full.
+  move_files.drop_drafts(folder.opened, id)  // This makes room, if the disk is full.
   folder.opened.stage(
     progress.saved_file,
     progress.seal(bytes.encode(answer)),
-    at: answer_file(id),
+    at: move_files.answer(id),
     durable: false,
   )
 }

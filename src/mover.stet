@@ -6,6 +6,7 @@ import ./clocks { Change }
 import ./firing { Firing }
 import ./machine { RealLaptop }
 import ./mailbox { Answer }
+import ./move_files
 import ./moves { Move }
 import ./progress { StateFolder, save_limit }
 
@@ -125,7 +126,7 @@ fn save(folder: StateFolder, id: Int, before: Firing, after: Firing) {
     some(e)
   }
 
-  progress.drop_drafts(folder, id) catch _ {}  // They do no harm.
+  move_files.drop_drafts(folder.opened, id) catch _ {}  // They do no harm.
   if outcome is some(trouble) { fail trouble }
 }
 

@@ -7,6 +7,7 @@ import io
 import system { FsError }
 import tasks
 import ./firing { Firing }
+import ./move_files
 
 // A file is this mark, a checksum of the rest and the firing's bytes.
 const mark: [u8] = "KILN"
@@ -55,10 +56,10 @@ pub fn lock(folder: StateFolder) -> io.Lock {
   // The wait lets a call of `is_locked` finish. If there are drafts, the lock may only be held to
   // move a stopped firing, so it lets that save finish too.
   loop {
-    drafts = list_drafts(folder)
+    drafts = move_files.list_drafts(folder.opened)
     wait = if drafts.is_empty() { 1s } else { save_limit + 1s }
     if try_lock(folder, wait) is some(held) { return held }
-    if list_drafts(folder) == drafts { fail InUse {} }
+    if move_files.list_drafts(folder.opened) == drafts { fail InUse {} }
   }
 }
 
@@ -108,9 +109,9 @@ pub fn save_first(folder: StateFolder, firing: Firing, limit: Duration) {
 // puts the firing on the disk both as it will be and as it was.
 pub fn draft_move(folder: StateFolder, id: Int, before: Firing, after: Firing) {
   check_in_place(folder)
-  drop_drafts(folder, id)
-  folder.opened.stage(saved_file, encode(before), at: old_draft(id))
-  folder.opened.stage(saved_file, encode(after), at: new_draft(id))
+  move_files.drop_drafts(folder.opened, id)
+  folder.opened.stage(saved_file, encode(before), at: move_files.old_draft(id))
+  folder.opened.stage(saved_file, encode(after), at: move_files.new_draft(id))
 }
 
 // If this fails, the saved firing is as it was. Otherwise it has the move, and the result is none,
@@ -119,31 +120,16 @@ pub fn commit_move(folder: StateFolder, id: Int) -> io.Error? {
   claim if succeeds { io.Folder.rename returned _ }
   claim if succeeds and result is none { io.Folder.sync returned _ }
 
-  put_in_place(folder, new_draft(id))
+  put_in_place(folder, move_files.new_draft(id))
   sync(folder) catch e {
     // On a disk that has stalled, another rename would block the program.
     if e.reason is :busy { return e }
-    put_in_place(folder, old_draft(id)) catch _ { return e }
+    put_in_place(folder, move_files.old_draft(id)) catch _ { return e }
     sync(folder) catch _ {}
     fail e
   }
 
   none
-}
-
-// From then on, `commit_move` can neither make the move nor take it back.
-pub fn drop_drafts(folder: StateFolder, id: Int) {
-  folder.opened.remove(new_draft(id), durable: false)
-  folder.opened.remove(old_draft(id), durable: false)
-}
-
-fn new_draft(id: Int) -> Text { "firing.move-{id}.new" }
-fn old_draft(id: Int) -> Text { "firing.move-{id}.old" }
-
-// Returns a name for each move that's being saved.
-fn list_drafts(folder: StateFolder) -> List<Text> {
-  folder.opened.list_names()
-    .filter(name => name.starts_with("firing.move-") and name.ends_with(".old"))
 }
 
 // This has no time limit, since a rename that was given up might still happen.
