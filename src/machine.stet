@@ -1,5 +1,4 @@
 // The real laptop.
-import cores
 import io
 import tasks
 import time
@@ -64,11 +63,8 @@ pub RealLaptop is Laptop {
     }
   }
 
-  // A call on a disk that has hung would block the whole program, whatever its time limit.
   fn save(self, firing: Firing) {
-    cores.without_blocking(() => progress.save(@state_folder, firing)) catch cores.Interrupted(_) {
-      fail @state_folder.error(:busy)
-    }
+    @state_folder.without_blocking(() => progress.save(@state_folder, firing))
   }
 
   fn next_move(edit self, _has_new_command: Bool) -> Move? { @asked }
@@ -83,12 +79,10 @@ pub RealLaptop is Laptop {
 
     claim before mailbox.is_wanted(_, asked) { progress.draft_move(_, asked, _, _) returned _ }
 
-    cores.without_blocking(() => {
+    @state_folder.without_blocking(() => {
       progress.draft_move(@state_folder, id, before, after)
       if not mailbox.is_wanted(@state_folder, id) { fail @state_folder.error(:canceled) }
-    }) catch cores.Interrupted(_) {
-      fail @state_folder.error(:busy)
-    }
+    })
 
     progress.commit_move(@state_folder, id)
   }

@@ -1,5 +1,4 @@
 // Gets a `done` or a `delay` into the saved firing, or makes sure that it never will be.
-import cores
 import io
 import tasks
 import ./clocks { Change }
@@ -115,12 +114,7 @@ fn move_stopped(folder: StateFolder, edit laptop: RealLaptop, move: Move) -> Mov
 
 fn save(folder: StateFolder, id: Int, before: Firing, after: Firing) {
   outcome = tasks.limit_waits(save_limit, () => {
-    cores.without_blocking(
-      () => progress.draft_move(folder, id, before, after)
-    ) catch cores.Interrupted(_) {
-      fail folder.error(:busy)
-    }
-
+    folder.without_blocking(() => progress.draft_move(folder, id, before, after))
     progress.commit_move(folder, id)
   }) catch e {
     some(e)

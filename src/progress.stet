@@ -43,6 +43,12 @@ pub fn open_or_create(path: Path) -> StateFolder {
 
 pub fn StateFolder.error(self, reason: FsError) -> io.Error { io.error(@path, reason) }
 
+// A call on a disk that has hung would block the whole program, whatever its time limit. This runs
+// `work` so that it holds up only this task, and fails with `:busy` if it has to be given up.
+pub inline fn StateFolder.without_blocking(self, work: concurrent fn() fails io.Error) {
+  cores.without_blocking(work) catch cores.Interrupted(_) { fail @error(:busy) }
+}
+
 // Once the folder has left its place, a restart wouldn't find what's saved in it.
 fn check_in_place(folder: StateFolder) {
   there = io.stat(folder.path) else fail folder.error(:missing)
@@ -95,6 +101,8 @@ pub fn save(folder: StateFolder, firing: Firing) {
 
 // Saves a new firing, and its folder's name. If it gives up at `limit`, nothing has changed.
 pub fn save_first(folder: StateFolder, firing: Firing, limit: Duration) {
+  // This needs to tell a save that was given up from one that failed, so it doesn't use the
+  // folder's `without_blocking`.
   tasks.limit_waits(limit, () => cores.without_blocking(() => {
     io.sync_parent(folder.path)
     save(folder, firing)
@@ -138,11 +146,7 @@ fn put_in_place(folder: StateFolder, draft: Str) {
 }
 
 // Makes sure that the firing that's in place would outlast a power cut.
-pub fn sync(folder: StateFolder) {
-  cores.without_blocking(() => folder.opened.sync()) catch cores.Interrupted(_) {
-    fail folder.error(:busy)
-  }
-}
+pub fn sync(folder: StateFolder) { folder.without_blocking(() => folder.opened.sync()) }
 
 pub fn forget(folder: StateFolder) { folder.opened.remove(saved_file) }
 
