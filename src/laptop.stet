@@ -3,6 +3,7 @@ import io
 import ./clocks { Reading }
 import ./firing { Firing }
 import ./mailbox { Answer }
+import ./move_save { Outcome }
 import ./moves { Move }
 
 pub trait Laptop {
@@ -17,8 +18,7 @@ pub trait Laptop {
   // Returns the next move that the potter has asked for. It stays the next until it's answered.
   next_move(edit self, has_new_command: Bool) -> Move?
 
-  // See `progress.commit_move` for the result.
-  save_move(self, id: Int, before: Firing, after: Firing) -> io.Error? fails io.Error
+  save_move(self, id: Int, before: Firing, after: Firing) -> Outcome
 
   answer_move(edit self, take answer: Answer)
 

@@ -7,6 +7,7 @@ import ./clocks { Reading, Uptime }
 import ./firing { Firing }
 import ./laptop { Laptop }
 import ./mailbox { Answer }
+import ./move_save { Outcome }
 import ./moves { Move }
 import ./progress { StateFolder }
 
@@ -69,22 +70,10 @@ pub RealLaptop is Laptop {
 
   fn next_move(edit self, _has_new_command: Bool) -> Move? { @asked }
 
-  fn save_move(self, id: Int, before: Firing, after: Firing) -> io.Error? {
-    claim if succeeds { progress.commit_move(_, id) returned _ }
+  fn save_move(self, id: Int, before: Firing, after: Firing) -> Outcome {
+    claim move_save.save(_, id, before, after, :another_program) returned result
 
-    // The mailbox relies on this order.
-    claim before progress.commit_move(_, committed) {
-      last mailbox.is_wanted(_, committed) returned true
-    }
-
-    claim before mailbox.is_wanted(_, asked) { progress.draft_move(_, asked, _, _) returned _ }
-
-    @state_folder.without_blocking(() => {
-      progress.draft_move(@state_folder, id, before, after)
-      if not mailbox.is_wanted(@state_folder, id) { fail @state_folder.error(:canceled) }
-    })
-
-    progress.commit_move(@state_folder, id)
+    move_save.save(@state_folder, id, before, after, :another_program)
   }
 
   fn answer_move(edit self, take answer: Answer) {

@@ -10,7 +10,7 @@ const prefix = "firing.move-"
 pub fn request(id: Int) -> Text { "{prefix}{id}" }
 pub fn answer(id: Int) -> Text { "{prefix}{id}.answer" }
 
-// The drafts hold the firing with the move, and without it.
+// The drafts hold the firing with the move, and without it. See move_save.stet.
 pub fn new_draft(id: Int) -> Text { "{prefix}{id}.new" }
 pub fn old_draft(id: Int) -> Text { "{prefix}{id}.old" }
 

@@ -6,6 +6,7 @@ import ./firing { Firing }
 import ./machine { RealLaptop }
 import ./mailbox { Answer }
 import ./move_files
+import ./move_save
 import ./moves { Move }
 import ./progress { StateFolder, save_limit }
 
@@ -101,7 +102,18 @@ fn move_stopped(folder: StateFolder, edit laptop: RealLaptop, move: Move) -> Mov
   var firing = copy saved
   firing.advance(now)
   _ = firing.make_move(move)
-  save(folder, move.id, saved, firing)
+  outcome = tasks.limit_waits(
+    save_limit,
+    () => move_save.save(folder, move.id, saved, firing, :this_program),
+  )
+  move_files.drop_drafts(folder.opened, move.id) catch _ {}  // They do no harm.
+
+  // `make` passes both failures to `settle`, once the lock is free.
+  match outcome {
+    :made => {}
+    :in_doubt(e) => fail e  // The disk may yet confirm it.
+    :not_made(e) => fail e  // A running program may have made it, and died before it answered.
+  }
 
   // The next run compares the clocks with this save, so it couldn't tell of an earlier change.
   changes = clocks.changes_since_last_run(saved.last_reading, now)
@@ -110,18 +122,6 @@ fn move_stopped(folder: StateFolder, edit laptop: RealLaptop, move: Move) -> Mov
     is_stopped: true,
     clock_changes: changes.filter(change => change is :clock_set(_)),
   }
-}
-
-fn save(folder: StateFolder, id: Int, before: Firing, after: Firing) {
-  outcome = tasks.limit_waits(save_limit, () => {
-    folder.without_blocking(() => progress.draft_move(folder, id, before, after))
-    progress.commit_move(folder, id)
-  }) catch e {
-    some(e)
-  }
-
-  move_files.drop_drafts(folder.opened, id) catch _ {}  // They do no harm.
-  if outcome is some(trouble) { fail trouble }
 }
 
 // Something has gone wrong, and nothing can change the outcome any more. The saved firing says

@@ -50,7 +50,7 @@ pub inline fn StateFolder.without_blocking(self, work: concurrent fn() fails io.
 }
 
 // Once the folder has left its place, a restart wouldn't find what's saved in it.
-fn check_in_place(folder: StateFolder) {
+pub fn check_in_place(folder: StateFolder) {
   there = io.stat(folder.path) else fail folder.error(:missing)
   is_ours = folder.opened.stat() is some(ours) and ours.is_same_file(there)
   if not is_ours { fail folder.error(:changed) }
@@ -113,38 +113,6 @@ pub fn save_first(folder: StateFolder, firing: Firing, limit: Duration) {
   }
 }
 
-// A move that fails mustn't be saved, so it takes two steps. This first one changes nothing. It
-// puts the firing on the disk both as it will be and as it was.
-pub fn draft_move(folder: StateFolder, id: Int, before: Firing, after: Firing) {
-  check_in_place(folder)
-  move_files.drop_drafts(folder.opened, id)
-  folder.opened.stage(saved_file, encode(before), at: move_files.old_draft(id))
-  folder.opened.stage(saved_file, encode(after), at: move_files.new_draft(id))
-}
-
-// If this fails, the saved firing is as it was. Otherwise it has the move, and the result is none,
-// or else says why a power cut might still lose it.
-pub fn commit_move(folder: StateFolder, id: Int) -> io.Error? {
-  claim if succeeds { io.Folder.rename returned _ }
-  claim if succeeds and result is none { io.Folder.sync returned _ }
-
-  put_in_place(folder, move_files.new_draft(id))
-  sync(folder) catch e {
-    // On a disk that has stalled, another rename would block the program.
-    if e.reason is :busy { return e }
-    put_in_place(folder, move_files.old_draft(id)) catch _ { return e }
-    sync(folder) catch _ {}
-    fail e
-  }
-
-  none
-}
-
-// This has no time limit, since a rename that was given up might still happen.
-fn put_in_place(folder: StateFolder, draft: Str) {
-  tasks.uncanceled(forever, () => folder.opened.rename(draft, saved_file, durable: false))
-}
-
 // Makes sure that the firing that's in place would outlast a power cut.
 pub fn sync(folder: StateFolder) { folder.without_blocking(() => folder.opened.sync()) }
 
@@ -162,7 +130,7 @@ pub fn set_aside(folder: StateFolder) -> Text {
   }
 }
 
-fn encode(firing: Firing) -> List<u8> { seal(bytes.encode(firing)) }
+pub fn encode(firing: Firing) -> List<u8> { seal(bytes.encode(firing)) }
 
 fn decode(saved: [u8]) -> Firing? {
   // Earlier builds saved just the firing's bytes, which never begin with the mark.

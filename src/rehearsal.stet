@@ -1,13 +1,13 @@
 // A pretend laptop, whose clocks skip the waits and which sleeps, has its clock set and hears
 // from the potter on cue.
 import clock
-import io
 import tasks
 import time
 import ./clocks { Reading }
 import ./firing { Firing }
 import ./laptop { Laptop }
 import ./mailbox { Answer }
+import ./move_save { Outcome }
 import ./moves { Ago, Delay, Kind, Move }
 
 // A reminder comes before a move at the same moment. Its command needs this much real time for that
@@ -126,7 +126,7 @@ pub PretendLaptop is Laptop {
     Move { id: @moves.size, step: cue.step, kind: cue.kind, said_at: @elapsed }
   }
 
-  fn save_move(self, _id: Int, _before: Firing, _after: Firing) -> io.Error? { none }
+  fn save_move(self, _id: Int, _before: Firing, _after: Firing) -> Outcome { :made }
 
   fn answer_move(edit self, take _answer: Answer) { _ = @moves.pop() }
 

@@ -377,16 +377,17 @@ fn save_move<L: Laptop>(
   limit: Duration,
 ) -> Bool {
   claim result
-    == (RealLaptop.save_move(_, id, _, after) returned _ or PretendLaptop.save_move returned _)
+    == (RealLaptop.save_move(_, id, _, after) returned :made | :in_doubt(_)
+      or PretendLaptop.save_move returned _)
 
-  doubt = tasks.limit_waits(limit, () => laptop.save_move(id, before, after)) catch e {
-    // If it only gave way to a reminder, it's tried again after that.
-    if e.reason is not :busy or limit == save_limit { laptop.answer_move(:trouble(e.unquoted())) }
-    return false
+  outcome = tasks.limit_waits(limit, () => laptop.save_move(id, before, after))
+  match outcome {
+    :made => laptop.answer_move(:moved(after))
+    :not_made(e) if e.reason is :busy and limit < save_limit => {}  // It's tried again later.
+    :in_doubt(e) | :not_made(e) => laptop.answer_move(:trouble(e.unquoted()))
   }
 
-  laptop.answer_move(if doubt is some(e) { :trouble(e.unquoted()) } else { :moved(after) })
-  true
+  outcome is not :not_made(_)
 }
 
 // Waits for the next reminder, the next tick, the end of a command or a move.
