@@ -14,6 +14,7 @@ import ./reminder {
   Attempt, Reminder, is_repeating, is_replaced, owes_repeat, repeat_matters, still_matters,
 }
 import ./report { News }
+import ./save_time { SaveTime }
 import ./screen
 
 // Even with no news, the clocks are saved this often, for a restart to count from.
@@ -77,9 +78,7 @@ fn Runner.run(edit self) {
     tasks.uncanceled(forever, () => {
       @give_all()
       @hear_move()
-
-      // This save gives way to the next reminder, which has a save of its own.
-      if @firing.elapsed >= @next_save { @save(min(@firing.until_next(), save_limit)) }
+      if @firing.elapsed >= @next_save { @save(save_time.allowed(:routine, @firing)) }
     })
 
     is_finished = @firing.is_over() and not @commands.has_repeat()
@@ -136,7 +135,7 @@ fn Runner.take_up_repeats(edit self) -> List<Int> {
   repeats = @firing.take_up_repeats()
   if repeats.is_empty() { return repeats }
 
-  if @firing.until_next() > 0s { @save(min(@firing.until_next_step(), save_limit)) }
+  if @firing.until_next() > 0s { @save(save_time.allowed(:round, @firing)) }
   @save_soon()
   repeats
 }
@@ -225,11 +224,10 @@ fn Runner.give_reminders(edit self, repeats: [Int]) {
     }
   }
 
-  until_step = @firing.until_next_step()
+  time = save_time.allowed(:round, @firing)  // This has to see whether a step is due.
   taken = @firing.take_up_due()
   if not taken.is_empty() {
-    // A restart repeats a retry whether or not it was saved, so its save gives way to a step.
-    @save(if until_step == 0s { save_limit } else { min(until_step, save_limit) })
+    @save(time)
     @save_soon()
   }
 
@@ -341,11 +339,10 @@ fn Runner.hear_move(edit self) {
     or any save_move(_, _, _, after, _) returned true { after.reminders == @firing.reminders }
 
   // That save never asks for longer than the next reminder can wait.
-  claim before save_move(_, _, _, _, limit) { 0s < limit <= (old @firing).until_next() }
+  claim before save_move(_, _, _, _, time) { 0s < time.limit() <= (old @firing).until_next() }
 
   move = @laptop.next_move(@commands.has_one_from(@firing.elapsed)) else return
-  until_next = @firing.until_next()
-  if until_next == 0s { return }
+  if @firing.until_next() == 0s { return }
 
   var moved = copy @firing
   receipt = moved.make_move(move) catch wrong {
@@ -355,7 +352,7 @@ fn Runner.hear_move(edit self) {
   }
 
   is_new = @firing.receipt_for(move.id) is none
-  is_made = save_move(edit @laptop, move.id, @firing, moved, min(until_next, save_limit))
+  is_made = save_move(edit @laptop, move.id, @firing, moved, save_time.allowed(:move, @firing))
   if is_made { @firing = moved }
   if is_made and is_new {
     @news.push(:moved(receipt))
@@ -374,16 +371,16 @@ fn save_move<L: Laptop>(
   id: Int,
   before: Firing,
   after: Firing,
-  limit: Duration,
+  time: SaveTime,
 ) -> Bool {
   claim result
     == (RealLaptop.save_move(_, id, _, after) returned :made | :in_doubt(_)
       or PretendLaptop.save_move returned _)
 
-  outcome = tasks.limit_waits(limit, () => laptop.save_move(id, before, after))
+  outcome = tasks.limit_waits(time.limit(), () => laptop.save_move(id, before, after))
   match outcome {
     :made => laptop.answer_move(:moved(after))
-    :not_made(e) if e.reason is :busy and limit < save_limit => {}  // It's tried again later.
+    :not_made(e) if e.reason is :busy and time is :gives_way(_) => {}  // It's tried again.
     :in_doubt(e) | :not_made(e) => laptop.answer_move(:trouble(e.unquoted()))
   }
 
@@ -431,12 +428,12 @@ fn Runner.look_at_clocks(edit self, planned_wait: Duration) {
 fn Runner.save_soon(edit self) { @next_save = 0s }
 
 // The kiln is still burning if the disk is full, so a failure is reported and the firing goes on.
-fn Runner.save(edit self, limit: Duration) {
+fn Runner.save(edit self, time: SaveTime) {
   claim @options == old @options and @firing.reminders == (old @firing).reminders
   claim @firing.elapsed >= (old @firing).elapsed
 
-  match try_to_save(@laptop, @firing, limit) {
-    some(_) if limit < save_limit => {}  // It may only have lacked time, and another follows.
+  match try_to_save(@laptop, @firing, time.limit()) {
+    some(_) if time is :gives_way(_) => {}  // It may only have lacked time, and another follows.
     some(reason) => {
       if not @is_save_failing { @news.push(:save_failed(reason)) }
       @is_save_failing = true
@@ -461,7 +458,7 @@ fn try_to_save<L: Laptop>(laptop: L, firing: Firing, limit: Duration) -> Text? {
 
 fn Runner.finish(edit self) {
   @commands.stop_all()
-  @save(save_limit)
+  @save(save_time.allowed(:ending, @firing))
   if not @firing.is_over() and @refusal is none { @news.push(:stopped) }
   @print_bulletin()
   screen.close()
