@@ -2,7 +2,7 @@
 import children { Children }
 import exec
 import net { ConnId }
-import ./reminder { Reminder }
+import ./reminder { Reminder, Turn }
 import ./schedule { Step }
 
 // How long a command has between SIGTERM and SIGKILL.
@@ -22,18 +22,18 @@ pub type Commands {
   running: Children<Key>,
   output: ConnId,
   errors: ConnId,
-  turns: Map<Key, Turn> = Map(),  // This leaves out the commands that a move has stopped.
+  slots: Map<Key, Slot> = Map(),  // This leaves out the commands that a move has stopped.
   started: Int = 0,
 }
 
 // A reminder may repeat or come afresh before its last command has gone, so each has a number.
-data Key { index: Int, number: Int, is_repeat: Bool }
+data Key { index: Int, number: Int, turn: Turn }
 
 // When a command began, and when an ordinary one has to stop, as times in the firing.
-data Turn { began: Duration, deadline: Duration? }
+data Slot { began: Duration, deadline: Duration? }
 
 // `trouble` completes the sentence "Its command ...", and is none if the command worked.
-pub data Ended { index: Int, is_repeat: Bool, trouble: Text? }
+pub data Ended { index: Int, turn: Turn, trouble: Text? }
 
 pub fn Commands.new(output: ConnId, errors: ConnId) -> Commands {
   Commands { running: Children<Key>.new(0), output, errors }
@@ -58,7 +58,7 @@ pub fn Commands.start(
   folder: Str,
   elapsed: Duration,
   until_next: Duration,
-  is_repeat: Bool,
+  turn: Turn,
 ) {
   // No command is left to run without its time limit.
   claim before Children<Key>.add(_, key, _, limit, stop) {
@@ -86,13 +86,13 @@ pub fn Commands.start(
   command = exec.any_program("/bin/sh", ["-c", launcher, "kiln", folder, step.command])
   allowed = time_allowed(step, until_next)
   @started += 1
-  key = Key { index, number: @started, is_repeat }
+  key = Key { index, number: @started, turn }
   if not @running.add(key, exec.start(command, options), allowed, exec.StopOptions { grace }) {
     panic("each command has a number of its own")
   }
 
   deadline: Duration? = if step.is_essential { none } else { elapsed + allowed }
-  @turns[key] = Turn { began: elapsed, deadline }
+  @slots[key] = Slot { began: elapsed, deadline }
 }
 
 // After a move, stops each command whose step is done or comes afresh, and never reports its end.
@@ -103,18 +103,18 @@ pub fn Commands.follow_move(
   elapsed: Duration,
   until_next: Duration,
 ) {
-  for key, edit turn in @turns {
+  for key, edit slot in @slots {
     one = reminders[key.index]
     if is_overtaken(one) {
       @running.stop(key)
-    } else if turn.deadline is some(planned) and planned > elapsed {
-      deadline = turn.began + time_allowed(one.step, elapsed - turn.began + until_next)
-      turn.deadline = deadline
+    } else if slot.deadline is some(planned) and planned > elapsed {
+      deadline = slot.began + time_allowed(one.step, elapsed - slot.began + until_next)
+      slot.deadline = deadline
       @running.set_time_limit(key, max(deadline - elapsed, 0s))
     }
   }
 
-  @turns.retain((key, _) => not is_overtaken(reminders[key.index]))
+  @slots.retain((key, _) => not is_overtaken(reminders[key.index]))
 }
 
 // While a step has a command, only a move can put it in one of these states.
@@ -123,16 +123,16 @@ fn is_overtaken(one: Reminder) -> Bool { one.state is :waiting | :done_by_hand }
 // A time limit pauses while the laptop sleeps. This counts the sleep against ordinary commands, so
 // that one from hours ago doesn't carry on beside the new ones. An essential one keeps its time.
 pub fn Commands.count_sleep(edit self, elapsed: Duration) {
-  for key, turn in @turns {
-    if turn.deadline is some(deadline) { @running.set_time_limit(key, max(deadline - elapsed, 0s)) }
+  for key, slot in @slots {
+    if slot.deadline is some(deadline) { @running.set_time_limit(key, max(deadline - elapsed, 0s)) }
   }
 }
 
 pub fn Commands.has_one_from(self, elapsed: Duration) -> Bool {
-  @turns.any((_, turn) => turn.began == elapsed)
+  @slots.any((_, slot) => slot.began == elapsed)
 }
 
-pub fn Commands.has_repeat(self) -> Bool { @turns.any((key, _) => key.is_repeat) }
+pub fn Commands.has_repeat(self) -> Bool { @slots.any((key, _) => key.turn is :repeat) }
 
 pub fn Commands.is_empty(self) -> Bool { @running.is_empty() }
 
@@ -141,8 +141,8 @@ pub fn Commands.wait(edit self) { @running.wait() }
 
 pub fn Commands.next_ended(edit self) -> Ended? {
   while @running.next() is some(event) {
-    if event is :exited(key, result) and @turns.swap_remove(key) is not none {
-      return Ended { index: key.index, is_repeat: key.is_repeat, trouble: trouble(result.status) }
+    if event is :exited(key, result) and @slots.swap_remove(key) is not none {
+      return Ended { index: key.index, turn: key.turn, trouble: trouble(result.status) }
     }
   }
 

@@ -3,8 +3,8 @@ import bytes { Bytes }
 import ./clocks { Reading }
 import ./moves { Kind, Move, Receipt, WrongMove }
 import ./reminder {
-  Attempt, Reason, Reminder, has_ended, has_fallen, has_more_to_come, is_repeating, owes_repeat,
-  repeat_matters, still_matters,
+  Attempt, Reason, Reminder, Turn, has_ended, has_fallen, has_more_to_come, is_repeating,
+  owes_repeat, turn_matters,
 }
 import ./schedule { Schedule }
 
@@ -192,19 +192,6 @@ pub fn Firing.take_up_due(edit self) -> List<Int> {
   taken
 }
 
-// Returns whether to run the command of a reminder that was taken up. If not, it's now missed.
-pub fn Firing.judge(edit self, index: Int) -> Bool {
-  require 0 <= index < @reminders.size and @reminders[index].state is :running(_)
-  claim result == still_matters((old @reminders)[index], old @reminders, @elapsed)
-  claim result == (@reminders[index].state is not :missed(_))
-  claim if @reminders[index].step.is_essential { result }
-
-  @reminders[index].use_repeats(@elapsed)  // The laptop may have slept since it was taken up.
-  reason = @reminders[index].reason_to_miss(@reminders, @elapsed) else return true
-  @reminders[index].miss(reason)
-  false
-}
-
 // Uses up each repeat that's due, and returns the positions of their reminders in order.
 pub fn Firing.take_up_repeats(edit self) -> List<Int> {
   claim every index, was in old @reminders { result.has(index) == owes_repeat(was, @elapsed) }
@@ -236,16 +223,27 @@ pub fn Firing.take_up_repeats(edit self) -> List<Int> {
   taken
 }
 
-// Returns why a repeat that was taken up isn't to be given, if it isn't. Then no more come.
-pub fn Firing.judge_repeat(edit self, index: Int) -> Reason? {
+// Returns why a turn that was taken up isn't to be given, if it isn't. Then a first turn leaves its
+// step missed, and a repeat is its step's last.
+pub fn Firing.judge(edit self, index: Int, turn: Turn) -> Reason? {
   require 0 <= index < @reminders.size
-  claim (result is none) == repeat_matters((old @reminders)[index], old @reminders, @elapsed)
-  claim @has_states_of(old self)
+  require turn is :repeat or @reminders[index].state is :running(_)
+  claim (result is none) == turn_matters(turn, (old @reminders)[index], old @reminders, @elapsed)
   claim every other, one in @reminders { other == index or one == (old @reminders)[other] }
+  claim if turn is :repeat { @has_states_of(old self) }
+  claim if turn is :first {
+    (result is none) == (@reminders[index].state is not :missed(_))
+  }
+
+  claim if turn is :first and @reminders[index].step.is_essential { result is none }
 
   @reminders[index].use_repeats(@elapsed)  // The laptop may have slept since it was taken up.
-  reason = try @reminders[index].reason_to_miss_repeat(@reminders, @elapsed)
-  @reminders[index].end_repeats()
+  reason = try @reminders[index].reason_to_miss(turn, @reminders, @elapsed)
+  match turn {
+    :first => @reminders[index].miss(reason)
+    :repeat => @reminders[index].end_repeats()
+  }
+
   reason
 }
 

@@ -30,7 +30,7 @@ fn Firing.wake_at(edit self, uptime: Duration) -> Text {
   @advance(reading(uptime))
   var names = List<Text>()
   for index in @take_up_due() {
-    if @judge(index) { names.push(@reminders[index].step.name) }
+    if @judge(index, :first) is none { names.push(@reminders[index].step.name) }
   }
 
   names.join(" ")

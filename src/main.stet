@@ -27,8 +27,8 @@ import ./runner
 import ./schedule { Schedule }
 import ./spans
 
-// There's one way to start a command, so the claims on `give_reminders` cover them all.
-claim never uses Commands.start except [runner.Runner.give_reminders]
+// There's one way to start a command, so the claims on `give_steps_with_repeats` cover them all.
+claim never uses Commands.start except [runner.Runner.give_steps_with_repeats]
 claim never uses exec.start except [Commands.start, relay.hand_over]
 claim never uses exec.start_detached except [relay.hand_over]
 

@@ -5,6 +5,9 @@ import ./schedule { Schedule, Step }
 pub type Attempt = Int where it >= 1
 pub type Reason = stale | replaced(by: Text) | skipped
 
+// Which of a step's turns is meant. A retry is another attempt at its first.
+pub type Turn = first | repeat
+
 pub type State =
   | waiting
   | running(Attempt)
@@ -65,8 +68,8 @@ pub spec fn still_matters(one: Reminder, all: [Reminder], elapsed: Duration) -> 
   one.step.is_essential or not (is_stale or is_replaced(one, all, elapsed))
 }
 
-pub spec fn repeat_matters(one: Reminder, all: [Reminder], elapsed: Duration) -> Bool {
-  still_matters(one, all, elapsed) and not is_replaced(one, all, elapsed)
+pub spec fn turn_matters(turn: Turn, one: Reminder, all: [Reminder], elapsed: Duration) -> Bool {
+  still_matters(one, all, elapsed) and not (turn is :repeat and is_replaced(one, all, elapsed))
 }
 
 // No schedule has a step that's missed even when it comes on time. The last condition only leaves
@@ -79,16 +82,11 @@ pub proof fn on_time_is_never_missed(plan: Schedule, all: [Reminder], one: Remin
   claim still_matters(one, all, one.at())
 }
 
-pub fn Reminder.reason_to_miss(self, all: [Reminder], elapsed: Duration) -> Reason? {
-  claim (result is none) == still_matters(self, all, elapsed)
+pub fn Reminder.reason_to_miss(self, turn: Turn, all: [Reminder], elapsed: Duration) -> Reason? {
+  claim (result is none) == turn_matters(turn, self, all, elapsed)
 
-  if @step.is_essential { none } else { @reason_to_miss_repeat(all, elapsed) }
-}
-
-// A replacement ends even an essential step's repeats.
-pub fn Reminder.reason_to_miss_repeat(self, all: [Reminder], elapsed: Duration) -> Reason? {
-  claim (result is none) == repeat_matters(self, all, elapsed)
-
+  // An essential step always gets its first turn, and only a replacement ends its repeats.
+  if @step.is_essential and turn is :first { return none }
   for later in @step.replaced_by {
     if all.any(other => other.step.name == later.name and other.at() <= elapsed) {
       return :replaced(later.name)

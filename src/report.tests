@@ -32,7 +32,7 @@ fn Firing.go_on(edit self, length: Duration) -> List<News> {
   @advance(reading(@elapsed + length))
   var news = List<News>()
   for index in @take_up_due() {
-    news.push(if @judge(index) { :due(index) } else { :missed(index) })
+    news.push(if @judge(index, :first) is none { :due(index) } else { :missed(index) })
   }
 
   news

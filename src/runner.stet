@@ -11,7 +11,7 @@ import ./progress { save_limit }
 import ./rehearsal { PretendLaptop }
 import ./relay { Relay }
 import ./reminder {
-  Attempt, Reminder, is_repeating, is_replaced, owes_repeat, repeat_matters, still_matters,
+  Attempt, Reminder, Turn, is_repeating, is_replaced, owes_repeat, still_matters, turn_matters,
 }
 import ./report { News }
 import ./save_time { SaveTime }
@@ -76,7 +76,7 @@ fn Runner.run(edit self) {
   while not is_signaled() {
     // A signal mustn't come between saving a reminder as taken up and showing it.
     tasks.uncanceled(forever, () => {
-      @give_all()
+      @run_round()
       @hear_move()
       if @firing.elapsed >= @next_save { @save(save_time.allowed(:routine, @firing)) }
     })
@@ -92,11 +92,11 @@ fn Runner.run(edit self) {
 // A claim can't name `tasks.is_canceled`, so it names this.
 fn is_signaled() -> Bool { tasks.is_canceled() }
 
-// Gives every step, retry and repeat that's due.
-fn Runner.give_all(edit self) {
+// A round gives every step, retry and repeat that's due.
+fn Runner.run_round(edit self) {
   // No repeat starts unless it was owed, or before an attempt to save it as used.
-  claim before Commands.start(_, index, _, _, _, _, is_repeat) {
-    not is_repeat
+  claim before Commands.start(_, index, _, _, _, _, turn) {
+    turn is :first
       or ((old @firing).reminders.get(index) is some(was)
         and owes_repeat(was, (old @firing).elapsed)
         and any try_to_save(_, saved, _) returned _ {
@@ -107,15 +107,15 @@ fn Runner.give_all(edit self) {
   // Every repeat that's owed is passed on to be given.
   claim every index, one in (old @firing).reminders {
     if owes_repeat(one, (old @firing).elapsed) {
-      any Runner.give_reminders(_, repeats) returned _ { repeats.has(index) }
+      any Runner.give_steps_with_repeats(_, repeats) returned _ { repeats.has(index) }
     }
   }
 
   claim never uses Commands.wait
   claim never uses Commands.stop_all
 
-  taken = @take_up_repeats()
-  @give_reminders(taken)
+  repeats = @take_up_repeats()
+  @give_steps_with_repeats(repeats)
 }
 
 // Uses up the repeats that are due, and saves that so that a restart doesn't give them again. The
@@ -140,18 +140,15 @@ fn Runner.take_up_repeats(edit self) -> List<Int> {
   repeats
 }
 
-// Gives the steps and retries that are due, and the repeats that have been taken up.
-fn Runner.give_reminders(edit self, repeats: [Int]) {
+// Takes up the steps and retries that are due, and gives them in one bulletin with the repeats that
+// have already been taken up.
+fn Runner.give_steps_with_repeats(edit self, repeats: [Int]) {
   proved require every index in repeats {
     @firing.reminders.get(index) is some(one) and is_repeating(one.state)
   }
 
-  claim before Commands.start(_, index, _, _, _, _, is_repeat) {
-    if is_repeat {
-      repeats.has(index) and Firing.judge_repeat(_, index) returned none
-    } else {
-      Firing.judge(_, index) returned true
-    }
+  claim before Commands.start(_, index, _, _, _, _, turn) {
+    Firing.judge(_, index, turn) returned none and (turn is :first or repeats.has(index))
   }
 
   // No command starts early, or for a reminder that's stale or replaced by then.
@@ -164,8 +161,8 @@ fn Runner.give_reminders(edit self, repeats: [Int]) {
   }
 
   // No repeat starts once its step's replacement is due, even if the step is essential.
-  claim before Commands.start(_, _, started, _, elapsed, _, is_repeat) {
-    not (is_repeat and is_replaced(started, (old @firing).reminders, elapsed))
+  claim before Commands.start(_, _, started, _, elapsed, _, turn) {
+    not (turn is :repeat and is_replaced(started, (old @firing).reminders, elapsed))
   }
 
   // It never waits for a command, so one that hangs can't hold it up.
@@ -174,9 +171,9 @@ fn Runner.give_reminders(edit self, repeats: [Int]) {
 
   // No command starts until there has been an attempt to save its reminder as running, so that a
   // restart knows which commands may have been started.
-  claim before Commands.start(_, index, _, _, _, _, is_repeat) {
+  claim before Commands.start(_, index, _, _, _, _, turn) {
     is_retry = (old @firing).reminders.get(index)?.state is some(:retrying(_, _))
-    is_repeat or any try_to_save(_, saved, limit) returned _ {
+    turn is :repeat or any try_to_save(_, saved, limit) returned _ {
       saved.reminders.get(index)?.state is some(:running(_))
         and (limit == 5s or (is_retry and 0s < limit and limit == (old @firing).until_next_step()))
     }
@@ -193,7 +190,7 @@ fn Runner.give_reminders(edit self, repeats: [Int]) {
     if @options.runs_commands
         and one.is_due((old @firing).elapsed)
         and still_matters(one, (old @firing).reminders, @firing.elapsed) {
-      Commands.start(_, index, _, _, _, _, false) called
+      Commands.start(_, index, _, _, _, _, :first) called
     }
   }
 
@@ -201,7 +198,7 @@ fn Runner.give_reminders(edit self, repeats: [Int]) {
   claim every index, one in (old @firing).reminders {
     if one.is_due((old @firing).elapsed) {
       any report.bulletin(_, news, _) returned _ {
-        news.has(verdict(index, one, (old @firing).reminders, @firing.elapsed))
+        tells_of(news, index, :first, (old @firing).reminders, @firing.elapsed)
       }
     }
   }
@@ -209,92 +206,68 @@ fn Runner.give_reminders(edit self, repeats: [Int]) {
   // Both go for every repeat too.
   claim every index in repeats {
     if @options.runs_commands
-        and repeat_matters(
+        and turn_matters(
+          :repeat,
           (old @firing).reminders[index],
           (old @firing).reminders,
           @firing.elapsed,
         ) {
-      Commands.start(_, index, _, _, _, _, true) called
+      Commands.start(_, index, _, _, _, _, :repeat) called
     }
   }
 
   claim every index in repeats {
     any report.bulletin(_, news, _) returned _ {
-      tells_of_repeat(news, index, (old @firing).reminders, @firing.elapsed)
+      tells_of(news, index, :repeat, (old @firing).reminders, @firing.elapsed)
     }
   }
 
   time = save_time.allowed(:round, @firing)  // This has to see whether a step is due.
-  taken = @firing.take_up_due()
-  if not taken.is_empty() {
+  steps = @firing.take_up_due()
+  if not steps.is_empty() {
     @save(time)
     @save_soon()
   }
 
-  wanted_repeats = @judge_repeats(repeats)
-  wanted = @judge(taken)
+  wanted_repeats = @judge(repeats, :repeat)
+  wanted_steps = @judge(steps, :first)
   @print_bulletin()
-  if not (wanted.is_empty() and wanted_repeats.is_empty()) { screen.ring_bell() }
-  @start_commands(wanted_repeats, are_repeats: true)
-  @start_commands(wanted, are_repeats: false)
+  if not (wanted_steps.is_empty() and wanted_repeats.is_empty()) { screen.ring_bell() }
+  @start_commands(wanted_repeats, :repeat)
+  @start_commands(wanted_steps, :first)
 }
 
-spec fn verdict(index: Int, one: Reminder, all: [Reminder], elapsed: Duration) -> News {
-  if still_matters(one, all, elapsed) { :due(index) } else { :missed(index) }
-}
-
-spec fn tells_of_repeat(news: [News], index: Int, all: [Reminder], elapsed: Duration) -> Bool {
+// The news has this turn either to be done or as missed, whichever it should be.
+spec fn tells_of(news: [News], index: Int, turn: Turn, all: [Reminder], elapsed: Duration) -> Bool {
   all.get(index) is some(one)
-    and if repeat_matters(one, all, elapsed) {
+    and if turn_matters(turn, one, all, elapsed) {
       news.has(:due(index))
+    } else if turn is :first {
+      news.has(:missed(index))
     } else {
       any item in news { item is :repeat_missed(missed, _) and missed == index }
     }
 }
 
-// Adds each reminder that was taken up to the news, and returns those that still matter.
-fn Runner.judge(edit self, taken: [Int]) -> List<Int> {
+// Adds each turn that was taken up to the news, and returns those that still matter.
+fn Runner.judge(edit self, taken: [Int], turn: Turn) -> List<Int> {
   claim @options == old @options and @firing.elapsed == (old @firing).elapsed
   claim @firing.has_steps_of(old @firing) and @firing.has_times_of(old @firing)
-  claim every index in result { taken.has(index) and Firing.judge(_, index) returned true }
+  claim if turn is :repeat { @firing.has_states_of(old @firing) }
+  claim every index in result {
+    taken.has(index) and Firing.judge(_, index, turn) returned none
+  }
+
   claim every index in taken {
     (old @firing).reminders.get(index) is some(one)
-      and result.has(index) == still_matters(one, (old @firing).reminders, @firing.elapsed)
-      and @news.has(verdict(index, one, (old @firing).reminders, @firing.elapsed))
+      and result.has(index) == turn_matters(turn, one, (old @firing).reminders, @firing.elapsed)
+      and tells_of(@news, index, turn, (old @firing).reminders, @firing.elapsed)
   }
 
   var wanted = List<Int>()
   for index in taken {
-    if @firing.judge(index) {
-      @news.push(:due(index))
-      wanted.push(index)
-    } else {
-      @news.push(:missed(index))
-    }
-  }
-
-  wanted
-}
-
-// Does the same for repeats.
-fn Runner.judge_repeats(edit self, repeats: [Int]) -> List<Int> {
-  claim @options == old @options and @firing.elapsed == (old @firing).elapsed
-  claim @firing.has_steps_of(old @firing) and @firing.has_times_of(old @firing)
-  claim @firing.has_states_of(old @firing)
-  claim every index in result {
-    repeats.has(index) and Firing.judge_repeat(_, index) returned none
-  }
-
-  claim every index in repeats {
-    (old @firing).reminders.get(index) is some(one)
-      and result.has(index) == repeat_matters(one, (old @firing).reminders, @firing.elapsed)
-      and tells_of_repeat(@news, index, (old @firing).reminders, @firing.elapsed)
-  }
-
-  var wanted = List<Int>()
-  for index in repeats {
-    if @firing.judge_repeat(index) is some(reason) {
-      @news.push(:repeat_missed(index, reason))
+    if @firing.judge(index, turn) is some(reason) {
+      @news.push(if turn is :first { :missed(index) } else { :repeat_missed(index, reason) })
     } else {
       @news.push(:due(index))
       wanted.push(index)
@@ -304,29 +277,29 @@ fn Runner.judge_repeats(edit self, repeats: [Int]) -> List<Int> {
   wanted
 }
 
-fn Runner.start_commands(edit self, wanted: [Int], are_repeats: Bool) {
+fn Runner.start_commands(edit self, wanted: [Int], turn: Turn) {
   claim @options == old @options and @firing.elapsed == (old @firing).elapsed
-  claim before Commands.start(_, index, started, _, elapsed, until_next, is_repeat) {
+  claim before Commands.start(_, index, started, _, elapsed, until_next, started_turn) {
     wanted.has(index)
-      and is_repeat == are_repeats
+      and started_turn == turn
       and (old @firing).reminders.get(index) == started
       and elapsed == (old @firing).elapsed
       and until_next == (old @firing).until_next_step()
   }
 
   claim if @options.runs_commands {
-    every index in wanted { Commands.start(_, index, _, _, _, _, are_repeats) called }
+    every index in wanted { Commands.start(_, index, _, _, _, _, turn) called }
   }
 
-  claim if are_repeats { @firing == old @firing }
+  claim if turn is :repeat { @firing == old @firing }
 
   if wanted.is_empty() { return }
   until_next = @firing.until_next_step()
   for index in wanted {
     if @options.runs_commands {
       one = @firing.reminders[index]
-      @commands.start(index, one, @firing.folder, @firing.elapsed, until_next, are_repeats)
-    } else if not are_repeats {
+      @commands.start(index, one, @firing.folder, @firing.elapsed, until_next, turn)
+    } else if turn is :first {
       @firing.command_ended(index, true, @options.last_attempt)
     }
   }
@@ -403,7 +376,7 @@ fn Runner.wait(edit self) {
 
   @look_at_clocks(limit)
   while @commands.next_ended() is some(ended) {
-    if ended.is_repeat {
+    if ended.turn is :repeat {
       if ended.trouble is some(trouble) { @news.push(:repeat_failed(ended.index, trouble)) }
       continue
     }
