@@ -12,20 +12,20 @@ import tasks
 import zone { Zone }
 import ./clocks { Reading }
 import ./commands { Commands }
-import ./firing { Firing, WrongElapsed }
+import ./firing { Firing }
 import ./machine { RealLaptop }
 import ./mailbox { Answer }
-import ./mover { NotMoved }
-import ./moves { Ago, Delay, Kind, Move, WrongMove }
+import ./mover
+import ./moves { Ago, Delay, Kind, Move }
 import ./parser
 import ./progress { StateFolder }
+import ./refusal { Refusal }
 import ./rehearsal { Cue, DelayCue, DoneCue, MoveCue, PretendLaptop }
 import ./relay
 import ./reminder { has_more_to_come }
 import ./report { News }
 import ./runner
 import ./schedule { Schedule }
-import ./spans
 
 // There's one way to start a command, so the claims on `give_steps_with_repeats` cover them all.
 claim never uses Commands.start except [runner.Runner.give_steps_with_repeats]
@@ -106,14 +106,9 @@ Rehearsal is cli.Cli {
   delays as "--delay AT:STEP:TIME"
 }
 
-// Why a command can't be carried out, in words for the potter.
-data Refusal { message: Text }
-
-const no_firing = Refusal { message: "no firing has been started" }
-
 fn read_schedule(file: cli.File) -> Schedule {
   parser.parse(io.read_text(file.path())) catch parser.Mistake(e) {
-    fail Refusal { message: "{file.text()}:{e.line_number}: {e.problem}" }
+    fail Refusal.bad_schedule(file.text(), e)
   }
 }
 
@@ -150,7 +145,7 @@ fn state_path(chosen: cli.File?) -> Path {
   if chosen is some(folder) { return folder.path() }
   settings.path("XDG_STATE_HOME/kiln")
     else settings.path("HOME/.local/state/kiln")
-    else fail Refusal { message: "HOME isn't set, so name a folder with --state" }
+    else fail Refusal.no_home
 }
 
 fn start(file: cli.File, path: Path) -> u8 {
@@ -190,11 +185,7 @@ fn start(file: cli.File, path: Path) -> u8 {
   found = progress.load(state)
   now = laptop.read_clocks()
   if found is some(saved) and not saved.is_spent(now) {
-    if not saved.follows(plan) {
-      fail Refusal {
-        message: "{saved.title} is under way, on a different schedule. Resume it or abandon it",
-      }
-    }
+    if not saved.follows(plan) { fail Refusal.different_schedule(saved.title) }
 
     var firing = saved
     firing.move_to(folder_of(file))
@@ -231,7 +222,7 @@ fn resume(path: Path, true_elapsed: Duration?) -> u8 {
   take_over(laptop, firing, changes)
 }
 
-fn saved_firing(state: StateFolder) -> Firing { progress.load(state) else fail no_firing }
+fn saved_firing(state: StateFolder) -> Firing { progress.load(state) else fail Refusal.no_firing }
 
 // Brings a saved firing up to the present, and returns what the clocks say has happened.
 fn catch_up(edit firing: Firing, now: Reading) -> List<News> {
@@ -306,7 +297,7 @@ fn conclude(firing: Firing) -> u8 {
 fn status(path: Path) -> u8 {
   claim never uses files except [files.read, progress.is_locked]
 
-  state = progress.open_to_read(path) else fail no_firing
+  state = progress.open_to_read(path) else fail Refusal.no_firing
   var firing = saved_firing(state)
   if not firing.is_over() {
     var laptop = RealLaptop.open(state)
@@ -322,7 +313,7 @@ fn status(path: Path) -> u8 {
 fn move_firing(path: Path, step: Str, kind: Kind) -> u8 {
   claim never uses runner.run
 
-  state = progress.open_to_edit(path) else fail no_firing
+  state = progress.open_to_edit(path) else fail Refusal.no_firing
   var laptop = RealLaptop.open(state)
   move = Move {
     id: Random.below(Int.max_value()),
@@ -362,7 +353,7 @@ fn abandon(path: Path) -> u8 {
   _lock = progress.lock(state)
   firing = saved_firing(state) catch progress.Damaged(_) {
     name = progress.set_aside(state)
-    io.write_stdout("What couldn't be read is kept in the same folder, as {name}.\n")
+    io.write_stdout(report.set_aside(name))
     return 0
   }
 
@@ -389,39 +380,10 @@ fn carry_out(kiln: Kiln) -> u8 {
   }
 }
 
-fn carry_out_or_explain(kiln: Kiln) -> u8 {
-  carry_out(kiln) catch e {
-    message: Text = match e {
-      Refusal(refusal) => refusal.message
-      WrongElapsed(:not_rebooted) => "the laptop hasn't restarted, so leave out --elapsed"
-      WrongElapsed(:too_short(least)) => "the firing began at least {spans.text(least)} ago"
-      WrongElapsed(:already_counted(counted)) => "the firing has already been resumed and has reached {spans.text(counted)}, so it can't go back"
-      WrongMove(:no_such_step(name)) => "this firing has no step named {name}"
-      WrongMove(:before_start) => "that would be before the firing began"
-      WrongMove(:skips_essential(name)) => "that would skip {name}, which is essential"
-      NotMoved(:no_firing) => no_firing.message
-      NotMoved(:rebooted) => "the laptop has restarted since the firing last ran, so it can't be moved until it has run again"
-      NotMoved(:no_answer) => "the running program didn't answer within 10s, so nothing has moved"
-      NotMoved(:interrupted) => "it was interrupted, so nothing has moved"
-      NotMoved(:unsaved(reason)) => "the change can't be saved, so nothing has moved: {reason}"
-      NotMoved(:unsure(reason)) =>
-        "the change may or may not have been saved, so look at `kiln status`: {reason}"
-      progress.InUse(_) => "another kiln is running this firing"
-      progress.Damaged(_) => "the saved firing can't be read. Abandon it to begin another"
-      machine.BadUptime(_) => "/proc/uptime doesn't hold an uptime"
-      relay.NoPipe(_) => "no pipe could be opened for the commands' output"
-      settings.Invalid(invalid) => "{invalid}"
-      io.Error(failure) => failure.unquoted()
-    }
-
-    io.report(1, "kiln: {system.unquoted_line(message)}")
-  }
-}
-
 fn main() -> u8 {
   kiln = cli.read<Kiln>("kiln") catch e { return cli.report(e) }
   (exit_code, received) =
-    sockets.until_signal([:int, :term, :hup], 20s, () => carry_out_or_explain(kiln))
+    sockets.until_signal([:int, :term, :hup], 20s, () => refusal.explain(() => carry_out(kiln)))
   if received is some(signal) { Signals.exit_with_signal(signal) }
   exit_code
 }

@@ -1,4 +1,5 @@
-// Everything that the potter reads.
+// What the potter reads about a schedule or a firing. refusal.stet has the words for a command that
+// can't be carried out.
 import unicode
 import zone { Zone }
 import ./clocks { Change }
@@ -222,6 +223,11 @@ pub fn farewell(firing: Firing) -> Text {
   }
 
   text
+}
+
+// Says where `abandon` has put a file that wasn't a firing, or was a damaged one.
+pub fn set_aside(name: Str) -> Text {
+  "What couldn't be read is kept in the same folder, as {name}.\n"
 }
 
 fn outcome(one: Reminder, elapsed: Duration) -> Text {
