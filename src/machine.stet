@@ -1,8 +1,10 @@
 // The real laptop.
 import io
+import system
 import tasks
 import time
 import unix
+import zone { Zone }
 import ./clocks { Reading, Uptime }
 import ./firing { Firing }
 import ./laptop { Laptop }
@@ -82,6 +84,14 @@ pub RealLaptop is Laptop {
   }
 
   fn has_moves_to_come(self) -> Bool { false }
+}
+
+// The time zone only labels the messages, so a bad one mustn't stop a firing.
+pub fn local_zone() -> Zone {
+  zone.local(system.time_zone()) catch e {
+    Log.line("kiln: times are shown in UTC: {e}")
+    Zone.new_utc()
+  }
 }
 
 fn RealLaptop.read_once(edit self) -> Reading {

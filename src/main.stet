@@ -4,17 +4,14 @@
 import cli
 import exec
 import io
-import queue { Queue }
 import settings
 import sockets
-import system
 import tasks
-import zone { Zone }
-import ./clocks { Reading }
+import ./catch_up
+import ./clocks
 import ./commands { Commands }
 import ./firing { Firing }
 import ./machine { RealLaptop }
-import ./mailbox { Answer }
 import ./mover
 import ./moves { Ago, Delay, Kind, Move }
 import ./parser
@@ -26,6 +23,7 @@ import ./reminder { has_more_to_come }
 import ./report { News }
 import ./runner
 import ./schedule { Schedule }
+import ./session
 
 // There's one way to start a command, so the claims on `give_steps_with_repeats` cover them all.
 claim never uses Commands.start except [runner.Runner.give_steps_with_repeats]
@@ -112,14 +110,6 @@ fn read_schedule(file: cli.File) -> Schedule {
   }
 }
 
-// The time zone only labels the messages, so a bad one mustn't stop a firing.
-fn local_zone() -> Zone {
-  zone.local(system.time_zone()) catch e {
-    Log.line("kiln: times are shown in UTC: {e}")
-    Zone.new_utc()
-  }
-}
-
 // Commands run in the schedule's folder, wherever this program is started.
 fn folder_of(file: cli.File) -> Text {
   path = io.real_path(file.path())
@@ -131,14 +121,14 @@ fn rehearse(file: cli.File, rehearsal: Rehearsal) -> u8 {
   var laptop = PretendLaptop.new(Clock.now(), rehearsal.sleeps, rehearsal.jumps, cues)
   firing = Firing.begin(read_schedule(file), folder_of(file), laptop.read_clocks())
   options = runner.Options {
-    zone: local_zone(),
+    zone: machine.local_zone(),
     runs_commands: rehearsal.run,
     tick: forever,
     last_attempt: rehearsed_attempts,
     ends_at_refusal: true,
   }
 
-  conclude(runner.run(laptop, firing, options, [:rehearsal_began]))
+  session.conclude(runner.run(laptop, firing, options, [:rehearsal_began]))
 }
 
 fn state_path(chosen: cli.File?) -> Path {
@@ -159,7 +149,7 @@ fn start(file: cli.File, path: Path) -> u8 {
   }
 
   // Nor does it continue one that has no more to come, and leave a new firing with no reminders.
-  claim before take_over(_, continued, _) {
+  claim before session.take_over(_, continued, _) {
     any one in continued.reminders { has_more_to_come(one, continued.elapsed) }
   }
 
@@ -171,7 +161,7 @@ fn start(file: cli.File, path: Path) -> u8 {
   claim before Commands.start(_, _, _, folder, _, _, _) { folder_of(file) returned folder }
 
   // Wherever that is, a firing that it continues keeps its steps, and its time goes by the clocks.
-  claim before take_over(_, continued, _) {
+  claim before session.take_over(_, continued, _) {
     last progress.load(_) returned some(saved)
       and continued.reminders == saved.reminders
       and continued.elapsed
@@ -189,8 +179,8 @@ fn start(file: cli.File, path: Path) -> u8 {
 
     var firing = saved
     firing.move_to(folder_of(file))
-    changes = catch_up(edit firing, now)
-    return take_over(laptop, firing, [News.began_nothing] + changes)
+    changes = catch_up.by_clocks(edit firing, now)
+    return session.take_over(laptop, firing, [News.began_nothing] + changes)
   }
 
   firing = Firing.begin(plan, folder_of(file), now)
@@ -198,7 +188,7 @@ fn start(file: cli.File, path: Path) -> u8 {
   // If saving doesn't work, now is the time to find out. The lock keeps `resume` out meanwhile.
   is_resumable = found is some(saved) and not saved.is_over()
   progress.save_first(state, firing, if is_resumable { progress.save_limit } else { forever })
-  see_through(laptop, firing, [:began])
+  session.see_through(laptop, firing, [:began])
 }
 
 fn resume(path: Path, true_elapsed: Duration?) -> u8 {
@@ -210,89 +200,19 @@ fn resume(path: Path, true_elapsed: Duration?) -> u8 {
   state = progress.open_or_create(path)
   _lock = progress.lock(state)
   var firing = saved_firing(state)
-  if firing.is_over() { return conclude(firing) }
+  if firing.is_over() { return session.conclude(firing) }
 
   var laptop = RealLaptop.open(state)
   now = laptop.read_clocks()
   changes = match true_elapsed {
-    some(elapsed) => catch_up_by_hand(edit firing, now, elapsed)
-    none => catch_up(edit firing, now)
+    some(elapsed) => catch_up.by_hand(edit firing, now, elapsed)
+    none => catch_up.by_clocks(edit firing, now)
   }
 
-  take_over(laptop, firing, changes)
+  session.take_over(laptop, firing, changes)
 }
 
 fn saved_firing(state: StateFolder) -> Firing { progress.load(state) else fail Refusal.no_firing }
-
-// Brings a saved firing up to the present, and returns what the clocks say has happened.
-fn catch_up(edit firing: Firing, now: Reading) -> List<News> {
-  changes = clocks.changes_since_last_run(firing.last_reading, now)
-  firing.advance(now)
-  changes.map(change => News.clocks(change))
-}
-
-// Does the same by the potter's word for how long ago the firing began.
-fn catch_up_by_hand(edit firing: Firing, now: Reading, elapsed: Duration) -> List<News> {
-  if now.boot != firing.last_reading.boot {
-    away = elapsed - firing.elapsed
-    firing.advance_by_hand(now, elapsed)
-    return [:clocks(:not_running(away))]
-  }
-
-  changes = catch_up(edit firing, now)
-  correction = elapsed - firing.elapsed
-  firing.advance_by_hand(now, elapsed)
-  changes + [News.moved_on(correction)]
-}
-
-// Runs a firing that an earlier run saved, and that has been brought up to the present.
-fn take_over(take laptop: RealLaptop, take firing: Firing, changes: [News]) -> u8 {
-  // What the earlier run left running is settled first, and each ordinary one of those is reported.
-  claim before see_through(_, continued, news) {
-    continued.has_steps_of(firing)
-      and continued.elapsed == firing.elapsed
-      and every one in continued.reminders { one.state is not :running(_) }
-      and every index, one in firing.reminders {
-        if one.state is :running(_) and not one.step.is_essential { news.has(:interrupted(index)) }
-      }
-  }
-
-  var news: List<News> = [:continued]
-  news.extend(changes)
-  for index in firing.recover() { news.push(:interrupted(index)) }
-  see_through(laptop, firing, news)
-}
-
-fn see_through(take laptop: RealLaptop, take firing: Firing, news: [News]) -> u8 {
-  // A real firing never gives up on an essential step.
-  claim before conclude(ended) { ended.has_kept_trying_since(firing) }
-  claim before runner.run(_, _, given, _) { not given.ends_at_refusal }
-
-  options = runner.Options {
-    zone: local_zone(),
-    runs_commands: true,
-    tick: machine.tick,
-    last_attempt: none,
-    ends_at_refusal: false,
-  }
-
-  state = laptop.state_folder
-  with mailbox.Moves = Queue<Move>.new(1), mailbox.Answers = Queue<Answer>.new(1) {
-    conclude(
-      tasks.cancel_when(
-        () => runner.run(laptop, firing, options, news),
-        () => mailbox.listen(state),
-      )
-    )
-  }
-}
-
-// Prints how a firing went, and returns the exit code.
-fn conclude(firing: Firing) -> u8 {
-  if not firing.is_over() { return 1 }  // A signal stopped it, and main ends by that signal.
-  io.write_stdout(report.summary(firing))
-  if firing.has_failed_command() { 3 } else { 0 }
-}
 
 fn status(path: Path) -> u8 {
   claim never uses files except [files.read, progress.is_locked]
@@ -301,9 +221,9 @@ fn status(path: Path) -> u8 {
   var firing = saved_firing(state)
   if not firing.is_over() {
     var laptop = RealLaptop.open(state)
-    changes = catch_up(edit firing, laptop.read_clocks())
+    changes = catch_up.by_clocks(edit firing, laptop.read_clocks())
     news: List<News> = if progress.is_locked(state) { [] } else { changes + [News.stopped] }
-    io.write_stdout(report.bulletin(firing, news, local_zone()))
+    io.write_stdout(report.bulletin(firing, news, machine.local_zone()))
   }
 
   io.write_stdout(report.summary(firing))
@@ -331,7 +251,9 @@ fn move_firing(path: Path, step: Str, kind: Kind) -> u8 {
     var news = moved.clock_changes.map(change => News.clocks(change))
     news.push(:moved(receipt))
     if moved.is_stopped and not firing.is_over() { news.push(:stopped) }
-    io.write_stdout(report.bulletin(firing, news, local_zone()) + report.summary(firing)) catch e {
+    io.write_stdout(
+      report.bulletin(firing, news, machine.local_zone()) + report.summary(firing)
+    ) catch e {
       Log.line("kiln: the move is saved, but can't be shown: {e}")
     }
   })
