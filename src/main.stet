@@ -153,10 +153,6 @@ fn start(file: cli.File, path: Path) -> u8 {
     any one in continued.reminders { has_more_to_come(one, continued.elapsed) }
   }
 
-  claim before progress.load(folder) {
-    progress.open_or_create(path) returned folder and progress.lock(folder) returned _
-  }
-
   // Whether it begins a firing or continues one, the commands run in the folder of this schedule.
   claim before Commands.start(_, _, _, folder, _, _, _) { folder_of(file) returned folder }
 
@@ -169,8 +165,7 @@ fn start(file: cli.File, path: Path) -> u8 {
   }
 
   plan = read_schedule(file)
-  state = progress.open_or_create(path)
-  _lock = progress.lock(state)
+  (state, _lock) = progress.open_and_lock(path)
   var laptop = RealLaptop.open(state)
   found = progress.load(state)
   now = laptop.read_clocks()
@@ -193,12 +188,8 @@ fn start(file: cli.File, path: Path) -> u8 {
 
 fn resume(path: Path, true_elapsed: Duration?) -> u8 {
   claim never uses Firing.begin
-  claim before progress.load(folder) {
-    progress.open_or_create(path) returned folder and progress.lock(folder) returned _
-  }
 
-  state = progress.open_or_create(path)
-  _lock = progress.lock(state)
+  (state, _lock) = progress.open_and_lock(path)
   var firing = saved_firing(state)
   if firing.is_over() { return session.conclude(firing) }
 
@@ -264,15 +255,9 @@ fn move_firing(path: Path, step: Str, kind: Kind) -> u8 {
 fn abandon(path: Path) -> u8 {
   // It only deletes what it has read as a firing, since anything else may be the potter's own file.
   claim before io.Folder.remove(_, _, _) { last progress.load(_) returned some(_) }
-  claim before progress.load(folder) {
-    progress.open_or_create(path) returned folder and progress.lock(folder) returned _
-  }
-
-  state = progress.open_or_create(path)
 
   // If syncs fail or stall, it stops here, while the firing is still there and can be resumed.
-  io.sync_parent(path)
-  _lock = progress.lock(state)
+  (state, _lock) = progress.open_and_lock(path, syncs_first: true)
   firing = saved_firing(state) catch progress.Damaged(_) {
     name = progress.set_aside(state)
     io.write_stdout(report.set_aside(name))
@@ -290,6 +275,13 @@ fn check(file: cli.File) -> u8 {
 }
 
 fn carry_out(kiln: Kiln) -> u8 {
+  // These three only load a firing from the state folder that they've opened and locked.
+  claim before progress.load(folder) {
+    kiln.command is not :start(_) | :resume(_) | :abandon or any state_path(_) returned path {
+      progress.open_or_create(path) returned folder and progress.lock(folder) returned _
+    }
+  }
+
   match kiln.command {
     :check(file) => check(file)
     :rehearse(file, rehearsal) => rehearse(file, rehearsal)

@@ -41,6 +41,15 @@ pub fn open_or_create(path: Path) -> StateFolder {
   StateFolder { path, opened: io.Folder.open_to_edit(path) }
 }
 
+// For a command that begins, continues or forgets a firing. The folder is its own until the lock is
+// dropped. With `syncs_first`, a disk that fails or stalls does so before anyone is kept out.
+pub fn open_and_lock(path: Path, syncs_first: Bool = false) -> (StateFolder, io.Lock) {
+  folder = open_or_create(path)
+  if syncs_first { io.sync_parent(path) }
+  held = lock(folder)
+  (folder, held)
+}
+
 pub fn StateFolder.error(self, reason: FsError) -> io.Error { io.error(@path, reason) }
 
 // A call on a disk that has hung would block the whole program, whatever its time limit. This runs
@@ -58,7 +67,7 @@ pub fn check_in_place(folder: StateFolder) {
 
 // Keeps other copies of the program out until the result is dropped. The system releases the lock
 // however this process ends, so it's never left stale.
-pub fn lock(folder: StateFolder) -> io.Lock {
+fn lock(folder: StateFolder) -> io.Lock {
   // The wait lets a call of `is_locked` finish. If there are drafts, the lock may only be held to
   // move a stopped firing, so it lets that save finish too.
   loop {
