@@ -39,16 +39,16 @@ pub fn Commands.new(output: ConnId, errors: ConnId) -> Commands {
   Commands { running: Children<Key>.new(0), output, errors }
 }
 
-// Returns how long a step's command may run, when the next step is due in `until_next`.
-pub fn time_allowed(step: Step, until_next: Duration) -> Duration {
+// Returns how long a step's command may run, when the next step is due in `until_next_step`.
+pub fn time_allowed(step: Step, until_next_step: Duration) -> Duration {
   claim result <= step.timeout
   claim result >= min(step.timeout, 2s)
   claim if step.is_essential { result == step.timeout }
-  claim if not step.is_essential and until_next >= 3s { result + grace < until_next }
-  claim if not step.is_essential { result == min(step.timeout, max(until_next - 1s, 2s)) }
+  claim if not step.is_essential and until_next_step >= 3s { result + grace < until_next_step }
+  claim if not step.is_essential { result == min(step.timeout, max(until_next_step - 1s, 2s)) }
 
   if step.is_essential { return step.timeout }
-  min(step.timeout, max(until_next - clearance, shortest_turn))
+  min(step.timeout, max(until_next_step - clearance, shortest_turn))
 }
 
 pub fn Commands.start(
@@ -57,12 +57,12 @@ pub fn Commands.start(
   one: Reminder,
   folder: Str,
   elapsed: Duration,
-  until_next: Duration,
+  until_next_step: Duration,
   turn: Turn,
 ) {
   // No command is left to run without its time limit.
   claim before Children<Key>.add(_, key, _, limit, stop) {
-    key.index == index and limit == time_allowed(one.step, until_next) and stop.grace == grace
+    key.index == index and limit == time_allowed(one.step, until_next_step) and stop.grace == grace
   }
 
   // No command shares a stream with this program, where it could be blocked or killed.
@@ -84,7 +84,7 @@ pub fn Commands.start(
   }
 
   command = exec.any_program("/bin/sh", ["-c", launcher, "kiln", folder, step.command])
-  allowed = time_allowed(step, until_next)
+  allowed = time_allowed(step, until_next_step)
   @started += 1
   key = Key { index, number: @started, turn }
   if not @running.add(key, exec.start(command, options), allowed, exec.StopOptions { grace }) {
@@ -101,14 +101,14 @@ pub fn Commands.follow_move(
   edit self,
   reminders: [Reminder],
   elapsed: Duration,
-  until_next: Duration,
+  until_next_step: Duration,
 ) {
   for key, edit slot in @slots {
     one = reminders[key.index]
     if is_overtaken(one) {
       @running.stop(key)
     } else if slot.deadline is some(planned) and planned > elapsed {
-      deadline = slot.began + time_allowed(one.step, elapsed - slot.began + until_next)
+      deadline = slot.began + time_allowed(one.step, elapsed - slot.began + until_next_step)
       slot.deadline = deadline
       @running.set_time_limit(key, max(deadline - elapsed, 0s))
     }

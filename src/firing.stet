@@ -47,7 +47,7 @@ pub type Firing {
     @elapsed == old @elapsed and @last_reading == old @last_reading
   }
   claim every method { @elapsed >= old @elapsed }
-  claim every method except [move_to] { @folder == old @folder }
+  claim every method except [set_folder] { @folder == old @folder }
   claim every method {
     @has_rebooted == (old @has_rebooted or @last_reading.boot != (old @last_reading).boot)
   }
@@ -100,7 +100,7 @@ pub fn Firing.follows(self, plan: Schedule) -> Bool {
   @title == plan.title and @reminders.map(one => one.step) == plan.steps
 }
 
-pub fn Firing.move_to(edit self, take folder: Text) {
+pub fn Firing.set_folder(edit self, take folder: Text) {
   claim self == Firing { ..old self, folder }
 
   @folder = folder
@@ -542,6 +542,7 @@ pub fn Firing.until_next_step(self) -> Duration {
 
 pub fn Firing.has_failed_command(self) -> Bool { @reminders.any(one => one.state is :failed) }
 
+// Whether nothing is left to give, as the firing stands. A repeat counts, however overdue it is.
 pub fn Firing.is_over(self) -> Bool {
   claim result == every one in @reminders {
     has_ended(one.state)
@@ -558,7 +559,9 @@ pub fn Firing.is_over(self) -> Bool {
   @reminders.all(one => one.is_settled() and one.repeat_at() is none)
 }
 
-// Whether a restart at `now` would have nothing to give but repeats whose time has come.
+// Whether a restart at `now` would have nothing to give but repeats whose time has come. A firing
+// that's over is spent. So is one with only such repeats left, or an ordinary command that was cut
+// off. That one isn't over, so `resume` continues it, but `start` begins a new firing in its place.
 pub fn Firing.is_spent(self, now: Reading) -> Bool {
   claim result == every one in @reminders {
     not has_more_to_come(one, @elapsed + clocks.passed(@last_reading, now))

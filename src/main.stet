@@ -173,7 +173,7 @@ fn start(file: cli.File, path: Path) -> u8 {
     if not saved.follows(plan) { fail Refusal.different_schedule(saved.title) }
 
     var firing = saved
-    firing.move_to(folder_of(file))
+    firing.set_folder(folder_of(file))
     changes = catch_up.by_clocks(edit firing, now)
     return session.take_over(laptop, firing, [News.began_nothing] + changes)
   }

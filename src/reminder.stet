@@ -3,20 +3,23 @@ import bytes { Bytes }
 import ./schedule { Schedule, Step }
 
 pub type Attempt = Int where it >= 1
+
+// Why a reminder is missed. It's `skipped` if it was waiting when a later step was said to be done.
 pub type Reason = stale | replaced(by: Text) | skipped
 
 // Which of a step's turns is meant. A retry is another attempt at its first.
 pub type Turn = first | repeat
 
+// These names are part of the saved form, so they stay, though `done` isn't the potter's `done`.
 pub type State =
   | waiting
   | running(Attempt)
   | retrying(at: Duration, next: Attempt)
-  | done
+  | done  // Its command has worked. The potter sees this as "given".
   | failed
   | missed(Reason)
   | interrupted   // The program ended while the command was running, or just before it began.
-  | done_by_hand  // The potter has said that she did it.
+  | done_by_hand  // The potter has said that she did it, with `kiln done`. She sees "done".
 
 pub type Reminder {
   pub readonly step: Step,  // This is as the schedule has it, so go by `at()` for its time.

@@ -34,13 +34,19 @@ pub type News =
 pub fn timetable(plan: Schedule) -> Text {
   var rows = List<List<Text>>()
   for step in plan.steps {
-    rows.push([spans.text(step.at), step.name, step.message, when_skipped(step) + repeats(step)])
+    rows.push([
+      spans.text(step.at),
+      step.name,
+      step.message,
+      rules_for_lateness(step) + repeats(step),
+    ])
   }
 
   "{plan.title}\n{unicode.format_table(rows, [:right])}"
 }
 
-fn when_skipped(step: Step) -> Text {
+// Says what becomes of the step if it can't be given on time.
+fn rules_for_lateness(step: Step) -> Text {
   if step.is_essential { return "essential" }
 
   var reasons = List<Text>()

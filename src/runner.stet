@@ -279,12 +279,12 @@ fn Runner.judge(edit self, taken: [Int], turn: Turn) -> List<Int> {
 
 fn Runner.start_commands(edit self, wanted: [Int], turn: Turn) {
   claim @options == old @options and @firing.elapsed == (old @firing).elapsed
-  claim before Commands.start(_, index, started, _, elapsed, until_next, started_turn) {
+  claim before Commands.start(_, index, started, _, elapsed, until_next_step, started_turn) {
     wanted.has(index)
       and started_turn == turn
       and (old @firing).reminders.get(index) == started
       and elapsed == (old @firing).elapsed
-      and until_next == (old @firing).until_next_step()
+      and until_next_step == (old @firing).until_next_step()
   }
 
   claim if @options.runs_commands {
@@ -294,11 +294,11 @@ fn Runner.start_commands(edit self, wanted: [Int], turn: Turn) {
   claim if turn is :repeat { @firing == old @firing }
 
   if wanted.is_empty() { return }
-  until_next = @firing.until_next_step()
+  until_next_step = @firing.until_next_step()
   for index in wanted {
     if @options.runs_commands {
       one = @firing.reminders[index]
-      @commands.start(index, one, @firing.folder, @firing.elapsed, until_next, turn)
+      @commands.start(index, one, @firing.folder, @firing.elapsed, until_next_step, turn)
     } else if turn is :first {
       @firing.command_ended(index, true, @options.last_attempt)
     }

@@ -1,6 +1,8 @@
 // What a schedule is. Every time in it counts from the start of the firing.
 
-// A later step that makes an earlier one pointless once it's due.
+// A later step that makes an earlier one pointless once it's due. `at` is its time in the schedule,
+// and is part of the saved form. A move leaves it out of date, so a firing finds the step by
+// `name`.
 pub data Replacement { name: Text, at: Duration }
 
 pub type Times = Int where 1 <= it <= 99
