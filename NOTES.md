@@ -51,8 +51,8 @@
   after the program has ended, unless the program was killed outright.
 - Time asleep counts against an ordinary command's time limit, and not against an essential one's.
   After a move, an ordinary command makes room for the next step at its new time.
-- An essential step that an earlier build or a rehearsal gave up is never tried again, and is listed
-  as `Unsure` each time that I come back. "Nothing needs doing" is never said beside `Unsure`.
+- An essential step that an earlier build or a rehearsal gave up stays given up, and is listed as
+  `Unsure` each time that I come back. "Nothing needs doing" is never said beside `Unsure`.
 
 ### Repeats
 - A step that was missed has no repeats. One that was interrupted, or that a rehearsal gave up, has
@@ -87,11 +87,11 @@
   before it, but for no other. A retry's, a repeat's or a move's save gives way to the next step,
   and the repeat is then saved and given with that step. `resume`, `start` and `abandon` wait for
   each move that's being saved, so a stalled disk can add 5s for each.
-- **How long a save gets.** The 5s limit has three exceptions, beside README.md's for a hung rename.
-  A move that the disk can neither confirm nor take back gets 2s more, and then points to
-  `kiln status`. A new firing's first save has no limit unless it replaces a firing that `resume`
-  could still run, and then it counts as made if just its last sync is left. `abandon` has no limit,
-  and the firing can be resumed meanwhile.
+- **How long a save gets.** It has README.md's 5s, with three exceptions. A move that the disk can
+  neither confirm nor take back gets 2s more, and if it's still in doubt, points to `kiln status`.
+  A new firing's first save has no limit unless it replaces a firing that `resume` could still run,
+  and then it counts as made if just its last sync is left. `abandon` has no limit, and the firing
+  can be resumed meanwhile.
 - **When a save fails or is given up.** A new firing doesn't begin. Any other goes on with a
   warning, and a restart may then give again the reminders and repeats that weren't saved, even
   beyond what rule 7 allows. While its state folder is removed, moved away or replaced, a firing
